@@ -1,0 +1,51 @@
+// What a finished game shows. The most that a score can be is surprising: no finding is a proof.
+import ./chance { ordinary_rate }
+import ./game { Game }
+
+pub const one_in_twenty = 0.05
+pub const one_in_a_thousand = 0.001
+
+pub type Finding = within_limit | luck | surprising | very_surprising
+
+pub fn Finding.is_surprise(self) -> Bool { self is :surprising | :very_surprising }
+
+// How often the best ordinary strategy does at least this well. With fair coins, players who change
+// their plan between rounds do no better, since no plan has more than three chances in four.
+pub fn ordinary_chance(wins: Int, rounds: Int) -> F64 {
+  chance.at_least(wins, rounds, ordinary_rate)
+}
+
+pub fn finding(wins: Int, rounds: Int) -> Finding {
+  claim (result == :within_limit) == (4 * wins <= 3 * rounds)
+
+  // Being above three in four is never enough by itself.
+  claim result.is_surprise() == (4 * wins > 3 * rounds and ordinary_chance(wins, rounds) <= 0.05)
+
+  if 4 * wins <= 3 * rounds { return :within_limit }
+  by_luck = ordinary_chance(wins, rounds)
+  if by_luck <= one_in_twenty {
+    if by_luck <= one_in_a_thousand { :very_surprising } else { :surprising }
+  } else {
+    :luck
+  }
+}
+
+pub fn verdict(game: Game) -> Finding? {
+  claim (result is not none) == (game.entries.size == game.planned)
+  claim if result is some(found) { found == finding(game.score().wins, game.planned) }
+
+  // Nobody gets a verdict by quitting while they're ahead, or by leaving a bad round unscored.
+  claim if game.is_stopped or game.open is not none { result is none }
+
+  if not game.is_finished() { return none }
+  finding(game.score().wins, game.planned)
+}
+
+// The lowest score that would be a surprise. It's none if even a perfect score wouldn't be.
+pub fn wins_to_surprise(rounds: Int) -> Int? {
+  for wins in rounds * 3 / 4..=rounds {
+    if finding(wins, rounds).is_surprise() { return wins }
+  }
+
+  none
+}
