@@ -1,0 +1,26 @@
+// The host's desk: the day's games, which are saved at every tap.
+import storage
+import ./rules/day { Day, Move }
+import ./rules/game { Game, Names, Planned }
+
+// This area outlasts a crash of the browser, which would otherwise lose started rounds.
+live saved = storage.slot("day", Day(), area: :unsent)
+
+var is_setting_up = false
+
+pub live games = @saved.value.games
+pub live is_playing = @saved.value.is_playing()
+pub live is_unreadable = @saved.is_unreadable
+
+// The game on the scoreboard. A finished one stays up until the host calls the next pair.
+pub live current: Game? = if @is_setting_up and not @is_playing { none } else { @games.last() }
+
+pub fn call_next_pair() { @is_setting_up = true }
+
+pub fn begin(names: Names, planned: Planned) { _ = @saved.change(day => day.begin(names, planned)) }
+
+pub fn make(move: Move) {
+  count = @games.size
+  @saved.change(day => day.make(move))
+  @is_setting_up = @games.size < count
+}

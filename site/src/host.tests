@@ -1,0 +1,34 @@
+// What a host does, for the page tests. A round is written as the two coins and then the two
+// answers, so "HTrb" is heads and tails, with red and blue. A dash is a missing answer.
+import test_tabs { BrowserTab, css, open_tab }
+
+pub fn start_game(rounds: Int) -> BrowserTab {
+  tab = open_tab("/")
+  tab.type("Rounds", "{rounds}")
+  tab.click("Fix the rounds and start")
+  tab
+}
+
+table key_label(letter: u8) -> Str {
+  'H'  => "Heads"
+  'T'  => "Tails"
+  'r'  => "Red"
+  'b'  => "Blue"
+  else => "No answer"
+}
+
+pub fn tap_in(tab: BrowserTab, round: Str) {
+  for i, letter in round.bytes {
+    tab.click("{if i % 2 == 0 { "Alice" } else { "Bob" }}: {key_label(letter)}")
+  }
+}
+
+pub fn play(tab: BrowserTab, rounds: Str) {
+  for round in rounds.words() {
+    tap_in(tab, round)
+    tab.click("Score the round")
+  }
+}
+
+// The wins, the losses and the win rate.
+pub fn totals(tab: BrowserTab) -> List<Text> { tab.texts(css(".totals dd")) }

@@ -1,0 +1,139 @@
+// The dark panel at the top of a game, where rounds are tapped in and the score is shown.
+import widgets/dialog
+import ../desk
+import ../rules/chance { Share }
+import ../rules/game { Game }
+import ../rules/round { Round, Seat, must_differ }
+import ../words
+import ./pad { Pad }
+
+pub view LiveStage(game: Game) {
+  live round = game.open else Round {}
+
+  <section class="stage dark" aria-label="Scoreboard">
+    if game.is_over() {
+      <Totals game={game}/>
+    } else {
+      <div class="court">
+        for seat in Seat.all {
+          <Pad
+            name={game.names.at(seat)}
+            seat={seat}
+            side={@round.side(seat)}
+            on.tap={desk.make(:tap(value))}
+          />
+        }
+        <div class="middle">
+          <h2>"Round {game.entries.size + 1} of {game.planned}"</h2>
+          <Totals game={game}/>
+          <p class="prompt" role="status">{prompt(game)}</p>
+          <button
+            class="primary"
+            disabled={not @round.is_ready()}
+            on.click={desk.make(:score_round)}
+          >
+            "Score the round"
+          </button>
+        </div>
+      </div>
+    }
+    <Strip game={game}/>
+    <footer>
+      if game.is_over() {
+        <button class="primary" on.click={desk.call_next_pair()}>"Next pair"</button>
+      } else {
+        <p>"Keep this screen out of the players' sight until both have answered."</p>
+        <button class="ghost" on.click={await stop(game)}>
+          if game.started() == 0 { "Back to setup" } else { "Stop early" }
+        </button>
+      }
+    </footer>
+  </section>
+}
+
+fn stop(game: Game) {
+  if game.started() > 0 {
+    is_sure = await dialog.confirm(
+      "Stop this game early?",
+      detail: stop_warning(game),
+      accept: "Stop the game",
+      decline: "Keep playing",
+      is_destructive: true,
+    )
+
+    // Another tab may have moved on while the question was open.
+    if not is_sure or desk.current != some(game) { return }
+  }
+
+  desk.make(:stop)
+}
+
+fn stop_warning(game: Game) -> Text {
+  open_round = match game.open {
+    none => ""
+    some(round) if round.is_won() => "Round {game.started()} has started, and will count as a win. "
+    some(_) => "Round {game.started()} has started, and will count as a loss. "
+  }
+
+  if game.started() == game.planned { return "{open_round}That will finish the game." }
+  "{open_round}The game stays on today's board, but gets no verdict, "
+    + "since that needs all {game.planned} rounds."
+}
+
+// Tells the host where the round stands.
+fn prompt(game: Game) -> Text {
+  if game.open is some(round) {
+    if round.is_ready() { return outcome(round) }
+    if round.left.coin is none or round.right.coin is none { return "Started. This round counts." }
+    return if must_differ(round.left.coin, round.right.coin) {
+      "Two heads: they must differ."
+    } else {
+      "They must match."
+    }
+  }
+
+  latest = game.entries.last() else return "Flip! The first tap starts the round."
+  "Round {game.entries.size} was {if latest.round.is_won() { "a win" } else { "a loss" }}. Flip again!"
+}
+
+fn outcome(round: Round) -> Text {
+  if not round.is_complete() { return "A missing answer is a loss." }
+  answers = if round.left.answer == round.right.answer { "They matched" } else { "They differed" }
+  coins = if must_differ(round.left.coin, round.right.coin) { " on two heads" } else { "" }
+  "{answers}{coins}: {if round.is_won() { "a win" } else { "a loss" }}."
+}
+
+view Totals(game: Game) {
+  live score = game.score()
+
+  <dl class="totals">
+    <div class="wins"><dt>"Wins"</dt><dd>"{@score.wins}"</dd></div>
+    <div class="losses"><dt>"Losses"</dt><dd>"{@score.losses}"</dd></div>
+    <div class="rate">
+      <dt>"Win rate"</dt>
+      <dd>{words.percent_of(Share { hits: @score.wins, tries: @score.played() })}</dd>
+    </div>
+  </dl>
+}
+
+// One cell for each planned round, so the whole length is in view from the start.
+view Strip(game: Game) {
+  live score = game.score()
+
+  <div
+    class="strip"
+    role="img"
+    aria-label="{@score.wins} won and {@score.losses} lost, of {game.planned} planned rounds"
+    style.grid-template-columns="repeat({game.planned.ceil_div(game.planned.ceil_div(60))}, 1fr)"
+  >
+    for index in 0..game.planned {
+      <span data-state={cell_state(game, index)}></span>
+    }
+  </div>
+}
+
+fn cell_state(game: Game, index: Int) -> Str {
+  entry = game.entries.get(index)
+    else return if index < game.started() { "open" } else { "to come" }
+  if entry.round.is_won() { "won" } else { "lost" }
+}

@@ -1,0 +1,29 @@
+// Numbers, as the page says them.
+import ./rules/chance { Share }
+
+pub fn percent(rate: F64) -> Text {
+  "{(rate * 100.0).to_fixed(1).strip_suffix(".0") else (rate * 100.0).to_fixed(1)}%"
+}
+
+pub fn percent_of(share: Share) -> Text { percent(share.rate() else return "–") }
+
+// A chance in the form "about 1 time in 23".
+pub fn odds(chance: F64) -> Text {
+  if chance < 1e-9 { return "less than 1 time in a billion" }
+  if chance > 0.995 { return "almost every time" }
+  if chance >= 0.1 { return "about {(chance * 100.0).to_fixed(0)} times in 100" }
+  "about 1 time in {two_figures(1.0 / chance).with_commas()}"
+}
+
+fn two_figures(number: F64) -> Int {
+  var unit = 1.0
+  while number / unit >= 100.0 { unit *= 10.0 }
+  ((number / unit).round() * unit).to_int_clamped()
+}
+
+expect [0.75, 0.8536, 1.0, 0.0].map(percent) == ["75%", "85.4%", "100%", "0%"]
+expect percent_of(Share { hits: 0, tries: 0 }) == "–"
+expect odds(0.0433) == "about 1 time in 23"
+expect odds(0.00001006) == "about 1 time in 99,000"
+expect odds(0.584) == "about 58 times in 100"
+expect (odds(0.0), odds(1.0)) == ("less than 1 time in a billion", "almost every time")
