@@ -37,6 +37,10 @@ pub fn Round.side(self, seat: Seat) -> Side {
   if seat == :left { @left } else { @right }
 }
 
+pub fn Round.has_coins(self, left: Coin, right: Coin) -> Bool {
+  @left.coin == some(left) and @right.coin == some(right)
+}
+
 pub fn Round.with_tap(self, tap: Tap) -> Round {
   match tap {
     :coin(:left, coin) => Round { ..self, left: Side { ..@left, coin } }

@@ -1,0 +1,60 @@
+// The three-in-four limit assumes that no message passes and that the coins are fair. These checks
+// look for signs that either is false. Each looks in four places, so it multiplies its chances by
+// four, and honest play sets it off in at most one game in twenty.
+import ./chance { Share }
+import ./round { Coin, Seat, coin_pairs }
+import ./tally { Tally }
+import ./verdict { one_in_twenty }
+
+fn allowing_for_four_looks(by_luck: F64) -> F64 { min(1.0, 4.0 * by_luck) }
+
+// One player's reds on one face of their own coin, split by the coin that they can't see.
+pub data Comparison {
+  seat: Seat,
+  own: Coin,
+  partner_heads: Share,
+  partner_tails: Share,
+  by_luck: F64,
+}
+
+pub fn Comparison.is_hint(self) -> Bool { @by_luck <= one_in_twenty }
+
+pub fn comparisons(tally: Tally) -> List<Comparison> {
+  Seat.all.flat_map(seat => Coin.all.map(own => compare(tally, seat, own)))
+}
+
+fn compare(tally: Tally, seat: Seat, own: Coin) -> Comparison {
+  partner_heads = tally.share_red(seat, own, partner: :heads)
+  partner_tails = tally.share_red(seat, own, partner: :tails)
+  by_luck = allowing_for_four_looks(chance.of_gap(partner_heads, partner_tails))
+  Comparison { seat, own, partner_heads, partner_tails, by_luck }
+}
+
+pub type Signaling = too_few | no_hint | hint(Comparison)
+
+// A perfect split of four answers against four isn't a hint, so the check needs this many on each
+// side of every comparison before its silence means anything.
+const fewest_answers = 5
+
+pub fn signaling(tally: Tally) -> Signaling {
+  compared = comparisons(tally)
+  if compared.min_by(it => it.by_luck) is some(strongest) and strongest.is_hint() {
+    return :hint(strongest)
+  }
+
+  has_enough =
+    compared.all(it => min(it.partner_heads.tries, it.partner_tails.tries) >= fewest_answers)
+  if has_enough { :no_hint } else { :too_few }
+}
+
+// A pair of coins that came up too seldom. Players who could avoid one pair could win every round.
+pub data RarePair { left: Coin, right: Coin, share: Share, by_luck: F64 }
+
+pub fn rare_pair(tally: Tally) -> RarePair? {
+  flips = tally.count(round => round.left.coin is not none and round.right.coin is not none)
+  (left, right) = try coin_pairs.min_by(((a, b)) => tally.share_won_on(a, b).tries)
+  seen = tally.share_won_on(left, right).tries
+  by_luck = allowing_for_four_looks(chance.at_most(seen, flips, 0.25))
+  if by_luck > one_in_twenty { return none }
+  RarePair { left, right, share: Share { hits: seen, tries: flips }, by_luck }
+}

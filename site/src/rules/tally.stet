@@ -1,0 +1,102 @@
+// How often each kind of round came up. A visitors' game and a laboratory's run are both reduced to
+// this, so that the same code judges them.
+import json { Json }
+import ./chance { Share }
+import ./game { Game }
+import ./round { Answer, Coin, Round, Seat }
+
+data Batch { round: Round, count: Size }
+
+pub type Tally { batches: List<Batch> = [] }
+
+pub Tally is Json
+
+pub fn Tally.new() -> Tally { Tally {} }
+
+// The claims count with these, since a spec function's sums can't overflow.
+spec fn all_rounds(tally: Tally) -> Int { tally.batches.sum(batch => Int(batch.count)) }
+
+spec fn all_wins(tally: Tally) -> Int {
+  tally.batches.sum(batch => if batch.round.is_won() { Int(batch.count) } else { 0 })
+}
+
+pub fn Tally.rounds(self) -> Int {
+  claim result == all_rounds(self)
+
+  @count(_ => true)
+}
+
+pub fn Tally.wins(self) -> Int {
+  claim result == all_wins(self)
+
+  @count(round => round.is_won())
+}
+
+pub fn Tally.add(edit self, round: Round, count: Size) {
+  claim all_rounds(self) == all_rounds(old self) + count
+  claim all_wins(self) == all_wins(old self) + (if round.is_won() { count } else { 0 })
+
+  if @batches.find_where(batch => batch.round == round) is some(index) {
+    @batches[index].count += count
+  } else {
+    @batches.push(Batch { round, count })
+  }
+}
+
+pub fn Tally.of(game: Game) -> Tally {
+  claim all_rounds(result) == game.entries.size and all_wins(result) == game.score().wins
+
+  var tally = Tally()
+  for done, entry in game.entries {
+    invariant all_rounds(tally) == done
+    invariant all_wins(tally) == game.entries[..done].count(earlier => earlier.round.is_won())
+
+    tally.add(entry.round, 1)
+  }
+
+  tally
+}
+
+pub fn Tally.count(self, matches: fn(Round) -> Bool) -> Int {
+  @batches.sum(batch => if matches(batch.round) { Int(batch.count) } else { 0 })
+}
+
+pub fn Tally.share_won(self) -> Share { Share { hits: @wins(), tries: @rounds() } }
+
+// The wins among the rounds in which the coins landed this way.
+pub fn Tally.share_won_on(self, left: Coin, right: Coin) -> Share {
+  Share {
+    hits: @count(round => round.has_coins(left, right) and round.is_won()),
+    tries: @count(round => round.has_coins(left, right)),
+  }
+}
+
+// The reds among one player's answers on one face of their coin. With `partner`, it's only for the
+// rounds in which the other player's coin showed that.
+pub fn Tally.share_red(self, seat: Seat, own: Coin, partner: Coin? = none) -> Share {
+  reds = @answers(seat, own, partner, :red)
+  Share { hits: reds, tries: reds + @answers(seat, own, partner, :blue) }
+}
+
+fn Tally.answers(self, seat: Seat, own: Coin, partner: Coin?, answer: Answer) -> Int {
+  @count(round => {
+    side = round.side(seat)
+    side.coin == some(own)
+      and side.answer == some(answer)
+      and (partner is none or round.side(seat.other()).coin == partner)
+  })
+}
+
+test "shares leave out just the rounds that say nothing about them" {
+  var tally = Tally()
+  tally.add(Round.of(:heads, :tails, :red, :red), 5)
+  tally.add(Round.of(:heads, :heads, :blue, :missing), 3)
+  tally.add(Round.of(:heads, :tails, :red, :red), 2)
+  tally.add(Round {}, 1)
+  expect tally.share_won() == Share { hits: 7, tries: 11 }
+  expect tally.share_won_on(:heads, :heads) == Share { hits: 0, tries: 3 }
+  expect tally.share_won_on(:tails, :heads) == Share { hits: 0, tries: 0 }
+  expect tally.share_red(:left, :heads) == Share { hits: 7, tries: 10 }
+  expect tally.share_red(:left, :heads, partner: :heads) == Share { hits: 0, tries: 3 }
+  expect tally.share_red(:right, :heads) == Share { hits: 0, tries: 0 }
+}
