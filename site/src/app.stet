@@ -1,4 +1,5 @@
 import widgets/dialog
+import widgets/toasts
 import ./desk
 import ./views/setup { Setup }
 import ./views/stage { LiveStage }
@@ -17,5 +18,6 @@ view Page() {
       if desk.current is some(game) { <LiveStage game={game}/> } else { <Setup/> }
     </main>
     <dialog.ConfirmDialog/>
+    <toasts.ToastList/>
   </div>
 }

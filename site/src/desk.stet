@@ -2,6 +2,7 @@
 import storage
 import ./rules/day { Day, Move }
 import ./rules/game { Game, Names, Planned }
+import ./rules/round { Round }
 
 // This area outlasts a crash of the browser, which would otherwise lose started rounds.
 live saved = storage.slot("day", Day(), area: :unsent)
@@ -23,4 +24,9 @@ pub fn make(move: Move) {
   count = @games.size
   @saved.change(day => day.make(move))
   @is_setting_up = @games.size < count
+}
+
+// Returns false if play has moved on from that round.
+pub fn correct(game: Int, index: Int, round: Round) -> Bool {
+  @saved.change(day => day.correct(game, index, round))
 }

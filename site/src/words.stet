@@ -1,11 +1,15 @@
-// Numbers, as the page says them.
+// Numbers and coins, as the page says them.
 import ./rules/chance { Share }
+import ./rules/round { Coin }
 
 pub fn percent(rate: F64) -> Text {
-  "{(rate * 100.0).to_fixed(1).strip_suffix(".0") else (rate * 100.0).to_fixed(1)}%"
+  digits = (rate * 100.0).to_fixed(1)
+  "{digits.strip_suffix(".0") else digits}%"
 }
 
 pub fn percent_of(share: Share) -> Text { percent(share.rate() else return "–") }
+
+pub fn coins(left: Coin, right: Coin) -> Text { "{left.name}–{right.name}" }
 
 // A chance in the form "about 1 time in 23".
 pub fn odds(chance: F64) -> Text {

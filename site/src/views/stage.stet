@@ -1,18 +1,19 @@
 // The dark panel at the top of a game, where rounds are tapped in and the score is shown.
 import widgets/dialog
 import ../desk
-import ../rules/chance { Share }
 import ../rules/game { Game }
 import ../rules/round { Round, Seat, must_differ }
-import ../words
+import ./correction { CorrectButton }
+import ./outcome { Outcome }
 import ./pad { Pad }
+import ./score { Strip, Totals }
 
 pub view LiveStage(game: Game) {
   live round = game.open else Round {}
 
   <section class="stage dark" aria-label="Scoreboard">
     if game.is_over() {
-      <Totals game={game}/>
+      <Outcome game={game}/>
     } else {
       <div class="court">
         for seat in Seat.all {
@@ -39,10 +40,13 @@ pub view LiveStage(game: Game) {
     }
     <Strip game={game}/>
     <footer>
+      if not game.is_over() {
+        <p>"Keep this screen out of the players' sight until both have answered."</p>
+      }
+      <CorrectButton game={game}/>
       if game.is_over() {
         <button class="primary" on.click={desk.call_next_pair()}>"Next pair"</button>
       } else {
-        <p>"Keep this screen out of the players' sight until both have answered."</p>
         <button class="ghost" on.click={await stop(game)}>
           if game.started() == 0 { "Back to setup" } else { "Stop early" }
         </button>
@@ -101,39 +105,4 @@ fn outcome(round: Round) -> Text {
   answers = if round.left.answer == round.right.answer { "They matched" } else { "They differed" }
   coins = if must_differ(round.left.coin, round.right.coin) { " on two heads" } else { "" }
   "{answers}{coins}: {if round.is_won() { "a win" } else { "a loss" }}."
-}
-
-view Totals(game: Game) {
-  live score = game.score()
-
-  <dl class="totals">
-    <div class="wins"><dt>"Wins"</dt><dd>"{@score.wins}"</dd></div>
-    <div class="losses"><dt>"Losses"</dt><dd>"{@score.losses}"</dd></div>
-    <div class="rate">
-      <dt>"Win rate"</dt>
-      <dd>{words.percent_of(Share { hits: @score.wins, tries: @score.played() })}</dd>
-    </div>
-  </dl>
-}
-
-// One cell for each planned round, so the whole length is in view from the start.
-view Strip(game: Game) {
-  live score = game.score()
-
-  <div
-    class="strip"
-    role="img"
-    aria-label="{@score.wins} won and {@score.losses} lost, of {game.planned} planned rounds"
-    style.grid-template-columns="repeat({game.planned.ceil_div(game.planned.ceil_div(60))}, 1fr)"
-  >
-    for index in 0..game.planned {
-      <span data-state={cell_state(game, index)}></span>
-    }
-  </div>
-}
-
-fn cell_state(game: Game, index: Int) -> Str {
-  entry = game.entries.get(index)
-    else return if index < game.started() { "open" } else { "to come" }
-  if entry.round.is_won() { "won" } else { "lost" }
 }

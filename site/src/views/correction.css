@@ -1,0 +1,1 @@
+.pads { display: grid; grid-template-columns: repeat(2, minmax(0, 1fr)); gap: 1.25rem; }
