@@ -10,6 +10,9 @@
   --gold: light-dark(#9a6700, #ffd061);
   --win: light-dark(#087f5b, #4be3ac);
   --loss: light-dark(#868ea3, #8b92ad);
+  --panel: light-dark(#fff, #131525);
+  --edge: light-dark(#e1e4f0, #ffffff14);
+  --track: light-dark(#eef0f7, #ffffff10);
   --light: light-dark(#8b3fd9, #c79bff);
 }
 
@@ -48,3 +51,21 @@ main { display: grid; grid-template-columns: minmax(0, 1fr); gap: 1.25rem; }
     #11142b;
   color: var(--foreground);
 }
+
+.panels { display: grid; grid-template-columns: repeat(auto-fit, minmax(min(100%, 27rem), 1fr)); gap: 1.25rem; }
+.panel {
+  display: grid;
+  grid-template-columns: minmax(0, 1fr);
+  gap: 0.9rem;
+  align-content: start;
+  padding: clamp(1rem, 2vw, 1.5rem);
+  border: 1px solid var(--edge);
+  border-radius: 1.25rem;
+  background: var(--panel);
+  overflow-wrap: anywhere;
+}
+.panel > h2 { font-size: 1.15rem; }
+.panel > h3 { color: var(--muted-foreground); font-size: 0.9rem; font-weight: 400; }
+.lead { margin-top: -0.4rem; }
+.note { color: var(--muted-foreground); font-size: 0.9rem; }
+.flagged { color: var(--gold); font-weight: 600; }

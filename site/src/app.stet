@@ -1,6 +1,7 @@
 import widgets/dialog
 import widgets/toasts
 import ./desk
+import ./views/report { Report }
 import ./views/setup { Setup }
 import ./views/stage { LiveStage }
 
@@ -15,7 +16,12 @@ view Page() {
           "The saved games couldn't be read, so the day starts afresh."
         </p>
       }
-      if desk.current is some(game) { <LiveStage game={game}/> } else { <Setup/> }
+      if desk.current is some(game) {
+        <LiveStage game={game}/>
+        <Report game={game}/>
+      } else {
+        <Setup/>
+      }
     </main>
     <dialog.ConfirmDialog/>
     <toasts.ToastList/>

@@ -9,6 +9,8 @@ pub fn percent(rate: F64) -> Text {
 
 pub fn percent_of(share: Share) -> Text { percent(share.rate() else return "–") }
 
+pub fn out_of(share: Share) -> Text { "{share.hits.with_commas()} of {share.tries.with_commas()}" }
+
 pub fn coins(left: Coin, right: Coin) -> Text { "{left.name}–{right.name}" }
 
 // A chance in the form "about 1 time in 23".

@@ -20,3 +20,9 @@
 .lamp-red { border-radius: 50%; background: var(--red); }
 .lamp-blue { border-radius: 20%; background: var(--blue); }
 .lamp-missing { border: 2px dashed var(--muted-foreground); border-radius: 50%; }
+
+.split-bar { display: grid; gap: 0.1rem; min-width: 0; }
+.split-bar small { color: var(--muted-foreground); font-variant-numeric: tabular-nums; }
+.bar { display: flex; height: 0.65rem; overflow: hidden; border-radius: 1rem; background: var(--track); }
+.reds { background: var(--red); transition: width 0.25s; }
+.blues { flex: 1; background: var(--blue); }

@@ -1,0 +1,50 @@
+// The card that looks for signaling, and for coins that aren't fair.
+import ../rules/checks { Comparison }
+import ../rules/game { Names }
+import ../rules/round { Coin }
+import ../rules/tally { Tally }
+import ../words
+import ./tokens { CoinFace, SplitBar }
+
+pub view SignalsCard(tally: Tally, names: Names) {
+  live signaling = checks.signaling(tally)
+
+  <section class="panel signals">
+    <h2>"Any signaling?"</h2>
+    <p class="lead" class.flagged={@signaling is :hint(_)}>
+      match @signaling {
+        :too_few => "Too few rounds to tell. A signal would make answers follow the far coin."
+        :no_hint => "No hint: neither one's answers follow the far coin. That can't rule out a well-hidden signal."
+        :hint(hint) => "{describe(hint, names)}"
+      }
+    </p>
+    <div class="comparisons">
+      <span></span>
+      for coin in Coin.all { <small>"Far coin {coin.name}"</small> }
+      for compared in checks.comparisons(tally) key (compared.seat, compared.own) {
+        <div class="comparison" class.hint={compared.is_hint()}>
+          <span class="who">
+            <CoinFace coin={compared.own}/>
+            <span>{names.at(compared.seat)}</span>
+          </span>
+          <SplitBar reds={compared.partner_heads}/>
+          <SplitBar reds={compared.partner_tails}/>
+        </div>
+      }
+    </div>
+    if checks.rare_pair(tally) is some(rare) {
+      <p class="coins flagged">
+        "The coins look unfair: {words.coins(rare.left, rare.right)} came up in "
+        "{words.out_of(rare.share)} rounds. Fair coins leave a pair that rare "
+        "{words.odds(rare.by_luck)}, or less. The limit only holds for fair coins."
+      </p>
+    } else {
+      <p class="coins note">"No pair of coins has come up suspiciously seldom."</p>
+    }
+  </section>
+}
+
+fn describe(hint: Comparison, names: Names) -> Text {
+  "A hint: on {hint.own.name}, {names.at(hint.seat)}'s answers follow "
+    + "{names.at(hint.seat.other())}'s coin. Luck makes a gap like it {words.odds(hint.by_luck)}, or less."
+}
