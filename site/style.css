@@ -69,3 +69,31 @@ main { display: grid; grid-template-columns: minmax(0, 1fr); gap: 1.25rem; }
 .lead { margin-top: -0.4rem; }
 .note { color: var(--muted-foreground); font-size: 0.9rem; }
 .flagged { color: var(--gold); font-weight: 600; }
+
+/* Charts */
+.chart { width: 100%; overflow: visible; }
+.chart text { fill: var(--muted-foreground); font-size: 13px; }
+.chart :is(line, polyline) { fill: none; stroke: var(--ink); stroke-width: 2; stroke-linejoin: round; }
+.chart :is(circle, rect, text.players, text.gate) { fill: var(--ink); font-weight: 700; }
+:is(.chart, .legend) .players { --ink: var(--win); }
+:is(.chart, .legend) .ordinary { --ink: var(--foreground); }
+:is(.chart, .legend) .guessing { --ink: var(--loss); stroke-dasharray: 2 5; stroke-linecap: round; }
+:is(.chart, .legend) .entangled { --ink: var(--light); }
+:is(.chart, .legend) .spread { --ink: color-mix(in srgb, var(--loss) 45%, transparent); }
+:is(.chart, .legend) .as-good { --ink: color-mix(in srgb, var(--win) 65%, transparent); }
+.chart line.grid { --ink: var(--track); stroke-width: 1; }
+.chart line.finish { --ink: var(--loss); }
+.chart .gate { --ink: var(--gold); }
+.chart line.gate { stroke-width: 7; stroke-linecap: round; }
+.chart polyline.players { stroke-width: 3; }
+.panel:has(.chart) { grid-template-rows: auto 1fr auto auto; }
+
+.legend { display: flex; flex-wrap: wrap; gap: 0.2rem 1rem; padding: 0; color: var(--muted-foreground); font-size: 0.85rem; }
+.legend li { display: flex; gap: 0.4rem; align-items: center; margin: 0; }
+.legend li::before { content: ""; width: 1rem; border-top: 3px solid var(--ink); }
+.legend .guessing::before { border-top-style: dotted; }
+.legend .spread::before { width: 0.7rem; border-top-width: 0.7rem; }
+
+@media (max-width: 30rem) {
+  .chart text { font-size: 16px; }
+}

@@ -79,6 +79,19 @@ pub fn Game.score(self) -> Score {
   Score { wins, losses: @entries.size - wins }
 }
 
+// The number of wins before the first round, and then after each.
+pub fn Game.running_wins(self) -> List<Int> {
+  claim result.size == @entries.size + 1
+  claim every played in 0..result.size {
+    result[played] == @entries[..played].count(entry => entry.round.is_won())
+  }
+
+  List.filled_by(
+    @entries.size + 1,
+    played => @entries[..played].count(entry => entry.round.is_won()),
+  )
+}
+
 // The first tap of a round starts it, and from then on it can't be taken back.
 pub fn Game.tap(edit self, tap: Tap) {
   claim if old @is_over() {

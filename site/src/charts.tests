@@ -1,0 +1,59 @@
+// Reads back the two drawings.
+import test_tabs { BrowserTab, css }
+import ./app
+import ./host { play, start_game }
+
+with test_tabs
+
+fn number(tab: BrowserTab, selector: Str, name: Str) -> F64 {
+  tab.attribute(css(selector), name)?.to_float() else panic("{selector} has no {name}")
+}
+
+// With 12 rounds, each is 35 units wide. A win is 36 units high, and level is at 136.
+test "the race follows the wins, and marks a surprise only at the finish" {
+  tab = start_game(12)
+  play(tab, "TTrr TTrr HHrr")
+  expect tab.attribute(css(".race polyline"), "points") == "12,136 47,127 82,118 117,145"
+  expect tab.is_visible("After 3 rounds, they're 0.25 wins behind a pace of three in four.")
+  expect ["guessing", "ordinary", "entangled"].map(pace => number(tab, ".race line.{pace}", "y2"))
+    == [244.0, 136.0, 91.3]
+  expect tab.texts(css(".race text.gate")) == ["surprise", "12 wins"]
+  play(tab, "TTrr")
+  expect tab.is_visible("After 4 rounds, they're level with a pace of three in four.")
+  play(tab, "TTrr TTrr TTrr TTrr")
+  expect tab.is_visible("After 8 rounds, they're 1 win ahead of a pace of three in four.")
+}
+
+test "the gate opens at 35 of 40, which is halfway from level to perfect" {
+  expect number(start_game(40), ".race line.gate", "y2") == 82.0
+}
+
+test "the race makes room for a pair that loses everything" {
+  tab = start_game(4)
+  play(tab, "HHrr ".repeat(4))
+  expect number(tab, ".race circle", "cy") == 244.0
+}
+
+test "the bars are the chances of each score, and those as good as the pair's are marked" {
+  tab = start_game(8)
+  play(tab, "TTrr TTrr HHrr TTrr")
+
+  // One to four wins come up 12, 54, 108 and 81 times in 256.
+  heights = [1, 2, 3, 4].map(n => number(tab, ".luck rect:nth-of-type({n})", "height"))
+  expect heights.map(height => (height / heights[2] * 108.0).round()) == [12.0, 54.0, 108.0, 81.0]
+  expect tab.count(css(".luck rect.as-good")) == 2
+  expect number(tab, ".luck line.players", "x1") == 309.5
+  expect tab.texts(css(".luck .lead")) == [
+    "The best ordinary plan gets 3 or more of 4 about 74 times in 100. That's a running figure, and only round 8 gives a verdict.",
+  ]
+  tab.click("Stop early")
+  tab.click("Stop the game")
+  expect tab.is_visible("A game that stops early gets no odds.")
+  expect tab.count(css(".luck rect.as-good")) == 0
+}
+
+test "a finished game is set against guessing too" {
+  tab = start_game(4)
+  play(tab, "TTrr ".repeat(4))
+  expect tab.has_text(css(".luck .lead"), "Pure guessing does so about 1 time in 16.")
+}
