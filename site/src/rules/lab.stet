@@ -1,0 +1,151 @@
+// Reads a laboratory's pasted results. Each line has two coins, two answers and perhaps a count.
+// A line that can't be read refuses the whole paste, since dropping trials would bias the score.
+import csv
+import ./round { Answer, Coin, Round, coin_pairs }
+import ./tally { Tally }
+
+// Beyond this, working out the chances would keep the page busy for too long.
+pub const most_trials = 1_000_000_000
+
+pub type Mistake =
+  | bad_quotes
+  | columns(found: Int)
+  | uneven(found: Int, expected: Int)
+  | heading_order
+  | heading_count(Text)
+  | coin(Text)
+  | answer(Text)
+  | count(Text)
+  | zero_and_minus
+  | too_many
+
+pub type Problem = on_line(Int, Mistake) | no_trials | no_such_pair(Coin, Coin)
+
+// What the earlier lines have settled about the paste.
+data Reader {
+  tally: Tally = Tally(),
+  columns: Int? = none,
+  has_zero: Bool = false,
+  has_minus: Bool = false,
+}
+
+pub fn read(text: Str) -> Tally fails Problem {
+  var reader = Reader {}
+  for index, line in (text.strip_prefix("\u{feff}") else text).lines() {
+    if line.is_blank() or line.trim().starts_with("#") { continue }
+    reader.take_line(line) catch mistake { fail Problem.on_line(index + 1, mistake) }
+  }
+
+  if reader.tally.rounds() == 0 { fail Problem.no_trials }
+
+  // With one pair of coins left out, an ordinary plan could win every trial.
+  for (left, right) in coin_pairs {
+    if reader.tally.share_won_on(left, right).tries == 0 { fail Problem.no_such_pair(left, right) }
+  }
+
+  reader.tally
+}
+
+fn Reader.take_line(edit self, line: Str) fails Mistake {
+  cells = split_cells(line)
+  if cells.size is not 4 | 5 { fail Mistake.columns(cells.size) }
+  if @columns is some(expected) and cells.size != expected {
+    fail Mistake.uneven(cells.size, expected)
+  }
+
+  is_first = @columns is none
+  @columns = cells.size
+  if is_first and is_heading(cells) { return check_heading(cells) }
+
+  round = Round.of(coin(cells[0]), coin(cells[1]), @answer(cells[2]), @answer(cells[3]))
+  trials = if cells.get(4) is some(cell) { count(cell) } else { 1 }
+  if trials > most_trials - @tally.rounds() { fail Mistake.too_many }
+  @tally.add(round, trials)
+}
+
+fn split_cells(line: Str) -> List<Text> fails Mistake {
+  plain = line.lower_ascii().replace("−", "-")
+  separator: csv.Separator = if plain.has('\t') {
+    '\t'
+  } else if plain.has(';') {
+    ';'
+  } else if plain.has(',') {
+    ','
+  } else {
+    return plain.words().list().map(word => "{word}")
+  }
+
+  rows = csv.rows(plain, separator) catch _ { fail Mistake.bad_quotes }
+  rows.flat_map(row => row.map(cell => "{cell.trim()}"))
+}
+
+fn is_heading(cells: [Text]) -> Bool {
+  as_coin(cells[0]) is none and as_coin(cells[1]) is none and as_answer(cells[2]) is none
+}
+
+// Columns are read by position, so a heading that shows another layout is refused.
+fn check_heading(names: [Text]) fails Mistake {
+  second = names[1]
+  is_first_players = second is "a" | "x" or second.contains("alice")
+  if is_first_players or ["answer", "outcome", "result"].any(word => second.contains(word)) {
+    fail Mistake.heading_order
+  }
+
+  last = names.get(4) else return
+  is_count = last is "n" | "trials" or last.contains("count") or last.contains("coincidence")
+  if not is_count { fail Mistake.heading_count(last) }
+}
+
+table as_coin(cell: Str) -> Coin? {
+  "h" or "heads" or "1" => :heads
+  "t" or "tails" or "0" => :tails
+  else                  => none
+}
+
+table as_answer(cell: Str) -> Answer? {
+  "r" or "red" or "+" or "+1" or "1"  => :red
+  "b" or "blue" or "-" or "-1" or "0" => :blue
+  "" or "?" or "none" or "missing"    => :missing
+  else                                => none
+}
+
+fn coin(cell: Str) -> Coin fails Mistake { as_coin(cell) else fail Mistake.coin(cell) }
+
+fn Reader.answer(edit self, cell: Str) -> Answer fails Mistake {
+  if cell == "0" { @has_zero = true }
+  if cell is "-" | "-1" { @has_minus = true }
+
+  // Beside +1 and -1, a zero usually means that no photon was seen, and so can't be taken as blue.
+  if @has_zero and @has_minus { fail Mistake.zero_and_minus }
+  as_answer(cell) else fail Mistake.answer(cell)
+}
+
+fn count(cell: Str) -> Size fails Mistake {
+  Size.of(cell.to_int() else fail Mistake.count(cell)) else fail Mistake.count(cell)
+}
+
+pub const example = """
+  # Made-up numbers, like those from a good student experiment.
+  coin A, coin B, answer A, answer B, count
+  T, T, red,  red,  1041
+  T, T, red,  blue, 203
+  T, T, blue, red,  214
+  T, T, blue, blue, 1052
+  T, H, red,  red,  1029
+  T, H, red,  blue, 219
+  T, H, blue, red,  208
+  T, H, blue, blue, 1031
+  H, T, red,  red,  1047
+  H, T, red,  blue, 211
+  H, T, blue, red,  199
+  H, T, blue, blue, 1038
+  H, H, red,  red,  216
+  H, H, red,  blue, 1035
+  H, H, blue, red,  1033
+  H, H, blue, blue, 224
+  """
+
+// The example is recognized by its counts, so that it's never passed off as a measurement.
+pub fn is_example(tally: Tally) -> Bool {
+  tally == (read(example) catch _ { return false })
+}

@@ -1,0 +1,64 @@
+import ./chance { Share }
+
+const four_pairs = "T T r r\nT H r r\nH T r r\nH H r b\n"
+
+test "the example" {
+  tally = read(example)
+  expect tally.share_won() == Share { hits: 8306, tries: 10_000 }
+  expect tally.share_won_on(:heads, :heads) == Share { hits: 2068, tries: 2508 }
+  expect is_example(tally) and not is_example(read(four_pairs))
+}
+
+test "the ways that labs and spreadsheets write the same trials" {
+  written = each(
+    "\u{feff}x,y,a,b\r\n0,0,1,1\r\n0,1,1,1\r\n1,0,1,1\r\n1,1,1,0\r\n",
+    "0\t0\t+1\t+1\n0\t1\t+1\t+1\n\n# A note\n1\t0\t+1\t+1\n1\t1\t+1\t−1",
+    "\"Tails\";\"Tails\";Red;Red\nT;H;+;+\nH; T ;+;+\nH;H;+;-",
+  )
+  expect read(written) == read(four_pairs)
+}
+
+test "a trial with no detection counts, as a loss" {
+  expect read("{four_pairs}T T ? ?\nH\tH\tr\t\nT,T,,").share_won() == Share { hits: 4, tries: 7 }
+}
+
+test "a line that can't be read is named, and never skipped" {
+  expect read("{four_pairs}T T r") fails Problem.on_line(5, :columns(3))
+  expect read("{four_pairs}T T r r 9") fails Problem.on_line(5, :uneven(5, 4))
+  expect read("{four_pairs}x y a b") fails Problem.on_line(5, :coin("x"))
+  expect read("22.5 45 + +\n{four_pairs}") fails Problem.on_line(1, :coin("22.5"))
+  expect read("\nT T r green") fails Problem.on_line(2, :answer("green"))
+  expect read("T T r r -3") fails Problem.on_line(1, :count("-3"))
+  expect read("T T r r 2.5") fails Problem.on_line(1, :count("2.5"))
+  expect read("T,T,r,\"r") fails Problem.on_line(1, :bad_quotes)
+}
+
+test "a paste that would be misread is refused" {
+  expect read("0 0 1 -1\n0 1 0 1") fails Problem.on_line(2, :zero_and_minus)
+  expect read("x,a,y,b\n0,0,1,1") fails Problem.on_line(1, :heading_order)
+  expect read("x,y,a,b,time\n0,0,1,1,1500") fails Problem.on_line(1, :heading_count("time"))
+  expect read("T T r r\nT H r r\nH T r r") fails Problem.no_such_pair(:heads, :heads)
+  expect read("# Nothing yet") fails Problem.no_trials
+}
+
+test "a billion trials are read, and no more" {
+  billion = four_pairs.replace("\n", " 250000000\n")
+  expect read(billion).rounds() == most_trials
+  expect read("{billion}T T r r 1") fails Problem.on_line(5, :too_many)
+}
+
+test "every pasted trial is counted once" (rows: List<(Coin, Coin, Answer, Answer, u16)>) {
+  var text = four_pairs.replace("\n", " 1\n"), wins = 4, trials = 4
+  for (x, y, a, b, times) in rows {
+    text.add("{x.name},{y.name},{a.name},{b.name},{times}\n")
+    trials += times
+    is_answered = a != :missing and b != :missing
+    if is_answered and (if x == :heads and y == :heads { a != b } else { a == b }) { wins += times }
+  }
+
+  expect read(text).share_won() == Share { hits: wins, tries: trials }
+}
+
+test "no text makes it panic" (text: Text) {
+  _ = read(text) catch _ { return }
+}
