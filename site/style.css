@@ -20,7 +20,7 @@ html, body { background: light-dark(#f3f4fa, #0a0b14); }
 h1, h2, h3, p, ul, dl, figure { margin: 0; }
 
 .page { max-width: 74rem; margin-inline: auto; padding: 0 clamp(0.6rem, 2.5vw, 1.5rem) 3rem; }
-main { display: grid; grid-template-columns: minmax(0, 1fr); gap: 1.25rem; }
+.screen { padding: 0; display: grid; grid-template-columns: minmax(0, 1fr); gap: 1.25rem; }
 
 .masthead {
   display: flex;

@@ -1,29 +1,50 @@
 import widgets/dialog
+import widgets/tabs
 import widgets/toasts
 import ./desk
+import ./nav { Screen }
+import ./views/laboratory { Laboratory }
 import ./views/report { Report }
 import ./views/setup { Setup }
 import ./views/stage { LiveStage }
 
 view Page() {
   <div class="page">
-    <header class="masthead">
+    <header class="masthead" id="masthead">
       <h1><span class="logo" aria-hidden="true"></span>"Bell Game Scoreboard"</h1>
+      <tabs.Tabs
+        id="screens"
+        aria-label="Screens"
+        items={Screen.all}
+        selected={nav.screen}
+        on.select={nav.show(value)}
+      >
+        view label(screen) { {screen.label} }
+      </tabs.Tabs>
     </header>
     <main>
-      if desk.is_unreadable {
-        <p class="alert warning" role="alert">
-          "The saved games couldn't be read, so the day starts afresh."
-        </p>
-      }
-      if desk.current is some(game) {
-        <LiveStage game={game}/>
-        <Report game={game}/>
-      } else {
-        <Setup/>
-      }
+      <tabs.Panel id="screens" class="screen">
+        match nav.screen {
+          :game => <GameScreen/>
+          :lab => <Laboratory/>
+        }
+      </tabs.Panel>
     </main>
     <dialog.ConfirmDialog/>
     <toasts.ToastList/>
   </div>
+}
+
+view GameScreen() {
+  if desk.is_unreadable {
+    <p class="alert warning" role="alert">
+      "The saved games couldn't be read, so the day starts afresh."
+    </p>
+  }
+  if desk.current is some(game) {
+    <LiveStage game={game}/>
+    <Report game={game}/>
+  } else {
+    <Setup/>
+  }
 }

@@ -66,7 +66,7 @@ test "the host can go back to setup until the first tap" {
   tab.click("Fix the rounds and start")
   expect tab.is_visible("Mo") and tab.is_visible("Round 1 of 4")
   tab.click("Back to setup")
-  expect tab.is_visible("Who's playing?")
+  expect tab.is_visible("Who's playing?") and tab.value("First player") == "Mo"
 }
 
 test "two tabs share one game, and a stale question doesn't stop it" {

@@ -16,7 +16,7 @@ pub live is_unreadable = @saved.is_unreadable
 // The game on the scoreboard. A finished one stays up until the host calls the next pair.
 pub live current: Game? = if @is_setting_up and not @is_playing { none } else { @games.last() }
 
-pub fn call_next_pair() { @is_setting_up = true }
+pub fn leave_game() { @is_setting_up = true }
 
 pub fn begin(names: Names, planned: Planned) { _ = @saved.change(day => day.begin(names, planned)) }
 

@@ -34,6 +34,7 @@ pub view LadderCard(rungs: List<Rung>, children: view()) {
       }
     </ul>
     <small class="limit" aria-hidden="true">"three in four"</small>
-    children()
+    <p class="note">"The limit is on the average. Any one game can land above it by luck."</p>
+    <div>children()</div>
   </section>
 }

@@ -17,10 +17,10 @@ pub view RaceCard(game: Game, light: Light) {
   live leads = List.filled_by(@running.size, played => lead(F64(@running[played]), played))
   live across = Axis { low: 0.0, high: @planned, start: left, end: right }
 
-  // There's room from pure guessing to a perfect game, and more if the players fall below that.
+  // There's room from pure guessing to a perfect game, and more if a line falls below that.
   live up = Axis {
-    low: min(-@planned / 4.0, @leads.min() else 0.0),
-    high: max(@planned / 4.0, 1.0),
+    low: min(lead(min(guessing_rate, light.rate) * @planned, game.planned), @leads.min() else 0.0),
+    high: lead(@planned, game.planned),
     start: bottom,
     end: top,
   }
@@ -41,7 +41,7 @@ pub view RaceCard(game: Game, light: Light) {
       <text x={(left + right) / 2.0} y="281" text-anchor="middle">"rounds played"</text>
       <Pace kind={:guessing} rate={guessing_rate} rounds={game.planned} up={@up}/>
       <Pace kind={:ordinary} rate={ordinary_rate} rounds={game.planned} up={@up}/>
-      <Pace kind={:entangled} rate={max(light.rate, guessing_rate)} rounds={game.planned} up={@up}/>
+      <Pace kind={:entangled} rate={light.rate} rounds={game.planned} up={@up}/>
       <FinishLine rounds={game.planned} up={@up}/>
       <polyline class="players" points={chart.points(@path)}/>
       if @path.last() is some((x, y)) { <circle class="players" cx={x} cy={y} r="5"/> }

@@ -1,25 +1,40 @@
 // Everything that the page works out about one game.
+import ../bench
+import ../nav
 import ../rules/chance { quantum_rate }
 import ../rules/game { Game }
 import ../rules/tally { Tally }
 import ./chart { Light }
-import ./ladder { LadderCard }
+import ./ladder { LadderCard, Rung }
 import ./luck { LuckCard }
 import ./race { RaceCard }
 import ./signals { SignalsCard }
 import ./strategy { StrategyCard }
 
+// Until the lab's results are pasted, the charts show what theory allows.
+live light = match bench.results?.share_won().rate() {
+  some(rate) => Light { label: bench.label, rate }
+  none => Light { label: "Perfect entangled light", rate: quantum_rate }
+}
+
 pub view Report(game: Game) {
   live tally = Tally.of(game)
-  live light = Light { label: "Perfect entangled light", rate: quantum_rate }
 
   <div class="panels">
     <RaceCard game={game} light={@light}/>
     <LuckCard game={game} light={@light}/>
-    <LadderCard rungs={[ladder.measured(game.names.both(), @tally.share_won(), :players)]}>
-      <p class="note">"The limit is on the average. Any one game can land above it by luck."</p>
-    </LadderCard>
+    <LadderWithLab players={ladder.measured(game.names.both(), @tally.share_won(), :players)}/>
     <StrategyCard tally={@tally} names={game.names}/>
     <SignalsCard tally={@tally} names={game.names}/>
   </div>
+}
+
+pub view LadderWithLab(players: Rung) {
+  if bench.results is some(lab) {
+    <LadderCard rungs={[players, ladder.measured(bench.label, lab.share_won(), :light)]}/>
+  } else {
+    <LadderCard rungs={[players]}>
+      <button on.click={nav.show(:lab)}>"Add the lab's results"</button>
+    </LadderCard>
+  }
 }

@@ -9,6 +9,16 @@ import ./tokens { CoinPair, Lamp }
 
 const usual_lengths: List<Planned> = [20, 40, 60, 100]
 
+// These are outside the form, so that they outlast a look at another screen or a false start.
+var left_name = ""
+var right_name = ""
+var planned: Planned? = 40
+
+pub fn call_next_pair() {
+  (@left_name, @right_name) = ("", "")
+  desk.leave_game()
+}
+
 pub view Setup() {
   <section class="stage dark welcome">
     <div class="pitch">
@@ -42,20 +52,16 @@ view RuleCards() {
 }
 
 view NewGameForm() {
-  var left = ""
-  var right = ""
-  var planned: Planned? = desk.games.last()?.planned else 40
-
-  <form on.submit={desk.begin(Names.from_typed(@left, @right), @planned else return)}>
+  <form on.submit={desk.begin(Names.from_typed(@left_name, @right_name), @planned else return)}>
     <h3>"Who's playing?"</h3>
     <div class="names">
       <label>
         "First player"
-        <input placeholder="Alice" maxlength="20" autocomplete="off" value={edit @left}/>
+        <input placeholder="Alice" maxlength="20" autocomplete="off" value={edit @left_name}/>
       </label>
       <label>
         "Second player"
-        <input placeholder="Bob" maxlength="20" autocomplete="off" value={edit @right}/>
+        <input placeholder="Bob" maxlength="20" autocomplete="off" value={edit @right_name}/>
       </label>
     </div>
     <div class="length">
@@ -77,8 +83,8 @@ view NewGameForm() {
   </form>
 }
 
-fn outlook(planned: Planned?) -> Text {
-  rounds = planned else return "Choose from 4 to 500 rounds."
+fn outlook(chosen: Planned?) -> Text {
+  rounds = chosen else return "Choose from 4 to 500 rounds."
   wins = verdict.wins_to_surprise(rounds)
     else return "In {rounds} rounds, even a perfect score could easily be luck."
   by_light = words.odds(chance.at_least(wins, rounds, quantum_rate))

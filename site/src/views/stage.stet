@@ -7,6 +7,7 @@ import ./correction { CorrectButton }
 import ./outcome { Outcome }
 import ./pad { Pad }
 import ./score { Strip, Totals }
+import ./setup
 
 pub view LiveStage(game: Game) {
   live round = game.open else Round {}
@@ -45,7 +46,7 @@ pub view LiveStage(game: Game) {
       }
       <CorrectButton game={game}/>
       if game.is_over() {
-        <button class="primary" on.click={desk.call_next_pair()}>"Next pair"</button>
+        <button class="primary" on.click={setup.call_next_pair()}>"Next pair"</button>
       } else {
         <button class="ghost" on.click={await stop(game)}>
           if game.started() == 0 { "Back to setup" } else { "Stop early" }

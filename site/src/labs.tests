@@ -1,0 +1,68 @@
+// Pasting the lab's results.
+import test_tabs { BrowserTab, css, open_tab, role }
+import ./app
+import ./host { play, start_game }
+
+with test_tabs
+
+// This wins 160 of 200, with 10 of the losses for want of a click.
+const run = "T T r r 40\nT H b b 40\nH T r r 40\nH H r b 40\nH H r r 30\nT T ? r 10"
+
+fn paste(tab: BrowserTab, text: Str) {
+  tab.click("Lab results")
+  tab.type("Lab results to read", text)
+  tab.click("Use these results")
+}
+
+test "pasted results are scored, saved and set beside the players" {
+  tab = start_game(12)
+  play(tab, "TTrr HHrr")
+  paste(tab, run)
+  expect tab.texts(css(".summary h2")) == ["The lab's light: 80%"]
+  expect tab.has_text(css(".summary"), "It won 160 of 200 trials.")
+  expect tab.has_text(css(".summary"), "about 1 time in 17.")
+  expect tab.has_text(css(".summary"), "S = 2.40")
+  expect tab.texts(css(".summary .flagged"))
+    == ["Trials with a missing answer are scored as losses: 10 here."]
+  tab.reload()
+  expect tab.texts(css(".ladder strong")) == ["50%", "80%", "50%", "75%", "85.4%"]
+
+  // Over 12 rounds it gains 0.6 of a win, at 36 units each.
+  expect tab.attribute(css(".race line.entangled"), "y2") == "114.4"
+  tab.click("Lab results")
+  tab.click("Remove these results")
+  tab.click("Game")
+  expect tab.texts(css(".ladder strong")) == ["50%", "50%", "75%", "85.4%"]
+}
+
+test "a bad paste says where, and leaves the earlier results alone" {
+  tab = open_tab("/")
+  paste(tab, "")
+  expect tab.texts(role(:alert)) == ["There are no trials here yet."]
+  paste(tab, run)
+  expect tab.count(role(:alert)) == 0
+  paste(tab, "T T r r\nT H r pink")
+  expect tab.has_text(role(:alert), "Line 2: “pink” isn't an answer.")
+  expect tab.texts(css(".summary h2")) == ["The lab's light: 80%"]
+}
+
+test "the example is called made up wherever it shows" {
+  tab = start_game(4)
+  tab.click("Add the lab's results")
+  tab.click("Fill in an example")
+  tab.click("Use these results")
+  expect tab.texts(css(".summary h2")) == ["Made-up lab example: 83.1%"]
+  expect tab.has_text(css(".summary"), "less than 1 time in a billion")
+  expect tab.has_text(css(".signals .lead"), "No hint")
+  tab.click("Game")
+  expect tab.has_text(css(".ladder"), "Made-up lab example 8,306 of 10,000 won")
+  expect tab.has_text(css(".race .legend"), "Made-up lab example (83.1%)")
+}
+
+test "results that are too good or too poor are questioned" {
+  tab = open_tab("/")
+  paste(tab, "T T r r 50\nT H r r 50\nH T r r 50\nH H r b 50")
+  expect tab.has_text(css(".summary .flagged"), "more than even perfect entangled light")
+  paste(tab, "T T r b\nT H r b\nH T r b\nH H r r")
+  expect tab.has_text(css(".summary .flagged"), "This doesn't beat three in four.")
+}

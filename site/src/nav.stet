@@ -1,0 +1,13 @@
+// Which part of the page is showing.
+
+pub table Screen | label: Str {
+  game           | "Game"
+  lab            | "Lab results"
+}
+
+pub var screen = Screen.game
+
+pub fn show(next: Screen) {
+  @screen = next
+  Window.scroll_into_view("masthead")
+}
