@@ -7,6 +7,7 @@ import ./views/laboratory { Laboratory }
 import ./views/report { Report }
 import ./views/setup { Setup }
 import ./views/stage { LiveStage }
+import ./views/today { Today }
 
 view Page() {
   <div class="page">
@@ -27,6 +28,7 @@ view Page() {
         match nav.screen {
           :game => <GameScreen/>
           :lab => <Laboratory/>
+          :today => <Today/>
         }
       </tabs.Panel>
     </main>

@@ -30,3 +30,5 @@ pub fn make(move: Move) {
 pub fn correct(game: Int, index: Int, round: Round) -> Bool {
   @saved.change(day => day.correct(game, index, round))
 }
+
+pub fn clear() { _ = @saved.change(day => day.clear()) }

@@ -3,6 +3,7 @@
 pub table Screen | label: Str {
   game           | "Game"
   lab            | "Lab results"
+  today          | "Today"
 }
 
 pub var screen = Screen.game

@@ -6,6 +6,7 @@ import ../rules/game { Game }
 import ../rules/tally { Tally }
 import ./chart { Light }
 import ./ladder { LadderCard, Rung }
+import ./log { LogCard }
 import ./luck { LuckCard }
 import ./race { RaceCard }
 import ./signals { SignalsCard }
@@ -26,6 +27,7 @@ pub view Report(game: Game) {
     <LadderWithLab players={ladder.measured(game.names.both(), @tally.share_won(), :players)}/>
     <StrategyCard tally={@tally} names={game.names}/>
     <SignalsCard tally={@tally} names={game.names}/>
+    <LogCard game={game}/>
   </div>
 }
 

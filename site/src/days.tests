@@ -1,0 +1,105 @@
+// The log of rounds, and the board of the day's games.
+import test_tabs { BrowserTab, css, open_tab }
+import ./app
+import ./host { play, start_game, tap_in }
+
+with test_tabs
+
+fn next_game(tab: BrowserTab, rounds: Int) {
+  tab.click("Next pair")
+  tab.type("Rounds", "{rounds}")
+  tab.click("Fix the rounds and start")
+}
+
+test "the log lists the latest rounds first" {
+  tab = start_game(8)
+  expect tab.is_visible("No rounds have been scored yet.")
+  play(tab, "TTrr HHrr TTr- HTbr")
+  expect tab.texts(css(".log td:last-child")) == ["Loss", "Loss, incomplete", "Loss", "Win"]
+  latest = ".log tbody tr:first-child"
+  expect tab.texts(css("{latest} .coin")) == ["H", "T"]
+  expect tab.attribute(css("{latest} td:nth-child(2) .lamp"), "aria-label") == "blue"
+}
+
+test "the board counts finished, stopped and running games, and only judges the first" {
+  tab = start_game(4)
+  play(tab, "TTrr ".repeat(4))
+  next_game(tab, 5)
+  play(tab, "TTrr HHrr")
+  tap_in(tab, "H")
+  tab.click("Stop early")
+  tab.click("Stop the game")
+  next_game(tab, 6)
+  play(tab, "TTrr")
+  tab.click("Today")
+  expect tab.texts(css(".overview dd")) == ["8", "6", "2"]
+  expect tab.texts(css(".tally"))
+    == ["Of 1 finished game, 1 beat three in four, and 0 did so by enough to surprise."]
+  expect tab.texts(css(".ladder .measured strong")) == ["75%"]
+  expect tab.texts(css(".board td:not(:first-child)")) == [
+    "3",
+    "1",
+    "0",
+    "6",
+    "100%",
+    "Still playing",
+    "2",
+    "1",
+    "2",
+    "5",
+    "33.3%",
+    "Stopped early, so no verdict",
+    "1",
+    "4",
+    "0",
+    "4",
+    "100%",
+    "Above three in four, but it could be luck",
+  ]
+  expect tab.is_disabled("Clear the day")
+  tab.click(css(".board tbody tr:nth-child(2) button"))
+  expect host.totals(tab) == ["1", "2", "33.3%"]
+  tab.click("← All of today's games")
+  tab.click(css(".board tbody tr:first-child button"))
+  expect tab.is_visible("Round 2 of 6")
+}
+
+test "the download has every started round" {
+  tab = start_game(4)
+  play(tab, "HTrb HHr-")
+  tab.click("Correct round 2")
+  tab.click(css("dialog [aria-label='Bob: Blue']"))
+  tab.click("Save as a win")
+  expect tab.is_visible("Win (corrected)")
+  tap_in(tab, "T")
+  tab.click("Today")
+  tab.click("Download every round")
+  expect tab.downloads()[0].text().lines()[1..] == [
+    "1,Alice,Bob,4,1,heads,tails,red,blue,loss,",
+    "1,Alice,Bob,4,2,heads,heads,red,blue,win,heads heads red missing",
+    "1,Alice,Bob,4,3,tails,missing,missing,missing,in progress,",
+  ]
+}
+
+test "clearing the day asks first" {
+  tab = start_game(4)
+  play(tab, "TTrr ".repeat(4))
+  tab.click("Today")
+  tab.click("Clear the day")
+  tab.click("Cancel")
+  expect tab.is_visible("Today's games")
+  tab.click("Clear the day")
+  tab.click("Clear them")
+  expect tab.is_visible("Nobody has played yet")
+  tab.click("Set up a game")
+  expect tab.is_visible("Who's playing?")
+}
+
+test "a damaged save is reported, and the page still works" {
+  tab = open_tab("/")
+  tab.store(:unsent, "day", `{"games":7}`)
+  tab.reload()
+  expect tab.is_visible("The saved games couldn't be read, so the day starts afresh.")
+  tab.click("Fix the rounds and start")
+  expect tab.is_visible("Round 1 of 40")
+}

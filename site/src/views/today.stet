@@ -1,0 +1,143 @@
+// The board of all the day's games. None can be taken off it alone, since keeping only the good
+// games would make luck look like skill.
+import browser
+import fields
+import extra/data_table
+import widgets/dialog
+import ../desk
+import ../nav
+import ../rules/chance { Share }
+import ../rules/export
+import ../rules/game { Game }
+import ../rules/verdict { verdict }
+import ../words
+import ./ladder
+import ./outcome { Outcome }
+import ./report { LadderWithLab, Report }
+import ./score { Strip }
+
+data Line {
+  number: Int,
+  pair: Text,
+  wins: Int,
+  losses: Int,
+  planned: Int,
+  rate: F64,
+  verdict: Text,
+}
+
+Line is fields.Fields
+
+live everyone = Share {
+  hits: desk.games.sum(game => game.score().wins),
+  tries: desk.games.sum(game => game.score().played()),
+}
+
+pub view Today() {
+  var opened: Int? = none
+
+  if @opened is some(index) and desk.games.get(index) is some(game) {
+    <div><button autofocus on.click={@opened = none}>"← All of today's games"</button></div>
+    <section class="stage dark past"><Outcome game={game}/><Strip game={game}/></section>
+    <Report game={game}/>
+  } else if desk.games.is_empty() {
+    <section class="panel empty">
+      <h2>"Nobody has played yet"</h2>
+      <p>"Every game will be listed here, however it goes."</p>
+      <button class="primary" on.click={nav.show(:game)}>"Set up a game"</button>
+    </section>
+  } else {
+    <div class="panels">
+      <Overview/>
+      <LadderWithLab players={ladder.measured("Everyone today", @everyone, :players)}/>
+    </div>
+    <Board on.open={if desk.games[value].is_over() { @opened = value } else { nav.show(:game) }}/>
+  }
+}
+
+view Overview() {
+  live findings = desk.games.filter_map(game => verdict(game))
+
+  <section class="panel overview">
+    <h2>"The day so far"</h2>
+    <dl class="stats">
+      <div><dt>"Rounds"</dt><dd>{@everyone.tries.with_commas()}</dd></div>
+      <div><dt>"Wins"</dt><dd>{@everyone.hits.with_commas()}</dd></div>
+      <div>
+        <dt>"Losses"</dt><dd>{desk.games.sum(game => game.score().losses).with_commas()}</dd>
+      </div>
+    </dl>
+    <p class="tally">
+      "Of {@findings.size.with_noun("finished game", "finished games")}, "
+      "{@findings.count(found => found != :within_limit)} beat three in four, and "
+      "{@findings.count(found => found.is_surprise())} did so by enough to surprise."
+    </p>
+    <p class="note">
+      "Luck alone can surprise in up to one game in twenty, so a busy day should have a few. "
+      "The day's total gets no verdict, since nobody fixed its length beforehand."
+    </p>
+    <div class="row">
+      <button on.click={Files.download(File([export.as_csv(desk.games)], "bell-game.csv"))}>
+        "Download every round"
+      </button>
+      <button disabled={desk.is_playing} on.click={await clear_day()}>"Clear the day"</button>
+    </div>
+    if desk.is_playing {
+      <p class="note">"The day can be cleared once the current game is over."</p>
+    }
+  </section>
+}
+
+fn clear_day() {
+  is_sure = await dialog.confirm(
+    "Clear all of today's games?",
+    detail: "This can't be undone, so download them first if you want them. The lab's results stay.",
+    accept: "Clear them",
+    is_destructive: true,
+  )
+  if is_sure { desk.clear() }
+}
+
+view Board(on.open: Int) {
+  live lines = List.filled_by(desk.games.size, index => line_for(index + 1, desk.games[index]))
+  live columns = [
+    data_table.column("pair", "Pair"),
+    data_table.column("number", "Game", numeric: true),
+    data_table.column("wins", "Wins", numeric: true),
+    data_table.column("losses", "Losses", numeric: true),
+    data_table.column("planned", "Planned", numeric: true),
+    data_table.column("rate", "Win rate", numeric: true),
+    data_table.column("verdict", "Verdict"),
+  ]
+  live table = data_table.table(@lines.reversed(), line => "{line.number}", @columns)
+
+  <section class="panel board">
+    <h2>"Today's games"</h2>
+    <data_table.Table table={@table} label="Today's games">
+      view cell(line, field) {
+        match field {
+          "pair" => <button class="link" on.click={on.open(line.number - 1)}>{line.pair}</button>
+          "rate" => "{words.percent_of(Share { hits: line.wins, tries: line.wins + line.losses })}"
+          else => "{@table.cell_text(line, field)}"
+        }
+      }
+    </data_table.Table>
+    <data_table.Footer table={@table}/>
+  </section>
+}
+
+fn line_for(number: Int, game: Game) -> Line {
+  score = game.score()
+  Line {
+    number,
+    pair: game.names.both(),
+    wins: score.wins,
+    losses: score.losses,
+    planned: game.planned,
+    rate: Share { hits: score.wins, tries: score.played() }.rate() else 0.0,
+    verdict: match verdict(game) {
+      some(found) => outcome.headline(found)
+      none => if game.is_stopped { "Stopped early, so no verdict" } else { "Still playing" }
+    },
+  }
+}
