@@ -43,6 +43,9 @@ h1, h2, h3, p, ul, dl, figure { margin: 0; }
 .stage {
   --border: #ffffff24;
   --muted-foreground: #aab0cc;
+  display: grid;
+  gap: 1.25rem;
+  padding: clamp(0.85rem, 2.5vw, 1.75rem);
   border: 1px solid #ffffff14;
   border-radius: 1.25rem;
   background:
@@ -51,6 +54,8 @@ h1, h2, h3, p, ul, dl, figure { margin: 0; }
     #11142b;
   color: var(--foreground);
 }
+.stage > footer { display: flex; flex-wrap: wrap; gap: 0.5rem; align-items: center; justify-content: end; }
+.stage > footer p { margin-inline-end: auto; color: var(--muted-foreground); }
 
 .panels { display: grid; grid-template-columns: repeat(auto-fit, minmax(min(100%, 27rem), 1fr)); gap: 1.25rem; }
 .panel {

@@ -1,11 +1,13 @@
 import widgets/dialog
 import widgets/tabs
 import widgets/toasts
+import ./demo
 import ./desk
 import ./nav { Screen }
 import ./views/laboratory { Laboratory }
 import ./views/report { Report }
 import ./views/setup { Setup }
+import ./views/simulation { DemoChoices, DemoStage }
 import ./views/stage { LiveStage }
 import ./views/today { Today }
 
@@ -46,7 +48,11 @@ view GameScreen() {
   if desk.current is some(game) {
     <LiveStage game={game}/>
     <Report game={game}/>
+  } else if demo.current is some(shown) {
+    <DemoStage shown={shown}/>
+    <Report game={shown.game}/>
   } else {
     <Setup/>
+    <DemoChoices/>
   }
 }

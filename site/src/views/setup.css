@@ -1,5 +1,4 @@
-.welcome {
-  display: grid;
+.stage.welcome {
   grid-template-columns: minmax(0, 1.45fr) minmax(0, 1fr);
   gap: 3rem;
   align-items: center;
@@ -41,5 +40,5 @@ input { width: 100%; min-width: 0; }
 form > button { width: 100%; min-height: 3rem; font-size: 1.05rem; }
 
 @media (max-width: 56rem) {
-  .welcome { grid-template-columns: minmax(0, 1fr); gap: 1.5rem; }
+  .stage.welcome { grid-template-columns: minmax(0, 1fr); gap: 1.5rem; }
 }

@@ -1,4 +1,3 @@
-.stage { display: grid; gap: 1.25rem; padding: clamp(0.85rem, 2.5vw, 1.75rem); }
 .court {
   display: grid;
   grid-template-columns: minmax(0, 1fr) minmax(19rem, 1.2fr) minmax(0, 1fr);
@@ -16,9 +15,6 @@
 .middle h2 { color: var(--muted-foreground); font-size: 1.15rem; }
 .middle button { min-height: 3rem; font-size: 1.05rem; }
 .prompt { font-size: 1.05rem; }
-
-footer { display: flex; flex-wrap: wrap; gap: 0.5rem; align-items: center; justify-content: end; }
-footer p { margin-inline-end: auto; color: var(--muted-foreground); }
 
 @media (max-width: 48rem) {
   .court { grid-template-columns: minmax(0, 1fr) minmax(0, 1fr); gap: 1rem; }

@@ -38,7 +38,7 @@ pub view Today() {
 
   if @opened is some(index) and desk.games.get(index) is some(game) {
     <div><button autofocus on.click={@opened = none}>"← All of today's games"</button></div>
-    <section class="stage dark past"><Outcome game={game}/><Strip game={game}/></section>
+    <section class="stage dark"><Outcome game={game}/><Strip game={game}/></section>
     <Report game={game}/>
   } else if desk.games.is_empty() {
     <section class="panel empty">
