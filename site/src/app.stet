@@ -4,6 +4,7 @@ import widgets/toasts
 import ./demo
 import ./desk
 import ./nav { Screen }
+import ./views/explainer { Explainer }
 import ./views/laboratory { Laboratory }
 import ./views/report { Report }
 import ./views/setup { Setup }
@@ -31,6 +32,7 @@ view Page() {
           :game => <GameScreen/>
           :lab => <Laboratory/>
           :today => <Today/>
+          :why => <Explainer/>
         }
       </tabs.Panel>
     </main>

@@ -82,3 +82,14 @@ test "two tabs share one game, and a stale question doesn't stop it" {
   expect totals(tab) == ["1", "0", "100%"] and totals(other) == totals(tab)
   expect other.is_visible("Round 2 of 8")
 }
+
+test "changing a plan moves its loss, and never removes it" {
+  tab = open_tab("/")
+  tab.click("Why 3 in 4?")
+  expect tab.texts(css(".cases strong")) == ["Win", "Win", "Win", "Loss"]
+  tab.click("On heads, Bob says red")
+  expect tab.texts(css(".cases strong")) == ["Win", "Loss", "Win", "Win"]
+  expect tab.is_visible("This plan wins 3 in 4.")
+  tab.click("On tails, Bob says red")
+  expect tab.is_visible("This plan wins 1 in 4.")
+}

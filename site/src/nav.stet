@@ -4,6 +4,7 @@ pub table Screen | label: Str {
   game           | "Game"
   lab            | "Lab results"
   today          | "Today"
+  why            | "Why 3 in 4?"
 }
 
 pub var screen = Screen.game
