@@ -3,6 +3,7 @@ import widgets/tabs
 import widgets/toasts
 import ./demo
 import ./desk
+import ./keys
 import ./nav { Screen }
 import ./views/explainer { Explainer }
 import ./views/laboratory { Laboratory }
@@ -13,7 +14,7 @@ import ./views/stage { LiveStage }
 import ./views/today { Today }
 
 view Page() {
-  <div class="page">
+  <div class="page" on.keydown={keys.press(event)}>
     <header class="masthead" id="masthead">
       <h1><span class="logo" aria-hidden="true"></span>"Bell Game Scoreboard"</h1>
       <tabs.Tabs

@@ -1,4 +1,4 @@
-import test_tabs { css, open_tab }
+import test_tabs { css, open_tab, role }
 import ./host { play, start_game, tap_in, totals }
 
 with test_tabs
@@ -92,4 +92,17 @@ test "changing a plan moves its loss, and never removes it" {
   expect tab.is_visible("This plan wins 3 in 4.")
   tab.click("On tails, Bob says red")
   expect tab.is_visible("This plan wins 1 in 4.")
+}
+
+test "the keyboard plays as the buttons do, and only on the game's screen" {
+  tab = start_game(8)
+  for key in "q o a g l g g w p s l g x g w o s k g m g".words() { tab.press(key) }
+  expect totals(tab) == ["2", "3", "40%"]
+  tab.click("Today")
+  tab.press("q")
+  tab.click(role(:tab, "Game"))
+  tab.click("Correct round 5")
+  tab.press("q")
+  tab.click("Cancel")
+  expect tab.is_visible("Round 5 was a loss. Flip again!")
 }

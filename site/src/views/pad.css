@@ -35,6 +35,11 @@ h3 {
   box-shadow: 0 0 1.4rem color-mix(in srgb, var(--tint) 35%, transparent);
 }
 
+.key-hint { position: absolute; inset: 0.25rem 0.35rem auto auto; font-size: 0.8rem; opacity: 0.75; }
+
+@media (max-width: 48rem), (hover: none) and (pointer: coarse) {
+  .key-hint { display: none; }
+}
 @media (max-width: 48rem) {
   .pad { gap: 0.35rem; }
   .key { min-height: 4.25rem; font-size: 1.15rem; }

@@ -13,7 +13,7 @@
   text-align: center;
 }
 .middle h2 { color: var(--muted-foreground); font-size: 1.15rem; }
-.middle button { min-height: 3rem; font-size: 1.05rem; }
+.middle button { position: relative; min-height: 3rem; font-size: 1.05rem; }
 .prompt { font-size: 1.05rem; }
 
 @media (max-width: 48rem) {

@@ -1,11 +1,12 @@
 // The dark panel at the top of a game, where rounds are tapped in and the score is shown.
 import widgets/dialog
 import ../desk
+import ../keys
 import ../rules/game { Game }
 import ../rules/round { Round, Seat, must_differ }
 import ./correction { CorrectButton }
 import ./outcome { Outcome }
-import ./pad { Pad }
+import ./pad { KeyHint, Pad }
 import ./score { Strip, Totals }
 import ./setup
 
@@ -22,6 +23,7 @@ pub view LiveStage(game: Game) {
             name={game.names.at(seat)}
             seat={seat}
             side={@round.side(seat)}
+            shows_keys={true}
             on.tap={desk.make(:tap(value))}
           />
         }
@@ -31,10 +33,12 @@ pub view LiveStage(game: Game) {
           <p class="prompt" role="status">{prompt(game)}</p>
           <button
             class="primary"
+            aria-label="Score the round"
             disabled={not @round.is_ready()}
             on.click={desk.make(:score_round)}
           >
             "Score the round"
+            <KeyHint shortcut={keys.score_key}/>
           </button>
         </div>
       </div>
