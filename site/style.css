@@ -59,6 +59,7 @@ h1, h2, h3, p, ul, dl, figure { margin: 0; }
 
 .panels { display: grid; grid-template-columns: repeat(auto-fit, minmax(min(100%, 27rem), 1fr)); gap: 1.25rem; }
 .panel {
+  --background: var(--panel);
   display: grid;
   grid-template-columns: minmax(0, 1fr);
   gap: 0.9rem;

@@ -106,3 +106,37 @@ test "the keyboard plays as the buttons do, and only on the game's screen" {
   tab.click("Cancel")
   expect tab.is_visible("Round 5 was a loss. Flip again!")
 }
+
+test "a tab that was left at setup still shows the verdict of a game played in another" {
+  tab = start_game(4)
+  play(tab, "HHrr ".repeat(4))
+  tab.click("Next pair")
+  other = open_tab("/")
+  other.click("Next pair")
+  other.type("Rounds", "4")
+  other.click("Fix the rounds and start")
+  play(other, "TTrr ".repeat(4))
+  expect totals(tab) == ["4", "0", "100%"]
+}
+
+test "whatever is pressed, nothing panics" {
+  set_time_limit(120s)
+  tab = start_game(4)
+  play(tab, "TTrr HHrb")
+  tab.run_random_steps(200)
+}
+
+test "every screen fits a phone, even with long names" {
+  set_time_limit(120s)
+  tab = open_tab("/")
+  tab.resize(360, 740)
+  tab.type("First player", "W".repeat(20))
+  tab.type("Second player", "M".repeat(20))
+  expect not tab.overflows_horizontally(css("html"))
+  tab.click("Fix the rounds and start")
+  for key in "q o a l g".words() { tab.press(key) }
+  for screen in ["Today", "Lab results", "Why 3 in 4?", "Game"] {
+    tab.click(role(:tab, screen))
+    expect not tab.overflows_horizontally(css("html"))
+  }
+}

@@ -18,7 +18,7 @@ pub action watch(robots: Robots) {
   Window.scroll_into_view("masthead")
   for played in 0..rounds {
     // The first few rounds are slow enough to follow.
-    await sleep(Duration.from_ms(max(70, 700 - 90 * played)))
+    await sleep(Duration.from_ms(max(100, 700 - 90 * played)))
     game.play(robots.play(edit rng))
     @current = Demo { robots, game }
   }

@@ -7,23 +7,33 @@ import ./rules/round { Round }
 // This area outlasts a crash of the browser, which would otherwise lose started rounds.
 live saved = storage.slot("day", Day(), area: :unsent)
 
-var is_setting_up = false
+// The game that the host last put away to set up another.
+var put_away: Game? = none
 
 pub live games = @saved.value.games
 pub live is_playing = @saved.value.is_playing()
 pub live is_unreadable = @saved.is_unreadable
 
 // The game on the scoreboard. A finished one stays up until the host calls the next pair.
-pub live current: Game? = if @is_setting_up and not @is_playing { none } else { @games.last() }
+pub live current: Game? = if @is_playing or @games.last() != @put_away {
+  @games.last()
+} else {
+  none
+}
 
-pub fn leave_game() { @is_setting_up = true }
+pub fn leave_game() { @put_away = @games.last() }
 
-pub fn begin(names: Names, planned: Planned) { _ = @saved.change(day => day.begin(names, planned)) }
+pub fn begin(names: Names, planned: Planned) {
+  @put_away = none
+  _ = @saved.change(day => day.begin(names, planned))
+}
 
 pub fn make(move: Move) {
   count = @games.size
   @saved.change(day => day.make(move))
-  @is_setting_up = @games.size < count
+
+  // Dropping a game that never started leads back to setup, and not to the game before it.
+  if @games.size < count { leave_game() }
 }
 
 // Returns false if play has moved on from that round.

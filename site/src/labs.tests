@@ -22,8 +22,10 @@ test "pasted results are scored, saved and set beside the players" {
   expect tab.has_text(css(".summary"), "It won 160 of 200 trials.")
   expect tab.has_text(css(".summary"), "about 1 time in 17.")
   expect tab.has_text(css(".summary"), "S = 2.40")
-  expect tab.texts(css(".summary .flagged"))
-    == ["Trials with a missing answer are scored as losses: 10 here."]
+  expect tab.texts(css(".summary .flagged")) == [
+    "There's a hint of signaling: Station A's answers follow Station B's coin.",
+    "Trials with a missing answer are scored as losses: 10 here.",
+  ]
   tab.reload()
   expect tab.texts(css(".ladder strong")) == ["50%", "80%", "50%", "75%", "85.4%"]
 
@@ -33,6 +35,8 @@ test "pasted results are scored, saved and set beside the players" {
   tab.click("Remove these results")
   tab.click("Game")
   expect tab.texts(css(".ladder strong")) == ["50%", "50%", "75%", "85.4%"]
+  tab.click("Undo")
+  expect tab.texts(css(".ladder .measured strong")) == ["50%", "80%"]
 }
 
 test "a bad paste says where, and leaves the earlier results alone" {

@@ -40,7 +40,7 @@ test "the signaling card marks the answers that follow the far coin" {
 
   // There are 462 ways to pick five answers of eleven, two tails, and four comparisons.
   expect tab.texts(css(".signals .lead")) == [
-    "A hint: on heads, Alice's answers follow Bob's coin. Luck makes a gap like it about 1 time in 58, or less.",
+    "A hint: on heads, Alice's answers follow Bob's coin. Luck makes a gap like it about 1 time in 57, or less.",
   ]
 }
 

@@ -33,7 +33,7 @@ test "whisperers surprise, aren't said to prove anything, and are noticed" {
   expect headline(tab) == ["Surprising, but not proof"]
 
   // (4/3)²⁰ is 315.
-  expect tab.has_text(css(".reason"), "about 1 time in 320")
+  expect tab.has_text(css(".reason"), "about 1 time in 310")
   expect tab.texts(css(".caution"))
     == ["There's a hint of signaling: Bob's answers follow Alice's coin."]
 }

@@ -21,15 +21,17 @@ pub fn odds(chance: F64) -> Text {
   "about 1 time in {two_figures(1.0 / chance).with_commas()}"
 }
 
+// This rounds down, so that a chance just short of a threshold doesn't read as reaching it.
 fn two_figures(number: F64) -> Int {
   var unit = 1.0
   while number / unit >= 100.0 { unit *= 10.0 }
-  ((number / unit).round() * unit).to_int_clamped()
+  ((number / unit + 1e-9).floor() * unit).to_int_clamped()
 }
 
 expect [0.75, 0.8536, 1.0, 0.0].map(percent) == ["75%", "85.4%", "100%", "0%"]
 expect percent_of(Share { hits: 0, tries: 0 }) == "–"
 expect odds(0.0433) == "about 1 time in 23"
 expect odds(0.00001006) == "about 1 time in 99,000"
+expect odds(0.0508) == "about 1 time in 19"
 expect odds(0.584) == "about 58 times in 100"
 expect (odds(0.0), odds(1.0)) == ("less than 1 time in a billion", "almost every time")

@@ -125,7 +125,7 @@ fn count(cell: Str) -> Size fails Mistake {
 }
 
 pub const example = """
-  # Made-up numbers, like those from a good student experiment.
+  # Made-up numbers, like a good student experiment's.
   coin A, coin B, answer A, answer B, count
   T, T, red,  red,  1041
   T, T, red,  blue, 203

@@ -1,4 +1,5 @@
 // The screen on which the lab's results are pasted, and judged as a pair of players would be.
+import widgets/toasts
 import ../bench
 import ../rules/chance { quantum_rate }
 import ../rules/game { Names }
@@ -43,15 +44,23 @@ view Summary(tally: Tally) {
     </p>
     for caution in cautions(tally) { <p class="flagged">{caution}</p> }
     <p class="note">
-      "A physicist would quote this as S = {(8.0 * @rate - 4.0).to_fixed(2)}, where the ordinary "
-      "limit is 2. It's evidence only if no trial was left out, and the stations couldn't signal."
+      "On physicists' scale, that win rate is S = {(8.0 * @rate - 4.0).to_fixed(2)}, where the "
+      "ordinary limit is 2. It's evidence only if no trial was left out, and the stations couldn't signal."
     </p>
-    <button on.click={bench.keep(none)}>"Remove these results"</button>
+    <button on.click={remove(tally)}>"Remove these results"</button>
   </section>
 }
 
+action remove(tally: Tally) {
+  overlap if running
+
+  bench.keep(none)
+  is_undone = await toasts.show_with_button("The lab's results were removed.", "Undo")
+  if is_undone { bench.keep(tally) }
+}
+
 fn cautions(tally: Tally) -> List<Text> {
-  var found = List<Text>()
+  var found = signals.doubts(tally, stations)
   unanswered = tally.count(round => not round.is_complete())
   if unanswered > 0 {
     found.push(

@@ -1,10 +1,10 @@
 // What the page says when a game is over.
-import ../rules/checks
 import ../rules/game { Game }
 import ../rules/tally { Tally }
 import ../rules/verdict { Finding, verdict }
 import ../words
 import ./score { Totals }
+import ./signals
 
 pub view Outcome(game: Game) {
   live found = verdict(game)
@@ -50,19 +50,7 @@ fn reason(found: Finding, wins: Int, rounds: Int) -> Text {
 
 // What anyone who reads the score should know before they trust it.
 fn cautions(game: Game) -> List<Text> {
-  tally = Tally.of(game)
-  var found = List<Text>()
-  if checks.signaling(tally) is :hint(hint) {
-    found.push(
-      "There's a hint of signaling: {game.names.at(hint.seat)}'s answers follow "
-        + "{game.names.at(hint.seat.other())}'s coin."
-    )
-  }
-
-  if checks.rare_pair(tally) is some(rare) {
-    found.push("The coins look unfair: {words.coins(rare.left, rare.right)} came up too seldom.")
-  }
-
+  var found = signals.doubts(Tally.of(game), game.names)
   if game.corrections() > 0 {
     found.push(
       "The host corrected {game.corrections().with_noun("round", "rounds")}. As first entered, "

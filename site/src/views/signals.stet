@@ -14,7 +14,7 @@ pub view SignalsCard(tally: Tally, names: Names) {
     <p class="lead" class.flagged={@signaling is :hint(_)}>
       match @signaling {
         :too_few => "Too few rounds to tell. A signal would make answers follow the far coin."
-        :no_hint => "No hint: neither one's answers follow the far coin. That can't rule out a well-hidden signal."
+        :no_hint => "No hint that anyone's answers follow the far coin, though a signal can be hidden."
         :hint(hint) => "{describe(hint, names)}"
       }
     </p>
@@ -47,4 +47,19 @@ pub view SignalsCard(tally: Tally, names: Names) {
 fn describe(hint: Comparison, names: Names) -> Text {
   "A hint: on {hint.own.name}, {names.at(hint.seat)}'s answers follow "
     + "{names.at(hint.seat.other())}'s coin. Luck makes a gap like it {words.odds(hint.by_luck)}, or less."
+}
+
+// What the two checks found, in short, to go beside a headline score.
+pub fn doubts(tally: Tally, names: Names) -> List<Text> {
+  var found = List<Text>()
+  if checks.signaling(tally) is :hint(hint) {
+    (listener, sender) = (names.at(hint.seat), names.at(hint.seat.other()))
+    found.push("There's a hint of signaling: {listener}'s answers follow {sender}'s coin.")
+  }
+
+  if checks.rare_pair(tally) is some(rare) {
+    found.push("The coins look unfair: {words.coins(rare.left, rare.right)} came up too seldom.")
+  }
+
+  found
 }
