@@ -59,7 +59,6 @@ h1, h2, h3, p, ul, dl, figure { margin: 0; }
 
 .panels { display: grid; grid-template-columns: repeat(auto-fit, minmax(min(100%, 27rem), 1fr)); gap: 1.25rem; }
 .panel {
-  --background: var(--panel);
   display: grid;
   grid-template-columns: minmax(0, 1fr);
   gap: 0.9rem;
@@ -70,6 +69,7 @@ h1, h2, h3, p, ul, dl, figure { margin: 0; }
   background: var(--panel);
   overflow-wrap: anywhere;
 }
+.panel :is(table, thead, tr, th) { --row-background: var(--panel); background: var(--panel); }
 .panel > h2 { font-size: 1.15rem; }
 .panel > h3 { color: var(--muted-foreground); font-size: 0.9rem; font-weight: 400; }
 .lead { margin-top: -0.4rem; }

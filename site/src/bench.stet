@@ -12,4 +12,4 @@ pub live results: Tally? = @saved.value.results
 pub live is_example = @results is some(tally) and lab.is_example(tally)
 pub live label: Text = if @is_example { "Made-up lab example" } else { "The lab's light" }
 
-pub fn keep(results: Tally?) { @saved.set(Bench { results }) }
+pub fn keep(take results: Tally?) { @saved.set(Bench { results }) }

@@ -44,7 +44,7 @@ test "the bars are the chances of each score, and those as good as the pair's ar
   expect tab.count(css(".luck rect.as-good")) == 2
   expect number(tab, ".luck line.players", "x1") == 309.5
   expect tab.texts(css(".luck .lead")) == [
-    "The best ordinary plan gets 3 or more of 4 about 74 times in 100. That's a running figure, and only round 8 gives a verdict.",
+    "The best ordinary plan does at least this well about 74 times in 100. That's a running figure, and only round 8 gives a verdict.",
   ]
   tab.click("Stop early")
   tab.click("Stop the game")

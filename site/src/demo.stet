@@ -1,5 +1,6 @@
 // A simulated game. It's never saved, so it can't get mixed up with the visitors' games.
 import random
+import ./nav
 import ./rules/game { Game }
 import ./rules/robots { Robots }
 
@@ -15,7 +16,7 @@ pub action watch(robots: Robots) {
   var rng = random.new(Random.below(1_000_000_000))
   var game = Game(robots.names(), rounds)
   @current = Demo { robots, game }
-  Window.scroll_into_view("masthead")
+  nav.scroll_to_top()
   for played in 0..rounds {
     // The first few rounds are slow enough to follow.
     await sleep(Duration.from_ms(max(100, 700 - 90 * played)))

@@ -11,5 +11,7 @@ pub var screen = Screen.game
 
 pub fn show(next: Screen) {
   @screen = next
-  Window.scroll_into_view("masthead")
+  scroll_to_top()
 }
+
+pub fn scroll_to_top() { Window.scroll_into_view("masthead") }

@@ -17,7 +17,7 @@ pub fn as_csv(games: [Game]) -> Text {
     for index, entry in game.entries {
       original = entry.original.map(round => cells(round).join(" ")) else ""
       result = if entry.round.is_won() { "win" } else { "loss" }
-      out.write_row(about + ["{index + 1}"] + cells(entry.round) + [result, original])
+      out.write_row(copy about + ["{index + 1}"] + cells(entry.round) + [result, original])
     }
 
     if game.open is some(round) {

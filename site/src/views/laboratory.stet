@@ -1,6 +1,7 @@
 // The screen on which the lab's results are pasted, and judged as a pair of players would be.
 import widgets/toasts
 import ../bench
+import ../nav
 import ../rules/chance { quantum_rate }
 import ../rules/game { Names }
 import ../rules/lab { Mistake, Problem }
@@ -89,7 +90,7 @@ view PasteForm() {
     }
 
     bench.keep(tally)
-    Window.scroll_into_view("masthead")
+    nav.scroll_to_top()
   }
 
   <form class="panel" on.submit={use_results()}>

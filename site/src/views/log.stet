@@ -35,7 +35,7 @@ pub view LogCard(game: Game) {
         match field {
           "left" => <Played side={entry.round.left}/>
           "right" => <Played side={entry.round.right}/>
-          "result" => <span class.won={entry.round.is_won()}>{line.result}</span>
+          "result" => <span class="result" class.won={entry.round.is_won()}>{line.result}</span>
           else => "{line.number}"
         }
       }

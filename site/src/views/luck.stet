@@ -85,10 +85,10 @@ fn describe(game: Game) -> Text {
 
   by_plan = words.odds(verdict.ordinary_chance(wins, rounds))
   if not game.is_finished() {
-    return "The best ordinary plan gets {wins} or more of {rounds} {by_plan}. "
+    return "The best ordinary plan does at least this well {by_plan}. "
       + "That's a running figure, and only round {game.planned} gives a verdict."
   }
 
-  "The best ordinary plan gets {wins} or more of {rounds} {by_plan}. "
+  "The best ordinary plan does at least this well {by_plan}. "
     + "Pure guessing does so {words.odds(chance.at_least(wins, rounds, guessing_rate))}."
 }

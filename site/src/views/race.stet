@@ -74,7 +74,7 @@ view FinishLine(rounds: Int, up: Axis) {
   <text x={right + 10.0} y={@level + 10.0}>"3 in 4"</text>
   if verdict.wins_to_surprise(rounds) is some(wins) {
     gate = up.at(lead(F64(wins), rounds))
-    middle = (top + gate) / 2.0
+    middle = max(top + 10.0, (top + gate) / 2.0)
     <line class="gate" x1={right} x2={right} y1={top} y2={gate}/>
     <text class="gate" x={right + 10.0} y={middle}>"surprise"</text>
     <text class="gate" x={right + 10.0} y={middle + 16.0}>

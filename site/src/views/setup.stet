@@ -1,5 +1,6 @@
 // The first screen, which explains the game and fixes its length before anyone plays.
 import ../desk
+import ../nav
 import ../rules/chance { quantum_rate }
 import ../rules/game { Names, Planned }
 import ../rules/round { coin_pairs, must_differ }
@@ -52,7 +53,12 @@ view RuleCards() {
 }
 
 view NewGameForm() {
-  <form on.submit={desk.begin(Names.from_typed(@left_name, @right_name), @planned else return)}>
+  fn begin() {
+    desk.begin(Names.from_typed(@left_name, @right_name), @planned else return)
+    nav.scroll_to_top()
+  }
+
+  <form on.submit={begin()}>
     <h3>"Who's playing?"</h3>
     <div class="names">
       <label>

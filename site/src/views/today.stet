@@ -67,13 +67,15 @@ view Overview() {
         <dt>"Losses"</dt><dd>{desk.games.sum(game => game.score().losses).with_commas()}</dd>
       </div>
     </dl>
-    <p class="tally">
-      "Of {@findings.size.with_noun("finished game", "finished games")}, "
-      "{@findings.count(found => found != :within_limit)} beat three in four, and "
-      "{@findings.count(found => found.is_surprise())} did so by enough to surprise."
-    </p>
+    if not @findings.is_empty() {
+      <p class="tally">
+        "Of {@findings.size.with_noun("finished game", "finished games")}, "
+        "{@findings.count(found => found != :within_limit)} beat three in four, and "
+        "{@findings.count(found => found.is_surprise())} did so by enough to surprise."
+      </p>
+    }
     <p class="note">
-      "Luck alone can surprise in up to one game in twenty, so a busy day should have a few. "
+      "Luck alone can surprise in up to one game in twenty, so a busy day may well have a few. "
       "The day's total gets no verdict, since nobody fixed its length beforehand."
     </p>
     <div class="row">
