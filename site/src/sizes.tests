@@ -1,0 +1,52 @@
+// The page at the largest sizes that an open day could bring.
+import json
+import test_tabs { css, open_tab }
+import ./app
+import ./host { play, totals }
+import ./rules/day { Day }
+import ./rules/game { Names, Planned }
+import ./rules/round { Seat }
+
+with test_tabs
+
+// Both players always say red, and every fourth round has two heads.
+fn add_game(edit day: Day, planned: Planned, played: Int) {
+  _ = day.begin(Names.from_typed("", ""), planned)
+  for round in 1..=played {
+    for seat in Seat.all {
+      day.make(:tap(:coin(seat, if round % 4 == 0 { :heads } else { :tails })))
+      day.make(:tap(:answer(seat, :red)))
+    }
+
+    day.make(:score_round)
+  }
+}
+
+test "the longest game, at the end of a busy day" {
+  set_time_limit(120s)
+  var day = Day()
+  for _ in 0..60 { add_game(edit day, 40, 40) }
+  add_game(edit day, 500, 496)
+  tab = open_tab("/")
+  tab.store(:unsent, "day", json.encode(day))
+  tab.reload()
+  play(tab, "TTrr ".repeat(4))
+  expect totals(tab) == ["376", "124", "75.2%"]
+  expect tab.texts(css(".outcome h2")) == ["Above three in four, but it could be luck"]
+  tab.click("Today")
+  expect tab.texts(css(".overview dd")) == ["2,900", "2,176", "724"]
+}
+
+test "a paste of twenty thousand lines, and one of a billion trials" {
+  set_time_limit(120s)
+  tab = open_tab("/")
+  tab.click("Lab results")
+  tab.paste("Lab results to read", "0,0,1,1\n0,1,0,0\n1,0,1,1\n1,1,0,0\n".repeat(5000))
+  tab.click("Use these results")
+  expect tab.has_text(css(".summary"), "It won 15,000 of 20,000 trials.")
+  even = ["T T", "T H", "H T", "H H"].map(coins => "{coins} r r 125000000\n{coins} b b 125000000\n")
+  tab.type("Lab results to read", even.join(""))
+  tab.click("Use these results")
+  expect tab.has_text(css(".summary"), "It won 750,000,000 of 1,000,000,000 trials.")
+  expect tab.has_text(css(".summary"), "about 50 times in 100")
+}
