@@ -31,6 +31,11 @@ pub fn Day.begin(edit self, names: Names, planned: Planned) -> Bool {
 }
 
 pub fn Day.make(edit self, move: Move) {
+  // A tap is never ignored while a game is on.
+  claim if old @is_playing() and move is :tap(_) {
+    @games.last() is some(game) and game.open is not none
+  }
+
   if not @is_playing() { return }
   latest = @games.size - 1
   match move {

@@ -58,9 +58,15 @@ pub spec fn carries_on(was: Game, now: Game) -> Bool {
     }
 }
 
-pub fn Game.new(names: Names, planned: Planned) -> Game { Game { names, planned } }
+pub fn Game.new(names: Names, planned: Planned) -> Game {
+  claim result.planned == planned and result.started() == 0 and not result.is_over()
+
+  Game { names, planned }
+}
 
 pub fn Game.started(self) -> Int {
+  claim if @open is not none { result == @entries.size + 1 } else { result == @entries.size }
+
   @entries.size + (if @open is none { 0 } else { 1 })
 }
 
