@@ -140,3 +140,20 @@ test "every screen fits a phone, even with long names" {
     expect not tab.overflows_horizontally(css("html"))
   }
 }
+
+test "the first screen gives the rule" {
+  tab = open_tab("/")
+  expect tab.texts(css(".rules .coin")).join("") == "TTTHHTHH"
+  expect tab.texts(css(".rules strong")) == ["Match", "Match", "Match", "Differ"]
+}
+
+test "stopping with a round tapped in scores it as the question said it would" {
+  (round, outcome, wins) = each(("HHrr", "loss", "0"), ("HHrb", "win", "1"))
+  tab = start_game(4)
+  tap_in(tab, round)
+  expect tab.attribute(css(".strip span:first-child"), "data-state") == "open"
+  tab.click("Stop early")
+  expect tab.has_text(css("dialog"), "will count as a {outcome}.")
+  tab.click("Stop the game")
+  expect totals(tab)[0] == wins
+}

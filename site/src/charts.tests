@@ -57,3 +57,18 @@ test "a finished game is set against guessing too" {
   play(tab, "TTrr ".repeat(4))
   expect tab.has_text(css(".luck .lead"), "Pure guessing does so about 1 time in 16.")
 }
+
+fn curve_heights(tab: BrowserTab, name: Str) -> List<F64> {
+  points = tab.attribute(css(".luck polyline.{name}"), "points") else ""
+  points.words().list().filter_map(point => 244.0 - (try (try point.cut(',').1).to_float()))
+}
+
+test "the curves are guessing and light, on the same scale as the bars" {
+  tab = start_game(8)
+  play(tab, "TTrr HHrr")
+
+  // Light wins both rounds 72.9% of the time, which is the chart's full height of 210.
+  expect curve_heights(tab, "entangled").map(height => height.round()) == [6.0, 72.0, 210.0]
+  expect curve_heights(tab, "guessing").map(height => height.round()) == [72.0, 144.0, 72.0]
+  expect number(tab, ".luck rect:nth-of-type(3)", "height").round() == 162.0
+}

@@ -103,3 +103,16 @@ test "a damaged save is reported, and the page still works" {
   tab.click("Fix the rounds and start")
   expect tab.is_visible("Round 1 of 40")
 }
+
+test "the board tells a surprise from a game that only beat three in four" {
+  tab = start_game(11)
+  play(tab, "TTrr ".repeat(11))
+  for rounds in ["TTrr TTrr TTrr TTrr", "TTrr TTrr TTrr HHrr"] {
+    next_game(tab, 4)
+    play(tab, rounds)
+  }
+
+  tab.click("Today")
+  expect tab.texts(css(".tally"))
+    == ["Of 3 finished games, 2 beat three in four, and 1 did so by enough to surprise."]
+}

@@ -50,3 +50,19 @@ test "honest play shows no hint" {
   expect tab.has_text(css(".signals .lead"), "No hint") and tab.count(css(".hint")) == 0
   expect tab.is_visible("No pair of coins has come up suspiciously seldom.")
 }
+
+test "one slip makes a habit \"mostly\", and two make it a mix" {
+  tab = start_game(20)
+  play(tab, "HHrr HHrr HHrr HHrb HHbb TTrr TTrr TTrr")
+  expect tab.texts(css(".habit")) == ["Alice mostly says red.", "Bob mixes red and blue."]
+  expect tab.has_text(css(".strategy .lead"), "One seems to have a plan")
+}
+
+test "the odds on a pair of coins that never comes up" {
+  tab = start_game(20)
+  play(tab, "TTrr THrr HTrr ".repeat(6))
+
+  // (4/3)¹⁸ is 177, and there are four pairs that could have been the rare one.
+  expect tab.has_text(css(".signals .coins"), "heads–heads came up in 0 of 18 rounds.")
+  expect tab.has_text(css(".signals .coins"), "about 1 time in 44,")
+}
