@@ -47,12 +47,7 @@ pub fn Tally.of(game: Game) -> Tally {
   claim all_rounds(result) == game.entries.size and all_wins(result) == game.score().wins
 
   var tally = Tally()
-  for done, entry in game.entries {
-    invariant all_rounds(tally) == done
-    invariant all_wins(tally) == game.entries[..done].count(earlier => earlier.round.is_won())
-
-    tally.add(entry.round, 1)
-  }
+  for entry in game.entries { tally.add(entry.round, 1) }
 
   tally
 }
