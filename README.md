@@ -41,8 +41,8 @@ since the browser can lose one of two saves that are made in the same instant.
 
 Where the brief was silent:
 
-- The host can correct the latest round until the next one starts, or the next game does. What was
-  first entered is kept, and the verdict gives the score as first entered too.
+- The host can correct the latest round until another round or game starts, unless the game was
+  stopped. What was first entered is kept, and the verdict gives that score too.
 - A hint of signaling means that one player's answers, on one face of their own coin, depend on the
   other's coin (Fisher's exact test). The page also checks that no pair of coins came up too seldom.
   Each check allows for looking in four places, and speaks up at 1 in 20.
