@@ -50,6 +50,16 @@ test "a bad paste says where, and leaves the earlier results alone" {
   expect tab.texts(css(".summary h2")) == ["The lab's light: 80%"]
 }
 
+test "a first trial that can't be read refuses the paste" {
+  tab = open_tab("/")
+  paste(tab, "2,2,2,1\n1,1,1,0\n0,0,1,1\n0,1,1,1\n1,0,1,1")
+  expect tab.texts(role(:alert)) == [
+    "Line 1: “2” isn't a coin. Write H or T, or 1 or 0. "
+      + "If the line is a heading or a note, start it with # and a space.",
+  ]
+  expect tab.count(css(".summary")) == 0
+}
+
 test "the example is called made up wherever it shows" {
   tab = start_game(4)
   tab.click("Add the lab's results")

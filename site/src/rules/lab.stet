@@ -32,7 +32,7 @@ data Reader {
 pub fn read(text: Str) -> Tally fails Problem {
   var reader = Reader {}
   for index, line in (text.strip_prefix("\u{feff}") else text).lines() {
-    if line.is_blank() or line.trim().starts_with("#") { continue }
+    if line.is_blank() or is_note(line) { continue }
     reader.take_line(line) catch mistake { fail Problem.on_line(index + 1, mistake) }
   }
 
@@ -44,6 +44,12 @@ pub fn read(text: Str) -> Tally fails Problem {
   }
 
   reader.tally
+}
+
+// The space matters, since a spreadsheet writes a cell that went wrong as #N/A or #REF!.
+fn is_note(line: Str) -> Bool {
+  text = line.trim()
+  text == "#" or text.starts_with("# ") or text.starts_with("#\t")
 }
 
 fn Reader.take_line(edit self, line: Str) fails Mistake {
@@ -79,8 +85,22 @@ fn split_cells(line: Str) -> List<Text> fails Mistake {
   rows.flat_map(row => row.map(cell => "{cell.trim()}"))
 }
 
+// A heading has to name all four columns. Being unreadable isn't enough, since a spoiled trial is
+// too.
 fn is_heading(cells: [Text]) -> Bool {
-  as_coin(cells[0]) is none and as_coin(cells[1]) is none and as_answer(cells[2]) is none
+  // These could be trials: "x x x x" is one that was crossed out, and b is also blue.
+  if (cells[0].size == 1 and cells[0] == cells[1]) or cells[2] == "b" { return false }
+  cells[..4].all(cell => is_column_name(cell))
+}
+
+const heading_words: List<Text> = [
+  "coin", "setting", "basis", "angle", "input", "question", "choice",
+  "answer", "outcome", "result", "output", "detector", "color", "colour",
+  "alice", "bob", "station", "player",
+]
+
+fn is_column_name(cell: Str) -> Bool {
+  cell is "x" | "y" | "a" | "b" or heading_words.any(word => cell.contains(word))
 }
 
 // Columns are read by position, so a heading that shows another layout is refused.

@@ -33,6 +33,41 @@ test "a line that can't be read is named, and never skipped" {
   expect read("T,T,r,\"r") fails Problem.on_line(1, :bad_quotes)
 }
 
+test "a first trial that can't be read isn't taken for a heading" {
+  (first, cell) = each(
+    ("2,2,2,1", "2"),
+    ("22.5,45,up,down", "22.5"),
+    ("NA,NA,NA,NA", "na"),
+    ("?,?,up,r", "?"),
+    ("heds,tials,gren,blu", "heds"),
+    ("x,x,x,x", "x"),
+    ("x,y,b,b", "x"),
+    ("coin,2,2,1", "coin"),
+    ("coin A,coin B,answer A,1", "coin a"),
+  )
+  expect read("{first}\n1,1,1,0\n0,0,1,1\n0,1,1,1\n1,0,1,1") fails Problem.on_line(1, :coin(cell))
+}
+
+test "a heading that names its columns is passed over" {
+  heading = each(
+    "x y a b",
+    "a b x y",
+    "coin coin answer answer",
+    "Alice's coin, Bob's coin, Alice's answer, Bob's answer",
+    "setting_a;setting_b;outcome_a;outcome_b",
+    "Basis 1\tBasis 2\tDetector 1\tDetector 2",
+    "x,y,resultA,resultB",
+  )
+  expect read("{heading}\n{four_pairs}") == read(four_pairs)
+  expect read("{heading}\n{heading}\n{four_pairs}") fails Problem.on_line(2, :coin(_))
+}
+
+test "a spreadsheet's error isn't taken for a note" {
+  expect read("{four_pairs}#N/A,H,r,r") fails Problem.on_line(5, :coin("#n/a"))
+  expect read("#VALUE!\tT\tr\tb\n{four_pairs}") fails Problem.on_line(1, :coin("#value!"))
+  expect read("#\n  # T T r b\n{four_pairs}") == read(four_pairs)
+}
+
 test "a paste that would be misread is refused" {
   expect read("0 0 1 -1\n0 1 0 1") fails Problem.on_line(2, :zero_and_minus)
   expect read("x,a,y,b\n0,0,1,1") fails Problem.on_line(1, :heading_order)
@@ -57,6 +92,18 @@ test "every pasted trial is counted once" (rows: List<(Coin, Coin, Answer, Answe
   }
 
   expect read(text).share_won() == Share { hits: wins, tries: trials }
+}
+
+test "junk in any cells of any one line refuses the paste at that line" {
+  junk = each("2", "nan", "x", "#REF!")
+  for line in 0..=4 {
+    for spoiled in 1..16 {
+      cells = List.filled_by(4, column => if (spoiled >> column) % 2 == 1 { junk } else { "1" })
+      var lines = four_pairs.lines().map(it => "{it}")
+      lines.insert(line, cells.join(","))
+      expect read(lines.join("\n")) fails Problem.on_line(line + 1, _)
+    }
+  }
 }
 
 test "no text makes it panic" (text: Text) {

@@ -130,7 +130,7 @@ view Format() {
     <p>
       "Give a line for each trial: " <strong>"coin A, coin B, answer A, answer B"</strong>
       ". A fifth column can count the trials that went that way. Commas, tabs, semicolons or "
-      "spaces will do, and so will a heading line."
+      "spaces will do, and so will a first line that names the columns."
     </p>
     <ul>
       <li>
@@ -151,6 +151,7 @@ view Format() {
         <code>"1 0"</code> "."
       </li>
       <li>"No click is " <code>"?"</code> " or an empty cell, and is scored as a loss."</li>
+      <li>"A note, or any other heading, starts with " <code>"#"</code> " and a space."</li>
     </ul>
   </div>
 }
@@ -172,7 +173,9 @@ fn explain_mistake(mistake: Mistake) -> Text {
     :uneven(found, expected) => "it has {found} columns, but the lines above have {expected}."
     :heading_order => "put both coins first, and then both answers."
     :heading_count(name) => "the fifth column has to be headed “count”, and not {quoted(name)}."
-    :coin(cell) => "{quoted(cell)} isn't a coin. Write H or T, or 1 or 0."
+    :coin(cell) =>
+      "{quoted(cell)} isn't a coin. Write H or T, or 1 or 0. "
+        + "If the line is a heading or a note, start it with # and a space."
     :answer(cell) => "{quoted(cell)} isn't an answer. Write red or blue, or ? if there was none."
     :count(cell) => "{quoted(cell)} isn't a count. Write a whole number, with digits only."
     :zero_and_minus =>
