@@ -26,7 +26,11 @@ pub fn Names.both(self) -> Text { "{@left} and {@right}" }
 // A round that's been scored. If the host corrected it, `original` is what was first entered.
 pub data Entry { round: Round, original: Round? = none }
 
-pub fn Entry.first_entered(self) -> Round { @original else @round }
+pub fn Entry.first_entered(self) -> Round {
+  claim if @original is some(original) { result == original } else { result == @round }
+
+  @original else @round
+}
 
 pub data Score { wins: Int, losses: Int }
 
@@ -50,9 +54,12 @@ pub Game is Json
 // What no change to a game may undo.
 pub spec fn carries_on(was: Game, now: Game) -> Bool {
   now.planned == was.planned
+    and now.names == was.names
     and now.started() >= was.started()
     and now.entries.size >= was.entries.size
-    and (if was.is_stopped { now.is_stopped })
+    and (if was.is_stopped { now == was })
+    // A round is final once the next has been started.
+    and (every i in 0..was.started() - 1 { now.entries[i] == was.entries[i] })
     and every i in 0..was.entries.size {
       now.entries[i].first_entered() == was.entries[i].first_entered()
     }
@@ -60,6 +67,7 @@ pub spec fn carries_on(was: Game, now: Game) -> Bool {
 
 pub fn Game.new(names: Names, planned: Planned) -> Game {
   claim result.planned == planned and result.started() == 0 and not result.is_over()
+  claim result.names == names
 
   Game { names, planned }
 }
@@ -72,10 +80,14 @@ pub fn Game.started(self) -> Int {
 
 pub fn Game.is_finished(self) -> Bool { @entries.size == @planned }
 
-pub fn Game.is_over(self) -> Bool { @is_finished() or @is_stopped }
+pub fn Game.is_over(self) -> Bool {
+  claim result == (@is_stopped or @entries.size >= @planned)
+
+  @is_finished() or @is_stopped
+}
 
 pub fn Game.score(self) -> Score {
-  claim result.wins + result.losses == @entries.size
+  claim result.wins + result.losses == @entries.size and result.played() == @entries.size
   claim result.wins == @entries.count(entry => entry.round.is_won())
 
   // Once a game is over, every round that was started is a win or a loss.
@@ -127,6 +139,11 @@ pub fn Game.score_round(edit self) {
 // Ends the game early. If that scores its last round, it's finished and not stopped.
 pub fn Game.stop(edit self) {
   claim @is_over() and @entries.size == old @started()
+  claim if old @open is some(round) {
+    @entries == old @entries + [Entry { round }]
+  } else {
+    @entries == old @entries
+  }
 
   @score_round()
   @is_stopped = not @is_finished()
@@ -134,6 +151,9 @@ pub fn Game.stop(edit self) {
 
 // Only the latest round can be corrected, and only until the next is started.
 pub fn Game.correctable(self) -> Int? {
+  claim (result is none) == (@is_stopped or @entries.is_empty() or @started() > @entries.size)
+  claim if result is some(index) { index + 1 == @started() }
+
   if @open is none and not @is_stopped and not @entries.is_empty() {
     @entries.size - 1
   } else {
@@ -145,8 +165,13 @@ pub fn Game.correctable(self) -> Int? {
 pub fn Game.correct(edit self, index: Int, round: Round) -> Bool {
   claim result == (old @correctable() == some(index))
   claim if result { @entries[index].round == round } else { identical(self, old self) }
-  claim @entries.size == old @entries.size
+  claim @entries.size == old @entries.size and @open == old @open and @is_stopped == old @is_stopped
   claim every i in 0..@entries.size { i == index or @entries[i] == old @entries[i] }
+
+  // A round is marked as corrected just when it differs from what was first entered.
+  claim if result {
+    (@entries[index].original is none) == (round == old @entries[index].first_entered())
+  }
 
   if @correctable() != some(index) { return false }
   first = @entries[index].first_entered()
@@ -154,14 +179,29 @@ pub fn Game.correct(edit self, index: Int, round: Round) -> Bool {
   true
 }
 
-pub fn Game.corrections(self) -> Int { @entries.count(entry => entry.original is not none) }
+pub fn Game.corrections(self) -> Int {
+  claim result == @entries.count(entry => entry.original is not none)
+
+  // A score can't differ from what was first entered unless a correction is owned up to.
+  claim if result == 0 { @wins_as_first_entered() == @score().wins }
+
+  @entries.count(entry => entry.original is not none)
+}
 
 pub fn Game.wins_as_first_entered(self) -> Int {
+  claim result == @entries.count(entry => entry.first_entered().is_won())
+
   @entries.count(entry => entry.first_entered().is_won())
 }
 
 // Taps in a whole round and scores it.
 pub fn Game.play(edit self, round: Round) {
+  claim if old @is_over() or old @open is not none {
+    identical(self, old self)
+  } else {
+    @entries == old @entries + [Entry { round }] and @open is none
+  }
+
   if @is_over() or @open is not none { return }
   @open = round
   @score_round()

@@ -1,5 +1,5 @@
 // Ordinary strategies, in which each player's answer depends on their own coin alone.
-import ./round { Answer, Coin, Round }
+import ./round { Answer, Coin, Round, coin_pairs }
 
 // What one player answers on each face of their coin.
 pub data Plan { heads: Answer, tails: Answer }
@@ -11,6 +11,8 @@ pub fn Plan.answer(self, coin: Coin) -> Answer {
 pub data Strategy { left: Plan, right: Plan }
 
 pub fn Strategy.play(self, left: Coin, right: Coin) -> Round {
+  claim result == Round.of(left, right, @left.answer(left), @right.answer(right))
+
   Round.of(left, right, @left.answer(left), @right.answer(right))
 }
 
@@ -18,6 +20,9 @@ pub fn Strategy.play(self, left: Coin, right: Coin) -> Round {
 pub fn Strategy.wins_in_four(self) -> Int {
   // This is the three-in-four limit. It covers plans that stay silent on a coin, too.
   claim 0 <= result <= 3
+
+  // The figure is the true count, and not just a number that's under the limit.
+  claim result == coin_pairs.count(((left, right)) => @play(left, right).is_won())
 
   wins = [
     @play(:tails, :tails).is_won(),

@@ -15,6 +15,8 @@ pub table Answer | label: Str {
 pub type Seat = left | right
 
 pub fn Seat.other(self) -> Seat {
+  claim result != self
+
   if self == :left { :right } else { :left }
 }
 
@@ -27,6 +29,9 @@ pub Round is Json
 pub type Tap = coin(Seat, Coin) | answer(Seat, Answer)
 
 pub fn Round.of(left_coin: Coin, right_coin: Coin, left: Answer, right: Answer) -> Round {
+  claim result.left.coin == some(left_coin) and result.left.answer == some(left)
+  claim result.right.coin == some(right_coin) and result.right.answer == some(right)
+
   Round {
     left: Side { coin: left_coin, answer: left },
     right: Side { coin: right_coin, answer: right },
@@ -34,6 +39,8 @@ pub fn Round.of(left_coin: Coin, right_coin: Coin, left: Answer, right: Answer) 
 }
 
 pub fn Round.side(self, seat: Seat) -> Side {
+  claim if seat == :right { result == @right } else { result == @left }
+
   if seat == :left { @left } else { @right }
 }
 
@@ -42,6 +49,14 @@ pub fn Round.has_coins(self, left: Coin, right: Coin) -> Bool {
 }
 
 pub fn Round.with_tap(self, tap: Tap) -> Round {
+  // A tap sets the one part that it names, and leaves the other three alone.
+  claim match tap {
+    :coin(seat, coin) => result.side(seat) == Side { coin, answer: @side(seat).answer }
+      and result.side(seat.other()) == @side(seat.other())
+    :answer(seat, answer) => result.side(seat) == Side { coin: @side(seat).coin, answer }
+      and result.side(seat.other()) == @side(seat.other())
+  }
+
   match tap {
     :coin(:left, coin) => Round { ..self, left: Side { ..@left, coin } }
     :coin(:right, coin) => Round { ..self, right: Side { ..@right, coin } }
@@ -56,10 +71,16 @@ pub fn Side.is_complete(self) -> Bool {
   @coin is not none and @answer is some(answer) and answer != :missing
 }
 
-pub fn Round.is_complete(self) -> Bool { @left.is_complete() and @right.is_complete() }
+pub fn Round.is_complete(self) -> Bool {
+  claim result == every seat: Seat { @side(seat).is_complete() }
+
+  @left.is_complete() and @right.is_complete()
+}
 
 // Whether the host has tapped in enough to settle the round. One missing answer settles it.
 pub fn Round.is_ready(self) -> Bool {
+  claim result == (@is_complete() or any seat: Seat { @side(seat).answer == some(:missing) })
+
   @is_complete() or @left.answer == some(:missing) or @right.answer == some(:missing)
 }
 
@@ -94,3 +115,5 @@ pub const coin_pairs: List<(Coin, Coin)> = [
   (:heads, :tails),
   (:heads, :heads),
 ]
+
+claim coin_pairs.size == 4 and every pair: (Coin, Coin) { coin_pairs.has(pair) }

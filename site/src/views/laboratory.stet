@@ -173,9 +173,8 @@ fn explain_mistake(mistake: Mistake) -> Text {
     :uneven(found, expected) => "it has {found} columns, but the lines above have {expected}."
     :heading_order => "put both coins first, and then both answers."
     :heading_count(name) => "the fifth column has to be headed “count”, and not {quoted(name)}."
-    :coin(cell) =>
-      "{quoted(cell)} isn't a coin. Write H or T, or 1 or 0. "
-        + "If the line is a heading or a note, start it with # and a space."
+    :coin(cell) => "{quoted(cell)} isn't a coin. Write H or T, or 1 or 0. "
+      + "If the line is a heading or a note, start it with # and a space."
     :answer(cell) => "{quoted(cell)} isn't an answer. Write red or blue, or ? if there was none."
     :count(cell) => "{quoted(cell)} isn't a count. Write a whole number, with digits only."
     :zero_and_minus =>
