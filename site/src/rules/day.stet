@@ -1,33 +1,65 @@
 // All the games of an open day. Only the latest can be in progress.
 import json { Json }
-import ./game { Game, Names, Planned, carries_on }
+import ./game { Entry, Game, Names, Planned, carries_on }
 import ./round { Round, Tap }
 
 pub type Day { pub readonly games: List<Game> = [] }
   claim every i in 0..@games.size - 1 { @games[i].is_over() }
-  // Short of clearing the whole day, a game in which a round was started is never dropped.
-  claim every method except [clear] {
-    every i, was in old @games {
-      was.started() == 0 or (i < @games.size and carries_on(was, @games[i]))
-    }
-  }
+  claim every method except [clear] { keeps_games(old self, self) }
 
 pub Day is Json
+
+// Short of clearing the whole day, a game in which a round was started is never dropped, and only
+// the latest game ever changes.
+pub spec fn keeps_games(was: Day, now: Day) -> Bool {
+  every i, game in was.games {
+    if i < was.games.size - 1 {
+      i < now.games.size and now.games[i] == game
+    } else {
+      game.started() == 0 or (i < now.games.size and carries_on(game, now.games[i]))
+    }
+  }
+}
 
 pub type Move = tap(Tap) | score_round | stop
 
 pub fn Day.new() -> Day { Day {} }
 
-pub fn Day.is_playing(self) -> Bool { @games.last() is some(game) and not game.is_over() }
+pub fn Day.is_playing(self) -> Bool {
+  claim result == any game in @games { not game.is_over() }
+
+  @games.last() is some(game) and not game.is_over()
+}
 
 // Returns false if a game is still in progress.
 pub fn Day.begin(edit self, names: Names, planned: Planned) -> Bool {
   claim result == not old @is_playing()
-  claim if result { @games == old @games + [Game(names, planned)] }
+  claim if result {
+    @games == old @games + [Game(names, planned)]
+  } else {
+    identical(self, old self)
+  }
 
   if @is_playing() { return false }
   @games.push(Game(names, planned))
   true
+}
+
+// What each move does to the game in progress.
+spec fn is_made(move: Move, was: Game, now: Game) -> Bool {
+  is_scored = now.open is none
+    and if was.open is some(round) {
+      now.entries == was.entries + [Entry { round }]
+    } else {
+      now.entries == was.entries
+    }
+
+  match move {
+    :tap(tap) =>
+      now.open == some((was.open else Round {}).with_tap(tap)) and now.entries == was.entries
+    :score_round => is_scored and not now.is_stopped
+    :stop => is_scored and now.is_over()
+  }
 }
 
 pub fn Day.make(edit self, move: Move) {
@@ -35,6 +67,17 @@ pub fn Day.make(edit self, move: Move) {
   claim if old @is_playing() and move is :tap(_) {
     @games.last() is some(game) and game.open is not none
   }
+
+  claim if not old @is_playing() { identical(self, old self) }
+  claim if old @is_playing() and old @games.last() is some(was) {
+    if move == :stop and was.started() == 0 {
+      @games + [was] == old @games
+    } else {
+      @games.size == old @games.size and @games.last() is some(now) and is_made(move, was, now)
+    }
+  }
+
+  claim if move == :stop { not @is_playing() }
 
   if not @is_playing() { return }
   latest = @games.size - 1
@@ -49,12 +92,26 @@ pub fn Day.make(edit self, move: Move) {
 
 // The game and round are named, since another tab may have moved on while the host was typing.
 pub fn Day.correct(edit self, game: Int, index: Int, round: Round) -> Bool {
+  claim result
+    == (old @games.last() is some(was)
+      and game + 1 == old @games.size
+      and was.correctable() == some(index))
+  claim if result { @games[game].entries[index].round == round } else { identical(self, old self) }
+
+  // A correction never adds a round or a game, and never ends or reopens one.
+  claim @games.size == old @games.size and @is_playing() == old @is_playing()
+  claim every i, was in old @games { @games[i].started() == was.started() }
+
   game >= 0 and game == @games.size - 1 and @games[game].correct(index, round)
 }
 
 // Clears the board for a new day. Returns false if a game is still in progress.
 pub fn Day.clear(edit self) -> Bool {
-  claim if old @is_playing() { not result and identical(self, old self) } else { @games.is_empty() }
+  claim if old @is_playing() {
+    not result and identical(self, old self)
+  } else {
+    result and @games.is_empty()
+  }
 
   if @is_playing() { return false }
   @games.clear()
@@ -79,6 +136,16 @@ test "a game that's stopped before any round leaves no trace" {
   expect day.begin(pair, 20)
   day.make(:stop)
   expect day == Day()
+}
+
+test "a move does nothing once the game is over" (move: Move) {
+  var day = Day()
+  expect day.begin(pair, 4)
+  day.make(:tap(:answer(:left, :red)))
+  day.make(:stop)
+  stopped = copy day
+  day.make(move)
+  expect day == stopped and not day.correct(0, 0, Round {})
 }
 
 test "a day reads back as it was saved" (moves: List<Move>) {
