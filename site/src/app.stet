@@ -1,10 +1,12 @@
 import widgets/dialog
 import widgets/tabs
 import widgets/toasts
+import ./bench
 import ./demo
 import ./desk
 import ./keys
 import ./nav { Screen }
+import ./rules/day { Day }
 import ./views/explainer { Explainer }
 import ./views/laboratory { Laboratory }
 import ./views/report { Report }
@@ -12,6 +14,13 @@ import ./views/setup { Setup }
 import ./views/simulation { DemoChoices, DemoStage }
 import ./views/stage { LiveStage }
 import ./views/today { Today }
+
+// Whatever is pressed, on any screen, only these three functions write to the browser's storage.
+claim never uses Storage.set except [desk.record, desk.clear, bench.keep]
+
+// The day is only cleared once the host has said yes to that very question.
+claim before desk.clear() { dialog.confirm(title: today.clear_question) returned true }
+claim never uses Day.clear except [desk.clear]
 
 view Page() {
   <div class="page" on.keydown={keys.press(event)}>

@@ -95,6 +95,20 @@ test "clearing the day asks first" {
   expect tab.is_visible("Who's playing?")
 }
 
+test "a yes to clearing the day doesn't take a game that another tab has begun since" {
+  tab = start_game(4)
+  play(tab, "TTrr ".repeat(4))
+  tab.click("Today")
+  tab.click("Clear the day")
+  other = open_tab("/")
+  next_game(other, 4)
+  play(other, "HHrr")
+  tab.click("Clear them")
+  tab.reload()
+  tab.click("Today")
+  expect tab.texts(css(".overview dd")) == ["5", "4", "1"]
+}
+
 test "a damaged save is reported, and the page still works" {
   tab = open_tab("/")
   tab.store(:unsent, "day", `{"games":7}`)

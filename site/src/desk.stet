@@ -1,6 +1,6 @@
 // The host's desk: the day's games, which are saved at every tap.
 import storage
-import ./rules/day { Day, Move }
+import ./rules/day { Change, Day, Move }
 import ./rules/game { Game, Names, Planned }
 import ./rules/round { Round }
 
@@ -25,20 +25,32 @@ pub fn leave_game() { @put_away = @games.last() }
 
 pub fn begin(names: Names, planned: Planned) {
   @put_away = none
-  _ = @saved.change(day => day.begin(names, planned))
+  _ = record(:begin(names, planned))
 }
 
 pub fn make(move: Move) {
+  claim Day.make(_, move) called
+
   count = @games.size
-  @saved.change(day => day.make(move))
+  _ = record(:make(move))
 
   // Dropping a game that never started leads back to setup, and not to the game before it.
   if @games.size < count { leave_game() }
 }
 
 // Returns false if play has moved on from that round.
-pub fn correct(game: Int, index: Int, round: Round) -> Bool {
-  @saved.change(day => day.correct(game, index, round))
+pub fn correct(game: Int, index: Int, round: Round) -> Bool { record(:correct(game, index, round)) }
+
+// This and `clear` are the only two ways to the saved day, as the claims in app.stet make sure.
+// Returns false if the change was refused.
+fn record(change: Change) -> Bool {
+  claim Day.apply(_, change) called
+
+  @saved.change(day => day.apply(change))
 }
 
-pub fn clear() { _ = @saved.change(day => day.clear()) }
+pub fn clear() {
+  claim Day.clear called
+
+  _ = @saved.change(day => day.clear())
+}

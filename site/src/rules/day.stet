@@ -105,6 +105,27 @@ pub fn Day.correct(edit self, game: Int, index: Int, round: Round) -> Bool {
   game >= 0 and game == @games.size - 1 and @games[game].correct(index, round)
 }
 
+// Everything that the host can do to the day, short of clearing it.
+pub type Change = begin(Names, Planned) | make(Move) | correct(game: Int, index: Int, round: Round)
+
+// Returns false if the change was refused.
+pub fn Day.apply(edit self, change: Change) -> Bool {
+  claim match change {
+    :begin(names, planned) => Day.begin(_, names, planned) returned result
+    :make(move) => Day.make(_, move) called
+    :correct(game, index, round) => Day.correct(_, game, index, round) returned result
+  }
+
+  match change {
+    :begin(names, planned) => @begin(names, planned)
+    :make(move) => {
+      @make(move)
+      true
+    }
+    :correct(game, index, round) => @correct(game, index, round)
+  }
+}
+
 // Clears the board for a new day. Returns false if a game is still in progress.
 pub fn Day.clear(edit self) -> Bool {
   claim if old @is_playing() {

@@ -90,9 +90,11 @@ view Overview() {
   </section>
 }
 
+pub const clear_question = "Clear all of today's games?"
+
 fn clear_day() {
   is_sure = await dialog.confirm(
-    "Clear all of today's games?",
+    clear_question,
     detail: "This can't be undone, so download them first if you want them. The lab's results stay.",
     accept: "Clear them",
     is_destructive: true,
