@@ -3,7 +3,7 @@
 // four, and honest players with steady habits set it off in at most one game in twenty.
 import ./chance { Share }
 import ./round { Coin, Seat, coin_pairs }
-import ./tally { Tally }
+import ./tally { Tally, counted }
 import ./verdict { one_in_twenty }
 
 fn allowing_for_four_looks(by_luck: F64) -> F64 { min(1.0, 4.0 * by_luck) }
@@ -19,7 +19,21 @@ pub data Comparison {
 
 pub fn Comparison.is_hint(self) -> Bool { @by_luck <= one_in_twenty }
 
+// A comparison has the right player's answers under the right coins, and allows for four looks.
+spec fn is_drawn_from(tally: Tally, compared: Comparison) -> Bool {
+  heads = tally.share_red(compared.seat, compared.own, partner: :heads)
+  tails = tally.share_red(compared.seat, compared.own, partner: :tails)
+  compared.partner_heads == heads
+    and compared.partner_tails == tails
+    and identical(compared.by_luck, min(1.0, 4.0 * chance.of_gap(heads, tails)))
+}
+
 pub fn comparisons(tally: Tally) -> List<Comparison> {
+  claim result.size == 4 and every compared in result { is_drawn_from(tally, compared) }
+  claim every place: (Seat, Coin) {
+    result.any(compared => (compared.seat, compared.own) == place)
+  }
+
   Seat.all.flat_map(seat => Coin.all.map(own => compare(tally, seat, own)))
 }
 
@@ -37,6 +51,20 @@ pub type Signaling = too_few | no_hint | hint(Comparison)
 const fewest_answers = 5
 
 pub fn signaling(tally: Tally) -> Signaling {
+  // Nobody is suspected except on their own answers, and at odds of 1 in 20 or longer.
+  claim if result is :hint(found) { is_drawn_from(tally, found) and found.by_luck <= 0.05 }
+
+  // Nobody is cleared while a comparison points at them, or before there's enough to go on.
+  claim if result is not :hint(_) {
+    every it in comparisons(tally) { not (it.by_luck <= 0.05) }
+  }
+
+  claim if result is not :hint(_) {
+    (result is :no_hint) == every it in comparisons(tally) {
+      it.partner_heads.tries >= 5 and it.partner_tails.tries >= 5
+    }
+  }
+
   compared = comparisons(tally)
   if compared.min_by(it => it.by_luck) is some(strongest) and strongest.is_hint() {
     return :hint(strongest)
@@ -51,6 +79,11 @@ pub fn signaling(tally: Tally) -> Signaling {
 pub data RarePair { left: Coin, right: Coin, share: Share, by_luck: F64 }
 
 pub fn rare_pair(tally: Tally) -> RarePair? {
+  claim if result is some(rare) {
+    rare.share.hits == counted(tally, :landed(rare.left, rare.right))
+      and every pair: (Coin, Coin) { rare.share.hits <= counted(tally, :landed(pair.0, pair.1)) }
+  }
+
   flips = tally.count(round => round.left.coin is not none and round.right.coin is not none)
   (left, right) = try coin_pairs.min_by(((a, b)) => tally.share_won_on(a, b).tries)
   seen = tally.share_won_on(left, right).tries

@@ -3,7 +3,7 @@
 import json { Json }
 import ./chance { Share }
 import ./game { Game }
-import ./round { Answer, Coin, Round, Seat }
+import ./round { Answer, Coin, Round, Seat, Side }
 
 data Batch { round: Round, count: Size }
 
@@ -18,6 +18,28 @@ spec fn all_rounds(tally: Tally) -> Int { tally.batches.sum(batch => Int(batch.c
 
 spec fn all_wins(tally: Tally) -> Int {
   tally.batches.sum(batch => if batch.round.is_won() { Int(batch.count) } else { 0 })
+}
+
+// The kinds of round that the strategy and signaling cards count.
+pub spec type Kind =
+  | landed(left: Coin, right: Coin)
+  | won_on(left: Coin, right: Coin)
+  | said(seat: Seat, own: Coin, partner: Coin?, answer: Answer)
+
+spec fn is_of_kind(round: Round, kind: Kind) -> Bool {
+  coins = (round.left.coin, round.right.coin)
+  match kind {
+    :landed(left, right) => coins == (some(left), some(right))
+    :won_on(left, right) => coins == (some(left), some(right)) and round.is_won()
+    :said(:left, own, partner, answer) =>
+      round.left == Side { coin: own, answer } and (partner is none or round.right.coin == partner)
+    :said(:right, own, partner, answer) =>
+      round.right == Side { coin: own, answer } and (partner is none or round.left.coin == partner)
+  }
+}
+
+pub spec fn counted(tally: Tally, kind: Kind) -> Int {
+  tally.batches.sum(batch => if is_of_kind(batch.round, kind) { Int(batch.count) } else { 0 })
 }
 
 pub fn Tally.rounds(self) -> Int {
@@ -35,6 +57,10 @@ pub fn Tally.wins(self) -> Int {
 pub fn Tally.add(edit self, round: Round, count: Size) {
   claim all_rounds(self) == all_rounds(old self) + count
   claim all_wins(self) == all_wins(old self) + (if round.is_won() { count } else { 0 })
+  claim every kind: Kind {
+    counted(self, kind)
+      == counted(old self, kind) + (if is_of_kind(round, kind) { count } else { 0 })
+  }
 
   if @batches.find_where(batch => batch.round == round) is some(index) {
     @batches[index].count += count
@@ -45,9 +71,18 @@ pub fn Tally.add(edit self, round: Round, count: Size) {
 
 pub fn Tally.of(game: Game) -> Tally {
   claim all_rounds(result) == game.entries.size and all_wins(result) == game.score().wins
+  claim every kind: Kind {
+    counted(result, kind) == game.entries.count(entry => is_of_kind(entry.round, kind))
+  }
 
   var tally = Tally()
-  for entry in game.entries { tally.add(entry.round, 1) }
+  for done, entry in game.entries {
+    invariant every kind: Kind {
+      counted(tally, kind) == game.entries[..done].count(earlier => is_of_kind(earlier.round, kind))
+    }
+
+    tally.add(entry.round, 1)
+  }
 
   tally
 }
@@ -56,10 +91,19 @@ pub fn Tally.count(self, matches: fn(Round) -> Bool) -> Int {
   @batches.sum(batch => if matches(batch.round) { Int(batch.count) } else { 0 })
 }
 
-pub fn Tally.share_won(self) -> Share { Share { hits: @wins(), tries: @rounds() } }
+pub fn Tally.share_won(self) -> Share {
+  claim result.hits == all_wins(self) and result.tries == all_rounds(self)
+  claim 0 <= result.hits <= result.tries
+
+  Share { hits: @wins(), tries: @rounds() }
+}
 
 // The wins among the rounds in which the coins landed this way.
 pub fn Tally.share_won_on(self, left: Coin, right: Coin) -> Share {
+  claim result.hits == counted(self, :won_on(left, right))
+  claim result.tries == counted(self, :landed(left, right))
+  claim 0 <= result.hits <= result.tries
+
   Share {
     hits: @count(round => round.has_coins(left, right) and round.is_won()),
     tries: @count(round => round.has_coins(left, right)),
@@ -69,6 +113,12 @@ pub fn Tally.share_won_on(self, left: Coin, right: Coin) -> Share {
 // The reds among one player's answers on one face of their coin. With `partner`, it's only for the
 // rounds in which the other player's coin showed that.
 pub fn Tally.share_red(self, seat: Seat, own: Coin, partner: Coin? = none) -> Share {
+  claim result.hits == counted(self, :said(seat, own, partner, :red))
+
+  // The cards draw whatever isn't red as blue, so a missing answer has to be left out.
+  claim result.tries - result.hits == counted(self, :said(seat, own, partner, :blue))
+  claim 0 <= result.hits <= result.tries
+
   reds = @answers(seat, own, partner, :red)
   Share { hits: reds, tries: reds + @answers(seat, own, partner, :blue) }
 }

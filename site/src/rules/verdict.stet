@@ -7,11 +7,17 @@ pub const one_in_a_thousand = 0.001
 
 pub type Finding = within_limit | luck | surprising | very_surprising
 
-pub fn Finding.is_surprise(self) -> Bool { self is :surprising | :very_surprising }
+pub fn Finding.is_surprise(self) -> Bool {
+  claim result == (self != :within_limit and self != :luck)
+
+  self is :surprising | :very_surprising
+}
 
 // How often the best ordinary strategy does at least this well. With fair coins, players who change
 // their plan between rounds do no better, since no plan has more than three chances in four.
 pub fn ordinary_chance(wins: Int, rounds: Int) -> F64 {
+  claim identical(result, chance.at_least(wins, rounds, 0.75))
+
   chance.at_least(wins, rounds, ordinary_rate)
 }
 
@@ -20,6 +26,8 @@ pub fn finding(wins: Int, rounds: Int) -> Finding {
 
   // Being above three in four is never enough by itself.
   claim result.is_surprise() == (4 * wins > 3 * rounds and ordinary_chance(wins, rounds) <= 0.05)
+  claim (result == :very_surprising)
+    == (4 * wins > 3 * rounds and ordinary_chance(wins, rounds) <= 0.001)
 
   if 4 * wins <= 3 * rounds { return :within_limit }
   by_luck = ordinary_chance(wins, rounds)
@@ -43,6 +51,9 @@ pub fn verdict(game: Game) -> Finding? {
 
 // The lowest score that would be a surprise. It's none if even a perfect score wouldn't be.
 pub fn wins_to_surprise(rounds: Int) -> Int? {
+  claim if result is some(needed) { needed <= rounds and finding(needed, rounds).is_surprise() }
+  claim every wins in 0..(result else rounds + 1) { not finding(wins, rounds).is_surprise() }
+
   for wins in rounds * 3 / 4..=rounds {
     if finding(wins, rounds).is_surprise() { return wins }
   }

@@ -35,6 +35,15 @@ pub table headline(found: Finding) -> Str {
   :very_surprising => "Very surprising, but not proof"
 }
 
+// No headline mentions proof, except to say that a surprise isn't one.
+claim every found: Finding {
+  if found.is_surprise() {
+    headline(found).ends_with(", but not proof")
+  } else {
+    not headline(found).contains("proof")
+  }
+}
+
 table moral(found: Finding) -> Str {
   :within_limit    => "No entanglement is needed to explain it."
   :luck            => "The limit is an average, and a short game often lands above it."
