@@ -2,7 +2,7 @@
 // A line that can't be read refuses the whole paste, since dropping trials would bias the score.
 import csv
 import ./round { Answer, Coin, Round, coin_pairs }
-import ./tally { Tally }
+import ./tally { Tally, all_rounds, all_wins, counted }
 
 // Beyond this, working out the chances would keep the page busy for too long.
 pub const most_trials = 1_000_000_000
@@ -29,10 +29,61 @@ data Reader {
   has_minus: Bool = false,
 }
 
+spec data Trials { round: Round, count: Int }
+
+// The trials that a line stands for. It's none if any of its cells can't be read.
+spec fn trials_on(line: Str) -> Trials? {
+  cells = split_cells(line) catch _ { return none }
+  if cells.size is not 4 | 5 { return none }
+  (left, right) = (try as_coin(cells[0]), try as_coin(cells[1]))
+  round = Round.of(left, right, try as_answer(cells[2]), try as_answer(cells[3]))
+  Trials { round, count: if cells.size == 5 { try cells[4].to_int() } else { 1 } }
+}
+
+spec fn rounds_on(line: Str) -> Int {
+  if is_skipped(line) { 0 } else { trials_on(line)?.count else 0 }
+}
+
+spec fn wins_on(line: Str) -> Int {
+  if trials_on(line) is some(trials) and trials.round.is_won() { rounds_on(line) } else { 0 }
+}
+
+spec fn names_columns(line: Str) -> Bool {
+  cells = split_cells(line) catch _ { return false }
+  cells.size >= 4 and every i in 0..4 { is_column_name(cells[i]) }
+}
+
+// Whether a line is blank, a note, a trial, or a heading that comes before every trial.
+spec fn is_understood(lines: [Str], index: Int) -> Bool {
+  line = lines.get(index) else return false
+  is_first = every above in lines[..index] { is_skipped(above) }
+  is_skipped(line) or trials_on(line) is not none or (is_first and names_columns(line))
+}
+
 pub fn read(text: Str) -> Tally fails Problem {
+  spec lines = (text.strip_prefix("\u{feff}") else text).lines()
+
+  // No line is dropped for being unreadable, and every trial is counted once.
+  claim if succeeds {
+    every index in 0..lines.size { is_understood(lines, index) }
+  }
+
+  claim if succeeds { all_rounds(result) == lines.sum(rounds_on) }
+  claim if succeeds { all_wins(result) == lines.sum(wins_on) }
+  claim if succeeds { all_rounds(result) <= 1_000_000_000 }
+  claim if succeeds {
+    every pair: (Coin, Coin) { counted(result, :landed(pair.0, pair.1)) > 0 }
+  }
+
   var reader = Reader {}
   for index, line in (text.strip_prefix("\u{feff}") else text).lines() {
-    if line.is_blank() or is_note(line) { continue }
+    invariant (reader.columns is none) == every above in lines[..index] { is_skipped(above) }
+    invariant every above in 0..index { is_understood(lines, above) }
+    invariant all_rounds(reader.tally) == lines[..index].sum(rounds_on)
+    invariant all_wins(reader.tally) == lines[..index].sum(wins_on)
+    invariant all_rounds(reader.tally) <= most_trials
+
+    if is_skipped(line) { continue }
     reader.take_line(line) catch mistake { fail Problem.on_line(index + 1, mistake) }
   }
 
@@ -46,6 +97,8 @@ pub fn read(text: Str) -> Tally fails Problem {
   reader.tally
 }
 
+fn is_skipped(line: Str) -> Bool { line.is_blank() or is_note(line) }
+
 // The space matters, since a spreadsheet writes a cell that went wrong as #N/A or #REF!.
 fn is_note(line: Str) -> Bool {
   text = line.trim()
@@ -53,6 +106,19 @@ fn is_note(line: Str) -> Bool {
 }
 
 fn Reader.take_line(edit self, line: Str) fails Mistake {
+  proved require not is_skipped(line)
+  claim if succeeds { @columns is not none }
+  claim if succeeds {
+    trials_on(line) is not none or (old @columns is none and names_columns(line))
+  }
+
+  claim if succeeds {
+    all_rounds(@tally) == all_rounds(old @tally) + rounds_on(line)
+  }
+
+  claim if succeeds { all_wins(@tally) == all_wins(old @tally) + wins_on(line) }
+  claim if succeeds and all_rounds(old @tally) <= most_trials { all_rounds(@tally) <= most_trials }
+
   cells = split_cells(line)
   if cells.size is not 4 | 5 { fail Mistake.columns(cells.size) }
   if @columns is some(expected) and cells.size != expected {
@@ -100,6 +166,10 @@ const heading_words: List<Text> = [
 ]
 
 fn is_column_name(cell: Str) -> Bool {
+  claim if result {
+    as_coin(cell) is none and (as_answer(cell) is none or cell == "b")
+  }
+
   cell is "x" | "y" | "a" | "b" or heading_words.any(word => cell.contains(word))
 }
 

@@ -14,9 +14,9 @@ pub Tally is Json
 pub fn Tally.new() -> Tally { Tally {} }
 
 // The claims count with these, since a spec function's sums can't overflow.
-spec fn all_rounds(tally: Tally) -> Int { tally.batches.sum(batch => Int(batch.count)) }
+pub spec fn all_rounds(tally: Tally) -> Int { tally.batches.sum(batch => Int(batch.count)) }
 
-spec fn all_wins(tally: Tally) -> Int {
+pub spec fn all_wins(tally: Tally) -> Int {
   tally.batches.sum(batch => if batch.round.is_won() { Int(batch.count) } else { 0 })
 }
 
