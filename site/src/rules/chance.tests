@@ -34,3 +34,38 @@ test "a gap is the same either way round, and equal shares have none" (a: u8, b:
   expect is_close(of_gap(first, second), of_gap(second, first))
   expect is_close(of_gap(first, first), 1.0)
 }
+
+fn choose(n: Int, k: Int) -> Int {
+  if k < 0 or k > n { return 0 }
+  var ways = 1
+  for i in 0..k { ways = ways * (n - i) / (i + 1) }
+  ways
+}
+
+test "every table of up to 14 answers a side agrees with Fisher's test in whole numbers" {
+  (tries, other_tries) = (each(1..=14), each(1..=14))
+  for hits in 0..=tries {
+    for other_hits in 0..=other_tries {
+      all_hits = hits + other_hits
+      ways = List.filled_by(tries + 1, k => choose(tries, k) * choose(other_tries, all_hits - k))
+      nearer_tail = min(ways[..=hits].sum(), ways[hits..].sum())
+      found = of_gap(Share { hits, tries }, Share { hits: other_hits, tries: other_tries })
+      expect is_close(found, min(1.0, 2.0 * F64(nearer_tail) / F64(ways.sum())))
+    }
+  }
+}
+
+test "the chances for guessers and for a rare pair of coins agree with whole numbers" {
+  rounds = each(1..=30)
+  var as_few = 0, as_many = 2.pow(rounds)
+  for hits in 0..=rounds {
+    as_few += choose(rounds, hits) * 3.pow(rounds - hits)
+    expect is_close(at_most(hits, rounds, 0.25), F64(as_few) / F64(4.pow(rounds)))
+    expect is_close(at_least(hits, rounds, guessing_rate), F64(as_many) / F64(2.pow(rounds)))
+    as_many -= choose(rounds, hits)
+  }
+}
+
+test "the best that light can do is (2 + √2) / 4" {
+  expect is_close(quantum_rate, (2.0 + 2.0.sqrt()) / 4.0)
+}

@@ -59,3 +59,16 @@ test "honest guessers set off each check in at most one game in twenty" {
 
   expect hints <= 50 and rare_pairs <= 50
 }
+
+test "whichever pair of coins is avoided is named, and rounds without both coins don't count" {
+  avoided = coin_pairs[each(0..4)]
+  var tally = Tally()
+  for (a, b) in coin_pairs {
+    if (a, b) != avoided { tally.add(Round.of(a, b, :red, :missing), 6) }
+  }
+
+  tally.add(Round {}.with_tap(:coin(:left, :heads)), 7)
+  tally.add(Round {}.with_tap(:coin(:right, :tails)), 7)
+  found = rare_pair(tally) else panic("the avoided pair should be rare")
+  expect (found.left, found.right) == avoided and found.share == Share { hits: 0, tries: 18 }
+}
