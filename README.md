@@ -24,8 +24,13 @@ only been tried in Chromium.
 - **Today.** This lists every game, and downloads every round as CSV.
 - **Why 3 in 4?** Visitors can look for a plan that always wins.
 
-Every tap is saved in the browser, and a second tab follows along. Tap in only one tab at a time,
-since the browser can lose one of two saves that are made in the same instant.
+Every tap is saved in the browser while it has room, and a second tab follows along. Tap in only one
+tab at a time, since the browser can lose one of two saves that are made in the same instant.
+
+A browser gives a site about 5 MB, which in Chromium holds some 50,000 rounds, less whatever else the
+site keeps there. If storage is full or turned off, the page says so on every screen, and play goes
+on. Rounds played since then are scored and can be downloaded, but **a reload or a closed tab loses
+them.** Once there's room again, the next tap saves them all.
 
 ## The rules it keeps
 

@@ -4,8 +4,9 @@ import ./rules/day { Change, Day, Move }
 import ./rules/game { Game, Names, Planned }
 import ./rules/round { Round }
 
-// This area outlasts a crash of the browser, which would otherwise lose started rounds.
-live saved = storage.slot("day", Day(), area: :unsent)
+// This area outlasts a crash of the browser, which would otherwise lose started rounds. The
+// page gives its own warning of a failed save, since the usual one stays away once it's dismissed.
+live saved = storage.slot("day", Day(), area: :unsent, shows_notice: false)
 
 // The game that the host last put away to set up another.
 var put_away: Game? = none
@@ -13,6 +14,7 @@ var put_away: Game? = none
 pub live games = @saved.value.games
 pub live is_playing = @saved.value.is_playing()
 pub live is_unreadable = @saved.is_unreadable
+pub live is_unsaved = @saved.has_failed
 
 // The game on the scoreboard. A finished one stays up until the host calls the next pair.
 pub live current: Game? = if @is_playing or @games.last() != @put_away {

@@ -178,3 +178,10 @@ test "a day reads back as it was saved" (moves: List<Move>) {
 
   expect json.try_decode<Day>(json.encode(day)) == day
 }
+
+// The number of rounds that README.md says a browser has room for rests on this.
+test "a game of 40 rounds is saved in under 4,000 characters" {
+  var game = Game(pair, 40)
+  for _ in 0..40 { game.play(Round.of(:heads, :heads, :blue, :blue)) }
+  expect json.encode(Day { games: [game] }).size < 4000
+}
