@@ -109,6 +109,22 @@ test "a yes to clearing the day doesn't take a game that another tab has begun s
   expect tab.texts(css(".overview dd")) == ["5", "4", "1"]
 }
 
+test "a game that's on show doesn't make way for one that's still being played" {
+  tab = start_game(4)
+  play(tab, "TTrr ".repeat(4))
+  tab.click("Today")
+  tab.click("Alice and Bob")
+  expect tab.texts(css(".outcome h2")) == ["Above three in four, but it could be luck"]
+  other = open_tab("/")
+  other.click("Today")
+  other.click("Clear the day")
+  other.click("Clear them")
+  other.click("Set up a game")
+  other.click("Fix the rounds and start")
+  expect tab.texts(css(".outcome h2")) == []
+  expect tab.texts(css(".board td:last-child")) == ["Still playing"]
+}
+
 test "a damaged save is reported, and the page still works" {
   tab = open_tab("/")
   tab.store(:unsent, "day", `{"games":7}`)

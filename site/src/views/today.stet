@@ -36,7 +36,8 @@ live everyone = Share {
 pub view Today() {
   var opened: Int? = none
 
-  if @opened is some(index) and desk.games.get(index) is some(game) {
+  // Another tab may have cleared the day, and begun a new game in that place.
+  if @opened is some(index) and desk.games.get(index) is some(game) and game.is_over() {
     <div><button autofocus on.click={@opened = none}>"← All of today's games"</button></div>
     <section class="stage dark"><Outcome game={game}/><Strip game={game}/></section>
     <Report game={game}/>
