@@ -17,10 +17,13 @@ table key_label(letter: u8) -> Str {
   else => "No answer"
 }
 
+// The button for the letter at this place in a round.
+pub fn key_name(place: Int, letter: u8) -> Text {
+  "{if place % 2 == 0 { "Alice" } else { "Bob" }}: {key_label(letter)}"
+}
+
 pub fn tap_in(tab: BrowserTab, round: Str) {
-  for i, letter in round.bytes {
-    tab.click("{if i % 2 == 0 { "Alice" } else { "Bob" }}: {key_label(letter)}")
-  }
+  for place, letter in round.bytes { tab.click(key_name(place, letter)) }
 }
 
 pub fn play(tab: BrowserTab, rounds: Str) {
