@@ -35,3 +35,8 @@ pub fn play(tab: BrowserTab, rounds: Str) {
 
 // The wins, the losses and the win rate.
 pub fn totals(tab: BrowserTab) -> List<Text> { tab.texts(css(".totals dd")) }
+
+// What a screen reader calls an element. A lamp has no other text.
+pub fn label(tab: BrowserTab, selector: Str) -> Text {
+  tab.attribute(css(selector), "aria-label") else panic("{selector} has no label")
+}

@@ -1,0 +1,98 @@
+// What the host is shown and told while tapping in a round.
+import test_tabs { BrowserTab, css }
+import ./app
+import ./host { label, play, start_game, tap_in, totals }
+
+with test_tabs
+
+fn prompt(tab: BrowserTab) -> Text { tab.texts(css(".prompt")).join("") }
+
+// The keys that are down on the left pad, and then on the right.
+fn pressed(tab: BrowserTab, within: Str) -> List<Text> {
+  ["left", "right"].map(seat => {
+    tab.texts(css("{within} .pad-{seat} [aria-pressed='true'] > span:not([role])")).join(" ")
+  })
+}
+
+test "each pad shows its own player's taps, and its own keys" {
+  tab = start_game(4)
+  expect pressed(tab, ".court") == ["", ""]
+  tap_in(tab, "HTrb")
+  expect pressed(tab, ".court") == ["Heads Red", "Tails Blue"]
+  expect tab.texts(css(".pad .coin")) == ["H", "T", "H", "T"]
+  expect ["red", "blue"].map(color => label(tab, ".pad-left .key-{color} .lamp")) == ["red", "blue"]
+  expect tab.texts(css(".pad .key-hint")).join("") == "QWASXOPKLM"
+}
+
+test "the prompt says where the round stands" {
+  (round, said) = each(
+    ("HT", "They must match."),
+    ("TH", "They must match."),
+    ("HH", "Two heads: they must differ."),
+    ("THrr", "They matched: a win."),
+    ("HTrb", "They differed: a loss."),
+    ("HHbr", "They differed on two heads: a win."),
+    ("HH-", "A missing answer is a loss."),
+  )
+  tab = start_game(4)
+  tap_in(tab, round)
+  expect prompt(tab) == said
+}
+
+test "either coin alone starts a round" {
+  tab = start_game(4)
+  tab.click(each("Alice: Heads", "Bob: Heads"))
+  expect prompt(tab) == "Started. This round counts."
+}
+
+test "between rounds, the prompt and the strip give the score so far" {
+  tab = start_game(5)
+  play(tab, "TTrr TTrr")
+  expect prompt(tab) == "Round 2 was a win. Flip again!"
+  play(tab, "TTrb")
+  expect prompt(tab) == "Round 3 was a loss. Flip again!"
+  expect label(tab, ".strip") == "2 won and 1 lost, of 5 planned rounds"
+  expect tab.has_text(css(".strip + footer"), "Keep this screen out of the players' sight")
+  tab.click("Stop early")
+  tab.click("Stop the game")
+  expect not tab.has_text(css(".strip + footer"), "Keep this screen out of the players' sight")
+}
+
+const no_verdict =
+  "The game stays on today's board, but gets no verdict, since that needs all 4 rounds."
+
+test "the question before a stop says whether there will be a verdict" {
+  (played, open, said, headline) = each(
+    (3, "", "{no_verdict}", "Stopped early, so no verdict"),
+    (
+      1,
+      "TTrr",
+      "Round 2 has started, and will count as a win. {no_verdict}",
+      "Stopped early, so no verdict",
+    ),
+    (
+      3,
+      "T",
+      "Round 4 has started, and will count as a loss. That will finish the game.",
+      "Within the ordinary limit",
+    ),
+  )
+  tab = start_game(4)
+  play(tab, "TTrr ".repeat(played))
+  tap_in(tab, open)
+  tab.click("Stop early")
+  expect tab.texts(css("dialog p")) == [said]
+  tab.click("Stop the game")
+  expect tab.texts(css(".outcome h2")) == [headline]
+}
+
+test "a correction starts from the round as it was, and can turn an answer into a silence" {
+  tab = start_game(4)
+  play(tab, "TTrr HTbb")
+  tab.click("Correct round 2")
+  expect tab.texts(css("dialog h2")) == ["Correct round 2"]
+  expect pressed(tab, "dialog") == ["Heads Blue", "Tails Blue"]
+  tab.click(css("dialog [aria-label='Bob: No answer']"))
+  tab.click("Save as a loss")
+  expect totals(tab) == ["1", "1", "50%"]
+}
