@@ -1,5 +1,5 @@
 import test_tabs { css, open_tab, role }
-import ./host { play, start_game, tap_in, totals }
+import ./host { label, play, start_game, tap_in, totals }
 
 with test_tabs
 
@@ -94,6 +94,23 @@ test "changing a plan moves its loss, and never removes it" {
   expect tab.is_visible("This plan wins 1 in 4.")
 }
 
+test "the plan builder shows what each player says to each pair of coins" {
+  tab = open_tab("/")
+  tab.click("Why 3 in 4?")
+  for switch in ["On heads, Alice says red", "On tails, Bob says red"] { tab.click(switch) }
+  expect tab.texts(css(".picker button")) == ["H → blue", "T → red", "H → red", "T → blue"]
+  expect tab.texts(css(".cases .coin")).join("") == "TTTHHTHH"
+  expect tab.texts(css(".cases .muted"))
+    == ["must match", "must match", "must match", "must differ"]
+  answers = [1, 2, 3, 4].map(row => {
+    [3, 4].map(n => label(tab, ".cases li:nth-child({row}) > :nth-child({n})")).join(" ")
+  })
+
+  expect answers == ["red blue", "red red", "blue blue", "blue red"]
+  tab.click("On heads, Alice says blue")
+  expect tab.is_visible("On heads, Alice says red")
+}
+
 test "the keyboard plays as the buttons do, and only on the game's screen" {
   tab = start_game(8)
   for key in "q o a g l g g w p s l g x g w o s k g m g".words() { tab.press(key) }
@@ -145,6 +162,12 @@ test "the first screen gives the rule" {
   tab = open_tab("/")
   expect tab.texts(css(".rules .coin")).join("") == "TTTHHTHH"
   expect tab.texts(css(".rules strong")) == ["Match", "Match", "Match", "Differ"]
+  examples = [1, 2, 3, 4].map(card => {
+    [1, 2].map(n => label(tab, ".rules li:nth-child({card}) .lamp:nth-child({n})")).join(" ")
+  })
+
+  expect examples == ["red red", "blue blue", "blue blue", "red blue"]
+  expect tab.texts(css(".segmented [aria-pressed='true']")) == ["40"]
 }
 
 test "stopping with a round tapped in scores it as the question said it would" {

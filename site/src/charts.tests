@@ -72,3 +72,16 @@ test "the curves are guessing and light, on the same scale as the bars" {
   expect curve_heights(tab, "guessing").map(height => height.round()) == [72.0, 144.0, 72.0]
   expect number(tab, ".luck rect:nth-of-type(3)", "height").round() == 162.0
 }
+
+fn ends(tab: BrowserTab, line: Str) -> List<F64> {
+  ["x1", "x2"].map(name => number(tab, ".race line.{line}", name))
+}
+
+test "before the first round, both charts are laid out for the planned length" {
+  tab = start_game(40)
+  expect tab.texts(css(".race text[y='262']")).join(" ") == "0 5 10 15 20 25 30 35 40"
+  expect ends(tab, "ordinary") == [12.0, 432.0]
+  expect ends(tab, "finish") == [432.0, 432.0] and ends(tab, "gate") == [432.0, 432.0]
+  expect tab.texts(css(".race text.gate")) == ["surprise", "35+ wins"]
+  expect tab.texts(css(".luck svg text")).join(" ") == "10 15 20 25 30 35 40 wins in 40 rounds"
+}

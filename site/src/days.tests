@@ -16,6 +16,8 @@ test "the log lists the latest rounds first" {
   expect tab.is_visible("No rounds have been scored yet.")
   play(tab, "TTrr HHrr TTr- HTbr")
   expect tab.texts(css(".log td:last-child")) == ["Loss", "Loss, incomplete", "Loss", "Win"]
+  expect tab.texts(css(".log th")) == ["Round", "Alice", "Bob", "Result"]
+  expect tab.texts(css(".log .won")) == ["Win"] and tab.is_visible("1–4 of 4")
   latest = ".log tbody tr:first-child"
   expect tab.texts(css("{latest} .coin")) == ["H", "T"]
   expect tab.attribute(css("{latest} td:nth-child(2) .lamp"), "aria-label") == "blue"
@@ -79,6 +81,39 @@ test "the download has every started round" {
     "1,Alice,Bob,4,2,heads,heads,red,blue,win,heads heads red missing",
     "1,Alice,Bob,4,3,tails,missing,missing,missing,in progress,",
   ]
+}
+
+test "the download keeps each pair's names in their columns, and lets none run as a formula" {
+  tab = open_tab("/")
+  tab.type("First player", "=1+1")
+  tab.type("Second player", "Zoë, \"Z\"")
+  tab.click("Fix the rounds and start")
+  for key in "q p a k g".words() { tab.press(key) }
+  tab.click("Today")
+  tab.click("Download every round")
+  expect tab.downloads()[0].body.starts_with("\u{feff}game,")
+  expect tab.downloads()[0].text().lines() == [
+    "game,first player,second player,planned rounds,round,"
+      + "first coin,second coin,first answer,second answer,result,as first entered",
+    `"1","'=1+1","Zoë, ""Z""","40","1","heads","tails","red","red","win",""`,
+  ]
+}
+
+test "the board sorts by win rate, and a sorted row opens its own game" {
+  tab = start_game(4)
+  play(tab, "TTrr TTrr TTrr HHrr")
+  for (planned, rounds) in [(8, "TTrr TTrr"), (4, "TTrr HHrr")] {
+    next_game(tab, planned)
+    play(tab, rounds)
+    tab.click("Stop early")
+    tab.click("Stop the game")
+  }
+
+  tab.click("Today")
+  tab.click(css(".board th button", showing: "Win rate"))
+  expect tab.texts(css(".board td:nth-child(6)")) == ["50%", "75%", "100%"]
+  tab.click(css(".board tbody tr:nth-child(2) button"))
+  expect host.totals(tab) == ["3", "1", "75%"]
 }
 
 test "clearing the day asks first" {

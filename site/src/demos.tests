@@ -1,7 +1,7 @@
 // The simulated pairs.
 import test_tabs { css, open_tab, wait }
 import ./app
-import ./host { totals }
+import ./host { label, totals }
 
 with test_tabs
 
@@ -15,6 +15,19 @@ test "the whisperers win everything, are caught, and stay off the day's board" {
   expect tab.is_visible("Simulation")
   tab.click("Today")
   expect tab.is_visible("Nobody has played yet")
+}
+
+test "the simulated players' hands are those of the latest round" {
+  tab = open_tab("/")
+  tab.click("Watch the guessers")
+  expect tab.texts(css(".robot h3")) == ["Guesser A", "Guesser B"]
+  for _ in 0..8 {
+    wait(800ms)
+    latest = ".log tbody tr:first-child"
+    expect tab.texts(css(".robot .coin")) == tab.texts(css("{latest} .coin"))
+    expect label(tab, ".robot:first-child .lamp") == label(tab, "{latest} td:nth-child(2) .lamp")
+    expect label(tab, ".robot:last-child .lamp") == label(tab, "{latest} td:nth-child(3) .lamp")
+  }
 }
 
 test "a simulation can be restarted or left partway" {

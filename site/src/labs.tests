@@ -80,3 +80,38 @@ test "results that are too good or too poor are questioned" {
   paste(tab, "T T r b\nT H r b\nH T r b\nH H r r")
   expect tab.has_text(css(".summary .flagged"), "This doesn't beat three in four.")
 }
+
+test "results that light could give, with no trial unanswered, aren't questioned" {
+  tab = open_tab("/")
+  tab.click("Lab results")
+  expect tab.texts(css("main h2")) == ["Paste the lab's results", "What to paste"]
+  tab.click("Fill in an example")
+  tab.click("Use these results")
+  expect tab.texts(css(".summary .flagged")) == []
+  expect tab.texts(css("form h2")) == ["Paste other results"]
+  expect tab.texts(css("summary")) == ["What to paste"]
+}
+
+test "each way that a paste is refused has its own explanation" {
+  tab = open_tab("/")
+  tab.click("Lab results")
+  refusals: List<(Text, Text)> = [
+    ("T,T,r,\"r", "Line 1: its quotation marks don't pair up."),
+    ("T T r", "Line 1: it has 3 columns, and needs 4, or 5 with a count."),
+    ("T T r r\nT T r r 2", "Line 2: it has 5 columns, but the lines above have 4."),
+    ("x a y b", "Line 1: put both coins first, and then both answers."),
+    ("x y a b time", "Line 1: the fifth column has to be headed “count”, and not “time”."),
+    ("T T r r 2.5", "Line 1: “2.5” isn't a count. Write a whole number, with digits only."),
+    (
+      "T T 0 -1",
+      "Line 1: the answers have both 0 and a minus. If either means no click, write ? for it.",
+    ),
+    ("T T r r 1000000001", "Line 1: that makes more than a billion trials."),
+    ("T T r r", "There's no trial with tails–heads. The game needs all four pairs of coins."),
+  ]
+  for (text, explanation) in refusals {
+    tab.type("Lab results to read", text)
+    tab.click("Use these results")
+    expect tab.texts(role(:alert)) == [explanation]
+  }
+}

@@ -66,3 +66,47 @@ test "the odds on a pair of coins that never comes up" {
   expect tab.has_text(css(".signals .coins"), "heads–heads came up in 0 of 18 rounds.")
   expect tab.has_text(css(".signals .coins"), "about 1 time in 44,")
 }
+
+test "every count on the strategy and signaling cards stands beside its own player and coins" {
+  tab = start_game(20)
+  play(tab, "TTrr THrb THrb HTbr HTbr HTrr HHbb HHbb HHbb HHbr")
+  expect tab.texts(css(".strategy .answers"))
+    == ["H 1 red, 6 blue", "T 3 red, 0 blue", "H 1 red, 5 blue", "T 4 red, 0 blue"]
+  expect tab.texts(css(".pairs .coin")).join("") == "TTTHHTHH"
+  expect tab.texts(css(".pairs strong")) == ["100%", "0%", "33.3%", "25%"]
+  expect tab.texts(css(".comparisons > small")) == ["Far coin heads", "Far coin tails"]
+  expect tab.texts(css(".comparison")) == [
+    "H Alice 0 red, 4 blue 1 red, 2 blue",
+    "T Alice 2 red, 0 blue 1 red, 0 blue",
+    "H Bob 1 red, 3 blue 0 red, 2 blue",
+    "T Bob 3 red, 0 blue 1 red, 0 blue",
+  ]
+}
+
+test "the strategy's summary takes both players into account" {
+  (rounds, summary) = each(
+    (
+      "HHrr HTrr HHrr THrr TTrr THrr",
+      "It takes three answers on each face of a coin to see a habit.",
+    ),
+    (
+      "HHrr THrr HHrr HTrr TTrr HTrr",
+      "It takes three answers on each face of a coin to see a habit.",
+    ),
+    (
+      "HHrr HHrr HHrr TTrr TTrr TTrr",
+      "This looks like a fixed plan that wins 3 in 4, which is as good as a plan gets.",
+    ),
+    (
+      "HHrr HHbb HHrr TTrr TTrr TTrr",
+      "Neither sticks to a plan, so any skill is in how their answers line up.",
+    ),
+    (
+      "HHrr HHbr HHrr TTrr TTrr TTrr",
+      "One seems to have a plan, and the other doesn't stick to one.",
+    ),
+  )
+  tab = start_game(8)
+  play(tab, rounds)
+  expect tab.texts(css(".strategy .lead")) == [summary]
+}

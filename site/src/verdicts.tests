@@ -45,6 +45,13 @@ test "a pair that dodges two heads is noticed" {
   expect tab.texts(css(".caution")) == ["The coins look unfair: heads–heads came up too seldom."]
 }
 
+test "the pair of coins that was dodged is named in the players' order" {
+  tab = start_game(16)
+  play(tab, "TTrr THrr HHrr ".repeat(5) + "TTrr")
+  expect tab.texts(css(".caution")) == ["The coins look unfair: heads–tails came up too seldom."]
+  expect tab.has_text(css(".signals .coins"), "heads–tails came up in 0 of 16 rounds.")
+}
+
 test "quitting while ahead earns no verdict" {
   tab = start_game(20)
   play(tab, "TTrr THrr HTrr HHrb ".repeat(3))

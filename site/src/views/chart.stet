@@ -27,4 +27,4 @@ pub view Legend(light: Light, children: view()) {
 }
 
 expect Axis { low: -10.0, high: 10.0, start: 200.0, end: 0.0 }.at(5.0) == 50.0
-expect [4, 11, 40, 500].map(tick_step) == [1, 2, 5, 50]
+expect [4, 10, 11, 40, 500].map(tick_step) == [1, 1, 2, 5, 50]
