@@ -43,6 +43,7 @@ test "the bars are the chances of each score, and those as good as the pair's ar
   expect heights.map(height => (height / heights[2] * 108.0).round()) == [12.0, 54.0, 108.0, 81.0]
   expect tab.count(css(".luck rect.as-good")) == 2
   expect number(tab, ".luck line.players", "x1") == 309.5
+  expect tab.texts(css(".luck text.players")) == ["this pair: 3"]
   expect tab.texts(css(".luck .lead")) == [
     "The best ordinary plan does at least this well about 74 times in 100. That's a running figure, and only round 8 gives a verdict.",
   ]
@@ -82,6 +83,7 @@ test "before the first round, both charts are laid out for the planned length" {
   expect tab.texts(css(".race text[y='262']")).join(" ") == "0 5 10 15 20 25 30 35 40"
   expect ends(tab, "ordinary") == [12.0, 432.0]
   expect ends(tab, "finish") == [432.0, 432.0] and ends(tab, "gate") == [432.0, 432.0]
+  expect tab.attribute(css(".race text", text: "finish"), "x") == "432"
   expect tab.texts(css(".race text.gate")) == ["surprise", "35+ wins"]
   expect tab.texts(css(".luck svg text")).join(" ") == "10 15 20 25 30 35 40 wins in 40 rounds"
 }

@@ -83,6 +83,30 @@ test "the download has every started round" {
   ]
 }
 
+test "a stopped game keeps its names and its rounds, and an open round isn't yet in the totals" {
+  tab = open_tab("/")
+  tab.type("First player", "Mo")
+  tab.type("Second player", "Jo")
+  tab.click("Fix the rounds and start")
+  for key in "w p a k g q".words() { tab.press(key) }
+  tab.click("Stop early")
+  tab.click("Stop the game")
+  next_game(tab, 4)
+  play(tab, "TTrr TTrr")
+  tap_in(tab, "H")
+  tab.click("Today")
+  expect tab.texts(css(".board td:first-child")) == ["Alice and Bob", "Mo and Jo"]
+  expect tab.texts(css(".stats > div")) == ["Rounds 4", "Wins 3", "Losses 1"]
+  tab.click("Download every round")
+  expect tab.downloads()[0].text().lines()[1..] == [
+    "1,Mo,Jo,40,1,tails,tails,red,red,win,",
+    "1,Mo,Jo,40,2,heads,missing,missing,missing,loss,",
+    "2,Alice,Bob,4,1,tails,tails,red,red,win,",
+    "2,Alice,Bob,4,2,tails,tails,red,red,win,",
+    "2,Alice,Bob,4,3,heads,missing,missing,missing,in progress,",
+  ]
+}
+
 test "the download keeps each pair's names in their columns, and lets none run as a formula" {
   tab = open_tab("/")
   tab.type("First player", "=1+1")

@@ -29,6 +29,10 @@ test "pasted results are scored, saved and set beside the players" {
   tab.reload()
   expect tab.texts(css(".ladder strong")) == ["50%", "80%", "50%", "75%", "85.4%"]
 
+  // The lab's hint of signaling isn't held against the players.
+  expect tab.has_text(css(".signals .lead"), "Too few rounds to tell.")
+  expect tab.texts(css(".pairs small")) == ["1 of 1", "0 of 0", "0 of 0", "0 of 1"]
+
   // Over 12 rounds it gains 0.6 of a win, at 36 units each.
   expect tab.attribute(css(".race line.entangled"), "y2") == "114.4"
   tab.click("Lab results")
@@ -79,6 +83,11 @@ test "results that are too good or too poor are questioned" {
   expect tab.has_text(css(".summary .flagged"), "more than even perfect entangled light")
   paste(tab, "T T r b\nT H r b\nH T r b\nH H r r")
   expect tab.has_text(css(".summary .flagged"), "This doesn't beat three in four.")
+
+  // The race makes room for a lab that does worse than guessing.
+  tab.click("Game")
+  tab.click("Fix the rounds and start")
+  expect tab.attribute(css(".race line.entangled"), "y2") == "244"
 }
 
 test "results that light could give, with no trial unanswered, aren't questioned" {

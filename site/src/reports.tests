@@ -8,6 +8,12 @@ with test_tabs
 test "the cards have something to say before the first round" {
   tab = start_game(20)
   expect tab.texts(css(".ladder strong")) == ["–", "50%", "75%", "85.4%"]
+  expect tab.texts(css(".ladder .label")) == [
+    "Alice and Bob 0 of 0 won",
+    "Pure guessing on average",
+    "Best ordinary plan on average",
+    "Perfect entangled light in theory",
+  ]
   expect tab.texts(css(".habit"))
     == ["Alice hasn't shown a habit yet.", "Bob hasn't shown a habit yet."]
   expect tab.has_text(css(".signals .lead"), "Too few rounds to tell.")

@@ -21,6 +21,7 @@ test "each pad shows its own player's taps, and its own keys" {
   expect pressed(tab, ".court") == ["Heads Red", "Tails Blue"]
   expect tab.texts(css(".pad .coin")) == ["H", "T", "H", "T"]
   expect ["red", "blue"].map(color => label(tab, ".pad-left .key-{color} .lamp")) == ["red", "blue"]
+  expect ["red", "blue"].map(color => tab.count(css(".key-{color} .lamp-{color}"))) == [2, 2]
   expect tab.texts(css(".pad .key-hint")).join("") == "QWASXOPKLM"
 }
 
@@ -51,6 +52,7 @@ test "between rounds, the prompt and the strip give the score so far" {
   expect prompt(tab) == "Round 2 was a win. Flip again!"
   play(tab, "TTrb")
   expect prompt(tab) == "Round 3 was a loss. Flip again!"
+  expect tab.texts(css(".totals > div")) == ["Wins 2", "Losses 1", "Win rate 66.7%"]
   expect label(tab, ".strip") == "2 won and 1 lost, of 5 planned rounds"
   expect tab.has_text(css(".strip + footer"), "Keep this screen out of the players' sight")
   tab.click("Stop early")

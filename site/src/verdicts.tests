@@ -17,6 +17,8 @@ test "the verdict waits for the last round, and exactly three in four is within 
   // That's 189 in 256.
   expect tab.has_text(css(".reason"), "won 3 of the 4 rounds")
   expect tab.has_text(css(".reason"), "about 74 times in 100")
+  expect tab.has_text(css(".reason"), "No entanglement is needed to explain it.")
+  expect tab.texts(css(".outcome .pair")) == ["Alice and Bob"]
   expect not tab.is_visible("Alice: Heads")
 }
 
@@ -25,6 +27,7 @@ test "a perfect short game is put down to luck" {
   play(tab, "TTrr THrr HTrr HHrb")
   expect headline(tab) == ["Above three in four, but it could be luck"]
   expect tab.has_text(css(".reason"), "about 32 times in 100")
+  expect tab.has_text(css(".reason"), "a short game often lands above it.")
 }
 
 test "whisperers surprise, aren't said to prove anything, and are noticed" {
@@ -34,6 +37,7 @@ test "whisperers surprise, aren't said to prove anything, and are noticed" {
 
   // (4/3)²⁰ is 315.
   expect tab.has_text(css(".reason"), "about 1 time in 310")
+  expect tab.has_text(css(".reason"), "luck hands this to a few of them.")
   expect tab.texts(css(".caution"))
     == ["There's a hint of signaling: Bob's answers follow Alice's coin."]
 }
@@ -42,6 +46,7 @@ test "a pair that dodges two heads is noticed" {
   tab = start_game(27)
   play(tab, "TTrr THrr HTrr ".repeat(9))
   expect headline(tab) == ["Very surprising, but not proof"]
+  expect tab.has_text(css(".reason"), "Rule out a signal, unfair coins and slips in the record")
   expect tab.texts(css(".caution")) == ["The coins look unfair: heads–heads came up too seldom."]
 }
 
