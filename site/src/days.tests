@@ -193,6 +193,17 @@ test "a damaged save is reported, and the page still works" {
   expect tab.is_visible("Round 1 of 40")
 }
 
+test "a save that breaks the rules is treated as damaged" {
+  game = `{"names":{"left":"A","right":"B"},"planned":4,"entries":[],"is_stopped":false}`
+  stopped_midway = game.replace("false", `true,"open":{"left":{},"right":{}}`)
+  (games, is_read) = each(("{game}", true), ("{game},{game}", false), ("{stopped_midway}", false))
+  tab = open_tab("/")
+  tab.store(:unsent, "day", "\{\"games\":[{games}]}")
+  tab.reload()
+  expect tab.is_visible("Round 1 of 4") == is_read
+  expect tab.is_visible("The saved games couldn't be read, so the day starts afresh.") != is_read
+}
+
 test "the board tells a surprise from a game that only beat three in four" {
   tab = start_game(11)
   play(tab, "TTrr ".repeat(11))
