@@ -47,7 +47,8 @@ them.** Once there's room again, the next tap saves them all.
 Where the brief was silent:
 
 - The host can correct the latest round until another round or game starts, unless the game was
-  stopped. What was first entered is kept, and the verdict gives that score too.
+  stopped. What was first entered is kept, and the verdict gives that score too. A game that's given
+  up before its first tap leaves no trace, so it doesn't count as another game.
 - A hint of signaling means that one player's answers, on one face of their own coin, depend on the
   other's coin (Fisher's exact test). The page also checks that no pair of coins came up too seldom.
   Each check allows for looking in four places, and speaks up at 1 in 20.
@@ -60,26 +61,70 @@ Where the brief was silent:
 
 ## What's proved, and what's only tested
 
-These are proved for every input, by the claims in site/src/rules:
+These are proved for every input. The claims are in site/src/rules, unless another file is named.
+
+**Rounds and games**
 
 - A round with both coins and both answers is won just as the rule says. Any other round is lost.
 - No fixed plan wins on more than three of the four pairs of coins, even one that stays silent.
-- No change to a game alters its planned length, lowers its count of started rounds, or loses what
-  was first entered for a scored round. Short of clearing the day, no game with a started round is
-  dropped, and the day can't be cleared during a game.
+- While a game is on, a tap sets the one coin or answer that it names, scoring records the open
+  round as it stands, and stopping does that too and ends the game. A game that's stopped before its
+  first tap is dropped. Once a game is over, none of these changes it.
+- A correction is accepted just for the latest round of the latest game, if no other round has
+  started and the game wasn't stopped. It changes only that round, and keeps what was first entered.
+- No change to a game alters its names or its planned length, lowers its count of started rounds, or
+  touches a round once the next has started. Short of clearing the day, no game with a started round
+  is dropped, and the day can't be cleared during a game.
 - A game's wins and losses total its scored rounds. Once it's over, that's every started round.
-- There's a verdict exactly when all the planned rounds are scored. It's a surprise exactly when the
-  score is above three in four and the computed chance is at most 1 in 20.
-- The tally that the cards are drawn from has the same rounds and wins as the game.
 
-These are only tested:
+**The saved day** (app.stet and desk.stet)
 
-- The chances themselves, which are in floating point. The finding for every score of every game
-  length is compared with exact arithmetic. The line between "surprising" and "very surprising" is
-  covered by that test alone.
-- Habits, the checks for signaling and unfair coins, reading a paste, and the download.
-- Saving, and everything on the screen, including the words "but not proof". Page tests read back
-  the figures and the drawings.
+- On every screen, only three functions write to the browser's storage. `desk.record` hands its
+  change to `Day.apply`, which keeps the rules above. `desk.clear` calls `Day.clear`, and
+  `bench.keep` is for the lab's results.
+- The day is cleared only after the host has said yes to "Clear all of today's games?".
+
+The proof stops at the one line in each of those three that calls the storage library. That they
+save just what they should, under the right key, is only tested.
+
+**The verdict and the cards**
+
+- There's a verdict exactly when all the planned rounds are scored. A score above three in four is a
+  surprise exactly when its computed chance is at most 1 in 20, and very surprising exactly when
+  that's at most 1 in 1,000. The score that it "will take" is the lowest that surprises.
+- The headline for either kind of surprise ends in "but not proof" (views/outcome.stet).
+- The shares behind the strategy and signaling cards count the game's own rounds: the wins on each
+  pair of coins, and each player's reds and blues by their own coin and the far one.
+- A habit is named by the rule above, and is "always" only if the player never gave the other color.
+- A hint of signaling is given exactly when one of the four comparisons has a computed chance of at
+  most 1 in 20. A pair of coins that's called rare is the rarest, and its count is right.
+
+These take the computed chances as they come. The chances are in floating point, and only tested.
+
+**A paste**
+
+- If a paste is accepted, each line is blank, a note, a trial, or a first line that names the
+  columns. The trials and wins are exactly those of its lines, there are at most a billion, and all
+  four pairs of coins appear.
+
+That a good paste is accepted is only tested. So are splitting a line into cells, and which words
+mean a coin, an answer, a note or a column's name, since the claims share those with the code.
+
+**Only tested**
+
+- The chances. The finding for every score of every game length is compared with exact arithmetic,
+  and so is Fisher's test for up to 14 answers a side.
+- When the coins are called unfair, the day's totals, the download and the simulated pairs.
+- That a save outlasts a reload and reaches a second tab, and what happens when storage is full.
+- Everything on the screen: which move a button or a key makes, the question before a stop, and that
+  each figure is drawn in its place. Page tests read back the figures, the words and the charts, and
+  compare random days with a plain record. They don't check colors or the fixed explanations.
+
+**Checked as the page runs**
+
+- A typed length has to be from 4 to 500 rounds.
+- A saved day is read only if no game has more rounds than it planned, no stopped game has a round
+  open, and only the latest game is unfinished. Otherwise the page says so, and starts afresh.
 
 The page can't know about a round that the host never taps in, or a trial that the lab left out.
 
