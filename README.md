@@ -85,7 +85,8 @@ These are proved for every input. The claims are in site/src/rules, unless anoth
 - The day is cleared only after the host has said yes to "Clear all of today's games?".
 
 The proof stops at the one line in each of those three that calls the storage library. That they
-save just what they should, under the right key, is only tested.
+save just what they should, under the right key, is only tested. Claims about a page also assume
+that it runs as Stet's experimental model says.
 
 **The verdict and the cards**
 
