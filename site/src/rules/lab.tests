@@ -22,6 +22,10 @@ test "a trial with no detection counts, as a loss" {
   expect read("{four_pairs}T T ? ?\nH\tH\tr\t\nT,T,,").share_won() == Share { hits: 4, tries: 7 }
 }
 
+test "a dash that stands for no answer among colors isn't scored as blue" {
+  expect read("T,T,red,red\nT,H,blue,blue\nH,T,-,-\nH,H,red,-") fails Problem.on_line(3, _)
+}
+
 test "a line that can't be read is named, and never skipped" {
   expect read("{four_pairs}T T r") fails Problem.on_line(5, :columns(3))
   expect read("{four_pairs}T T r r 9") fails Problem.on_line(5, :uneven(5, 4))
