@@ -26,6 +26,23 @@ test "a dash that stands for no answer among colors isn't scored as blue" {
   expect read("T,T,red,red\nT,H,blue,blue\nH,T,-,-\nH,H,red,-") fails Problem.on_line(3, _)
 }
 
+// Whatever a third mark means, it isn't one of the lab's two answers.
+test "beside a lab's own red and blue, no other mark can win a trial" {
+  (red, blue) = each(("red", "blue"), ("r", "b"), ("+", "-"), ("+1", "-1"), ("1", "-1"), ("1", "0"))
+  answered = four_pairs.replace(" ", ",").replace("r", red).replace("b", blue)
+  for mark in ["", "?", "none", "missing", "-", "--", "–", "0", "-1", "2", "n/a", "nan", ".", "x"] {
+    if mark == blue { continue }
+    for trial in ["T,T,{mark},{mark}", "T,H,{mark},{blue}", "H,H,{red},{mark}"] {
+      for text in ["{trial}\n{answered}", "{answered}{trial}"] {
+        tally = read(text) catch _ { continue }
+        expect tally.share_won() == Share { hits: 4, tries: 5 }
+      }
+    }
+  }
+
+  expect read("{answered}T,T,?,{blue}").share_won() == Share { hits: 4, tries: 5 }
+}
+
 test "a line that can't be read is named, and never skipped" {
   expect read("{four_pairs}T T r") fails Problem.on_line(5, :columns(3))
   expect read("{four_pairs}T T r r 9") fails Problem.on_line(5, :uneven(5, 4))
