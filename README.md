@@ -55,6 +55,8 @@ Where the brief was silent:
 - A habit needs three answers on each face of the coin, and one color at least four times in five.
 - A paste is refused whole if a line can't be read, if a pair of coins never appears, or if it has
   over a billion trials. Columns are read by position, and the answers must differ on heads–heads.
+- A paste writes its answers one way: as colors, `+ -`, `+1 -1` or `1 0`. A mix is refused, since a
+  stray dash or zero may mean no click.
 - Only three kinds of line are passed over: a blank one, a note that starts with `#` and a space, and
   a first line that names all four columns, by words such as coin, setting, answer and outcome, or
   as `x, y, a, b`.

@@ -113,7 +113,7 @@ test "each way that a paste is refused has its own explanation" {
     ("T T r r 2.5", "Line 1: “2.5” isn't a count. Write a whole number, with digits only."),
     (
       "T T 0 -1",
-      "Line 1: the answers have both 0 and a minus. If either means no click, write ? for it.",
+      "Line 1: the answers have both “0” and “-1”. Write them all one way, with ? for no click.",
     ),
     ("T T r r 1000000001", "Line 1: that makes more than a billion trials."),
     ("T T r r", "There's no trial with tails–heads. The game needs all four pairs of coins."),

@@ -16,7 +16,7 @@ pub type Mistake =
   | coin(Text)
   | answer(Text)
   | count(Text)
-  | zero_and_minus
+  | mixed_answers(earlier: Text, later: Text)
   | too_many
 
 pub type Problem = on_line(Int, Mistake) | no_trials | no_such_pair(Coin, Coin)
@@ -25,8 +25,8 @@ pub type Problem = on_line(Int, Mistake) | no_trials | no_such_pair(Coin, Coin)
 data Reader {
   tally: Tally = Tally(),
   columns: Int? = none,
-  has_zero: Bool = false,
-  has_minus: Bool = false,
+  // The ways in which red and blue have been written.
+  spellings: List<Text> = [],
 }
 
 spec data Trials { round: Round, count: Int }
@@ -201,13 +201,28 @@ table as_answer(cell: Str) -> Answer? {
 
 fn coin(cell: Str) -> Coin fails Mistake { as_coin(cell) else fail Mistake.coin(cell) }
 
-fn Reader.answer(edit self, cell: Str) -> Answer fails Mistake {
-  if cell == "0" { @has_zero = true }
-  if cell is "-" | "-1" { @has_minus = true }
+// A paste has to keep to one of these. A dash or a zero among another's answers usually means that
+// no photon was seen, and so can't be taken as blue.
+const notations: List<List<Text>> = [
+  ["red", "blue", "r", "b"],
+  ["+", "-"],
+  ["+1", "-1", "1"],
+  ["1", "0"],
+]
 
-  // Beside +1 and -1, a zero usually means that no photon was seen, and so can't be taken as blue.
-  if @has_zero and @has_minus { fail Mistake.zero_and_minus }
-  as_answer(cell) else fail Mistake.answer(cell)
+fn go_together(one: Str, other: Str) -> Bool {
+  notations.any(notation => notation.has(one) and notation.has(other))
+}
+
+fn Reader.answer(edit self, cell: Str) -> Answer fails Mistake {
+  found = as_answer(cell) else fail Mistake.answer(cell)
+  if found == :missing or @spellings.has(cell) { return found }
+  if @spellings.first_where(earlier => not go_together(earlier, cell)) is some(earlier) {
+    fail Mistake.mixed_answers(earlier, cell)
+  }
+
+  @spellings.push(cell)
+  found
 }
 
 fn count(cell: Str) -> Size fails Mistake {

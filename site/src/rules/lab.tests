@@ -13,7 +13,9 @@ test "the ways that labs and spreadsheets write the same trials" {
   written = each(
     "\u{feff}x,y,a,b\r\n0,0,1,1\r\n0,1,1,1\r\n1,0,1,1\r\n1,1,1,0\r\n",
     "0\t0\t+1\t+1\n0\t1\t+1\t+1\n\n# A note\n1\t0\t+1\t+1\n1\t1\t+1\t−1",
-    "\"Tails\";\"Tails\";Red;Red\nT;H;+;+\nH; T ;+;+\nH;H;+;-",
+    "T T Red Red\nT H r R\nH T RED r\nH H r Blue",
+    "0 0 1 1\n0 1 1 +1\n1 0 1 1\n1 1 1 -1",
+    "\"Tails\";\"Tails\";+;+\nT;H;+;+\nH; T ;+;+\nH;H;+;-",
   )
   expect read(written) == read(four_pairs)
 }
@@ -90,7 +92,8 @@ test "a spreadsheet's error isn't taken for a note" {
 }
 
 test "a paste that would be misread is refused" {
-  expect read("0 0 1 -1\n0 1 0 1") fails Problem.on_line(2, :zero_and_minus)
+  expect read("0 0 1 -1\n0 1 0 1") fails Problem.on_line(2, :mixed_answers("-1", "0"))
+  expect read("T;T;Red;Red\nT;H;+;+") fails Problem.on_line(2, :mixed_answers("red", "+"))
   expect read("x,a,y,b\n0,0,1,1") fails Problem.on_line(1, :heading_order)
   expect read("x,y,a,b,time\n0,0,1,1,1500") fails Problem.on_line(1, :heading_count("time"))
   expect read("T T r r\nT H r r\nH T r r") fails Problem.no_such_pair(:heads, :heads)

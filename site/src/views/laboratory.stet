@@ -148,7 +148,7 @@ view Format() {
         <code>"red blue"</code> ", "
         <code>"+1 -1"</code>
         " or "
-        <code>"1 0"</code> "."
+        <code>"1 0"</code> ", written one way throughout."
       </li>
       <li>"No click is " <code>"?"</code> " or an empty cell, and is scored as a loss."</li>
       <li>"A note, or any other heading, starts with " <code>"#"</code> " and a space."</li>
@@ -177,8 +177,8 @@ fn explain_mistake(mistake: Mistake) -> Text {
       + "If the line is a heading or a note, start it with # and a space."
     :answer(cell) => "{quoted(cell)} isn't an answer. Write red or blue, or ? if there was none."
     :count(cell) => "{quoted(cell)} isn't a count. Write a whole number, with digits only."
-    :zero_and_minus =>
-      "the answers have both 0 and a minus. If either means no click, write ? for it."
+    :mixed_answers(earlier, later) => "the answers have both {quoted(earlier)} and {quoted(later)}. "
+      + "Write them all one way, with ? for no click."
     :too_many => "that makes more than a billion trials."
   }
 }
