@@ -85,6 +85,12 @@ test "a heading that names its columns is passed over" {
   expect read("{heading}\n{heading}\n{four_pairs}") fails Problem.on_line(2, :coin(_))
 }
 
+test "a heading that gives each station's setting and detector together is refused" {
+  expect read(
+    "setting A,detector A,setting B,detector B\n0,0,0,0\n0,1,1,1\n1,0,0,0\n1,1,1,0"
+  ) fails Problem.on_line(1, :heading_order)
+}
+
 test "a spreadsheet's error isn't taken for a note" {
   expect read("{four_pairs}#N/A,H,r,r") fails Problem.on_line(5, :coin("#n/a"))
   expect read("#VALUE!\tT\tr\tb\n{four_pairs}") fails Problem.on_line(1, :coin("#value!"))
