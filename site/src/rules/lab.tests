@@ -91,6 +91,33 @@ test "a heading that gives each station's setting and detector together is refus
   ) fails Problem.on_line(1, :heading_order)
 }
 
+test "of all the orders of a heading's columns, only the one that's read is accepted" {
+  heading = each(
+    "x,y,a,b",
+    "coin A,coin B,color A,color B",
+    "input_a,input_b,output_a,output_b",
+    "settingA,settingB,resultA,resultB",
+    "Basis 1,Basis 2,Detector 1,Detector 2",
+    "choice0,choice1,outcome0,outcome1",
+    "Alice's angle,Bob's angle,Alice's colour,Bob's colour",
+    "first coin,second coin,first answer,second answer",
+    "left question,right question,left answer,right answer",
+    "detector setting (A),detector setting (B),detector (A),detector (B)",
+    "Station A setting,Station B setting,Station A,Station B",
+  )
+  names = heading.split(',').list()
+  for code in 0..256 {
+    order = List.filled_by(4, place => (code >> (2 * place)) % 4)
+    if Set.of(order).size < 4 { continue }
+    text = "{order.map(column => "{names[column]}").join(",")}\n{four_pairs}"
+    if order == [0, 1, 2, 3] {
+      expect read(text) == read(four_pairs)
+    } else {
+      expect read(text) fails Problem.on_line(1, _)
+    }
+  }
+}
+
 test "a spreadsheet's error isn't taken for a note" {
   expect read("{four_pairs}#N/A,H,r,r") fails Problem.on_line(5, :coin("#n/a"))
   expect read("#VALUE!\tT\tr\tb\n{four_pairs}") fails Problem.on_line(1, :coin("#value!"))
