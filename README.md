@@ -59,7 +59,8 @@ Where the brief was silent:
   stray dash or zero may mean no click.
 - Only three kinds of line are passed over: a blank one, a note that starts with `#` and a space, and
   a first line that names all four columns, by words such as coin, setting, answer and outcome, or
-  as `x, y, a, b`.
+  as `x, y, a, b`. A heading that shows the columns in another order is refused. So is `a, b, x, y`,
+  since labs differ on which of those are the coins.
 
 ## What's proved, and what's only tested
 

@@ -108,7 +108,11 @@ test "each way that a paste is refused has its own explanation" {
     ("T,T,r,\"r", "Line 1: its quotation marks don't pair up."),
     ("T T r", "Line 1: it has 3 columns, and needs 4, or 5 with a count."),
     ("T T r r\nT T r r 2", "Line 2: it has 5 columns, but the lines above have 4."),
-    ("x a y b", "Line 1: put both coins first, and then both answers."),
+    (
+      "x a y b",
+      "Line 1: the columns have to be coin A, coin B, answer A, answer B. "
+        + "If they already are, use those names.",
+    ),
     ("x y a b time", "Line 1: the fifth column has to be headed “count”, and not “time”."),
     ("T T r r 2.5", "Line 1: “2.5” isn't a count. Write a whole number, with digits only."),
     (

@@ -1,6 +1,7 @@
 // Reads a laboratory's pasted results. Each line has two coins, two answers and perhaps a count.
 // A line that can't be read refuses the whole paste, since dropping trials would bias the score.
 import csv
+import ./heading { heading_words }
 import ./round { Answer, Coin, Round, coin_pairs }
 import ./tally { Tally, all_rounds, all_wins, counted }
 
@@ -159,12 +160,6 @@ fn is_heading(cells: [Text]) -> Bool {
   cells[..4].all(cell => is_column_name(cell))
 }
 
-const heading_words: List<Text> = [
-  "coin", "setting", "basis", "angle", "input", "question", "choice",
-  "answer", "outcome", "result", "output", "detector", "color", "colour",
-  "alice", "bob", "station", "player",
-]
-
 fn is_column_name(cell: Str) -> Bool {
   claim if result {
     as_coin(cell) is none and (as_answer(cell) is none or cell == "b")
@@ -175,12 +170,7 @@ fn is_column_name(cell: Str) -> Bool {
 
 // Columns are read by position, so a heading that shows another layout is refused.
 fn check_heading(names: [Text]) fails Mistake {
-  second = names[1]
-  is_first_players = second is "a" | "x" or second.contains("alice")
-  if is_first_players or ["answer", "outcome", "result"].any(word => second.contains(word)) {
-    fail Mistake.heading_order
-  }
-
+  if not heading.is_in_order(names) { fail Mistake.heading_order }
   last = names.get(4) else return
   is_count = last is "n" | "trials" or last.contains("count") or last.contains("coincidence")
   if not is_count { fail Mistake.heading_count(last) }
