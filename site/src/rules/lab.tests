@@ -9,6 +9,10 @@ test "the example" {
   expect is_example(tally) and not is_example(read(four_pairs))
 }
 
+test "the example is still the example once it's been sorted" {
+  expect is_example(read(example.lines()[2..].sorted().join("\n")))
+}
+
 test "the ways that labs and spreadsheets write the same trials" {
   written = each(
     "\u{feff}x,y,a,b\r\n0,0,1,1\r\n0,1,1,1\r\n1,0,1,1\r\n1,1,1,0\r\n",
