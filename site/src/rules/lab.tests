@@ -1,3 +1,4 @@
+import random
 import ./chance { Share }
 
 const four_pairs = "T T r r\nT H r r\nH T r r\nH H r b\n"
@@ -11,6 +12,23 @@ test "the example" {
 
 test "the example is still the example once it's been sorted" {
   expect is_example(read(example.lines()[2..].sorted().join("\n")))
+}
+
+test "the example is known by its counts, however they're split and shuffled" (seed: u16) {
+  var rng = random.new(seed), lines = List<Text>()
+  for line in example.lines()[2..] {
+    (trial, some(times)) = line.cut_last(',') else panic("each line has a count")
+    whole = count(times.trim())
+    part = rng.below(whole + 1)
+    lines.append(["{trial},{part}", "{trial},{whole - part}"])
+  }
+
+  lines.push("T,T,?,?,0")
+  rng.shuffle(edit lines)
+  text = lines.join("\n")
+  expect is_example(read(text))
+  for extra in ["T,T,r,r,1", "T,T,?,?,1"] { expect not is_example(read("{text}\n{extra}")) }
+  expect not is_example(read(example.replace("1041", "1040").replace("1052", "1053")))
 }
 
 test "the ways that labs and spreadsheets write the same trials" {
