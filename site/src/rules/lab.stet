@@ -242,5 +242,5 @@ pub const example = """
 
 // The example is recognized by its counts, so that it's never passed off as a measurement.
 pub fn is_example(tally: Tally) -> Bool {
-  tally == (read(example) catch _ { return false })
+  tally.has_same_counts(read(example) catch _ { panic("the example can be read") })
 }

@@ -91,6 +91,12 @@ pub fn Tally.count(self, matches: fn(Round) -> Bool) -> Int {
   @batches.sum(batch => if matches(batch.round) { Int(batch.count) } else { 0 })
 }
 
+// Unlike ==, this ignores the order in which the rounds came.
+pub fn Tally.has_same_counts(self, other: Tally) -> Bool {
+  @rounds() == other.rounds()
+    and @batches.all(batch => other.count(round => round == batch.round) == batch.count)
+}
+
 pub fn Tally.share_won(self) -> Share {
   claim result.hits == all_wins(self) and result.tries == all_rounds(self)
   claim 0 <= result.hits <= result.tries
