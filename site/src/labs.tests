@@ -43,6 +43,16 @@ test "pasted results are scored, saved and set beside the players" {
   expect tab.texts(css(".ladder .measured strong")) == ["50%", "80%"]
 }
 
+test "undoing a removal doesn't replace results that were pasted since" {
+  tab = open_tab("/")
+  paste(tab, "T T r r\nT H r r\nH T r r\nH H r r")
+  tab.click("Remove these results")
+  paste(tab, run)
+  tab.click("Undo")
+  expect tab.texts(css(".summary h2")) == ["The lab's light: 80%"]
+  expect tab.is_visible("Other results have been pasted since, so those stay.")
+}
+
 test "a bad paste says where, and leaves the earlier results alone" {
   tab = open_tab("/")
   paste(tab, "")
