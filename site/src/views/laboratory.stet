@@ -57,7 +57,12 @@ action remove(tally: Tally) {
 
   bench.keep(none)
   is_undone = await toasts.show_with_button("The lab's results were removed.", "Undo")
-  if is_undone { bench.keep(tally) }
+  if not is_undone { return }
+  if bench.results is none {
+    bench.keep(tally)
+  } else {
+    toasts.show("Other results have been pasted since, so those stay.", kind: :warning)
+  }
 }
 
 fn cautions(tally: Tally) -> List<Text> {
