@@ -168,6 +168,23 @@ test "a yes to clearing the day doesn't take a game that another tab has begun s
   expect tab.texts(css(".overview dd")) == ["5", "4", "1"]
 }
 
+test "a yes to clearing the day doesn't take a game that another tab has finished since" {
+  tab = start_game(4)
+  play(tab, "TTrr ".repeat(4))
+  tab.click("Today")
+  tab.click("Download every round")
+  tab.click("Clear the day")
+  other = open_tab("/")
+  next_game(other, 4)
+  play(other, "HHrr ".repeat(4))
+  tab.click("Clear them")
+  expect tab.texts(css(".overview dd")) == ["8", "4", "4"]
+  expect tab.is_visible("Play has moved on in another tab, so nothing was cleared.")
+  tab.click("Clear the day")
+  tab.click("Clear them")
+  expect tab.is_visible("Nobody has played yet")
+}
+
 test "a game that's on show doesn't make way for one that's still being played" {
   tab = start_game(4)
   play(tab, "TTrr ".repeat(4))
