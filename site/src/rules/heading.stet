@@ -15,7 +15,9 @@ pub fn is_in_order(names: [Text]) -> Bool {
     and are_in_players_order(names[2], names[3])
 }
 
-fn is_coin(name: Str) -> Bool { name is "x" | "y" or coin_words.any(word => name.contains(word)) }
+fn is_coin(name: Str) -> Bool {
+  name is "x" | "y" or coin_words.any(word => name.contains(word))
+}
 
 // The detector that clicks is an answer, but a detector's setting is a coin.
 fn is_answer(name: Str) -> Bool {
@@ -46,7 +48,10 @@ fn number_in(name: Str) -> Int? { labels(name).filter_map(label => label.to_int(
 // The other words in a name, such as the a of "setting_a" or "resulta".
 fn labels(name: Str) -> List<Text> {
   var rest = ""
-  for c in name.chars { rest.push_char(if c is 'a'..='z' | '0'..='9' { c } else { ' ' }) }
+  for c in name.chars {
+    rest.push_char(if c is 'a'..='z' | '0'..='9' { c } else { ' ' })
+  }
+
   for word in heading_words { rest = rest.replace(word, " ") }
   rest.words().list().map(word => "{word}")
 }

@@ -183,8 +183,9 @@ fn explain_mistake(mistake: Mistake) -> Text {
       + "If the line is a heading or a note, start it with # and a space."
     :answer(cell) => "{quoted(cell)} isn't an answer. Write red or blue, or ? if there was none."
     :count(cell) => "{quoted(cell)} isn't a count. Write a whole number, with digits only."
-    :mixed_answers(earlier, later) => "the answers have both {quoted(earlier)} and {quoted(later)}. "
-      + "Write them all one way, with ? for no click."
+    :mixed_answers(earlier, later) =>
+      "the answers have both {quoted(earlier)} and {quoted(later)}. "
+        + "Write them all one way, with ? for no click."
     :too_many => "that makes more than a billion trials."
   }
 }
