@@ -19,7 +19,7 @@ import ./views/today { Today }
 claim never uses Storage.set except [desk.record, desk.clear, bench.keep]
 
 // The day is only cleared once the host has said yes to that very question.
-claim before desk.clear() { dialog.confirm(title: today.clear_question) returned true }
+claim before desk.clear(_) { dialog.confirm(title: today.clear_question) returned true }
 claim never uses Day.clear except [desk.clear]
 
 view Page() {

@@ -51,8 +51,8 @@ fn record(change: Change) -> Bool {
   @saved.change(day => day.apply(change))
 }
 
-pub fn clear() {
-  claim Day.clear called
+pub fn clear(seen: [Game]) -> Bool {
+  claim Day.clear(_, seen) called
 
-  _ = @saved.change(day => day.clear())
+  @saved.change(day => day.clear(seen))
 }

@@ -127,7 +127,10 @@ pub fn Day.apply(edit self, change: Change) -> Bool {
 }
 
 // Clears the board for a new day. Returns false if a game is still in progress.
-pub fn Day.clear(edit self) -> Bool {
+pub fn Day.clear(edit self, seen: [Game]) -> Bool {
+  // No game is erased unless the host was asked about it, just as it stands.
+  claim every i, game in old @games { @games.get(i) == game or seen.get(i) == game }
+
   claim if old @is_playing() {
     not result and identical(self, old self)
   } else {
@@ -145,7 +148,7 @@ test "a game can't be escaped by beginning another or clearing the day" {
   var day = Day()
   expect day.begin(pair, 20)
   day.make(:tap(:coin(:left, :heads)))
-  expect not day.begin(pair, 20) and not day.clear()
+  expect not day.begin(pair, 20) and not day.clear(copy day.games)
   day.make(:stop)
   expect day.begin(pair, 40)
   expect day.games.map(game => game.score().losses) == [1, 0]

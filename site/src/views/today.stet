@@ -94,13 +94,14 @@ view Overview() {
 pub const clear_question = "Clear all of today's games?"
 
 fn clear_day() {
+  seen = desk.games
   is_sure = await dialog.confirm(
     clear_question,
     detail: "This can't be undone, so download them first if you want them. The lab's results stay.",
     accept: "Clear them",
     is_destructive: true,
   )
-  if is_sure { desk.clear() }
+  if is_sure { _ = desk.clear(seen) }
 }
 
 view Board(on.open: Int) {
