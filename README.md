@@ -86,6 +86,8 @@ These are proved for every input. The claims are in site/src/rules, unless anoth
   change to `Day.apply`, which keeps the rules above. `desk.clear` calls `Day.clear`, and
   `bench.keep` is for the lab's results.
 - The day is cleared only after the host has said yes to "Clear all of today's games?".
+- Clearing is told which games the host saw, and erases no others. That it's given the games as they
+  stood when the question was asked is only tested.
 
 The proof stops at the one line in each of those three that calls the storage library. That they
 save just what they should, under the right key, is only tested. Claims about a page also assume

@@ -51,6 +51,7 @@ fn record(change: Change) -> Bool {
   @saved.change(day => day.apply(change))
 }
 
+// Returns false if play has moved on since the host saw those games.
 pub fn clear(seen: [Game]) -> Bool {
   claim Day.clear(_, seen) called
 

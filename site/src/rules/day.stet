@@ -126,18 +126,19 @@ pub fn Day.apply(edit self, change: Change) -> Bool {
   }
 }
 
-// Clears the board for a new day. Returns false if a game is still in progress.
+// Clears the board for a new day. Returns false if a game is still in progress, or if the games
+// are no longer those that the host had seen.
 pub fn Day.clear(edit self, seen: [Game]) -> Bool {
   // No game is erased unless the host was asked about it, just as it stands.
   claim every i, game in old @games { @games.get(i) == game or seen.get(i) == game }
 
-  claim if old @is_playing() {
+  claim if old @is_playing() or old @games != seen {
     not result and identical(self, old self)
   } else {
     result and @games.is_empty()
   }
 
-  if @is_playing() { return false }
+  if @is_playing() or @games != seen { return false }
   @games.clear()
   true
 }

@@ -4,6 +4,7 @@ import browser
 import fields
 import extra/data_table
 import widgets/dialog
+import widgets/toasts
 import ../desk
 import ../nav
 import ../rules/chance { Share }
@@ -101,7 +102,9 @@ fn clear_day() {
     accept: "Clear them",
     is_destructive: true,
   )
-  if is_sure { _ = desk.clear(seen) }
+  if is_sure and not desk.clear(seen) {
+    toasts.show("Play has moved on in another tab, so nothing was cleared.", kind: :warning)
+  }
 }
 
 view Board(on.open: Int) {
