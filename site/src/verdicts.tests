@@ -93,3 +93,16 @@ test "a correction is refused once another tab has played on" {
   expect totals(tab) == ["0", "2", "0%"]
   expect tab.is_visible("Play has moved on, so that round can't be corrected now.")
 }
+
+test "a correction isn't made to another pair's game that has taken the same place" {
+  tab = start_game(4)
+  play(tab, "TTrr")
+  tab.click("Correct round 1")
+
+  // A tab that slept while another cleared the day and played on sees all that as one change.
+  day = tab.stored(:unsent, "day") else panic("the day is saved")
+  tab.store(:unsent, "day", day.replace("Alice", "Mo").replace("tails", "heads"))
+  tab.click("Save as a win")
+  expect totals(tab) == ["0", "1", "0%"]
+  expect tab.is_visible("Play has moved on, so that round can't be corrected now.")
+}
