@@ -41,7 +41,9 @@ pub fn make(move: Move) {
 }
 
 // Returns false if play has moved on from that round.
-pub fn correct(game: Int, index: Int, round: Round) -> Bool { record(:correct(game, index, round)) }
+pub fn correct(game: Int, seen: Game, index: Int, round: Round) -> Bool {
+  record(:correct(game, seen, index, round))
+}
 
 // This and `clear` are the only two ways to the saved day, as the claims in app.stet make sure.
 // Returns false if the change was refused.

@@ -91,7 +91,10 @@ pub fn Day.make(edit self, move: Move) {
 }
 
 // The game and round are named, since another tab may have moved on while the host was typing.
-pub fn Day.correct(edit self, game: Int, index: Int, round: Round) -> Bool {
+pub fn Day.correct(edit self, game: Int, seen: Game, index: Int, round: Round) -> Bool {
+  // No game is changed unless the host was looking at it, just as it stands.
+  claim every i, was in old @games { @games.get(i) == was or was == seen }
+
   claim result
     == (old @games.last() is some(was)
       and game + 1 == old @games.size
@@ -106,14 +109,17 @@ pub fn Day.correct(edit self, game: Int, index: Int, round: Round) -> Bool {
 }
 
 // Everything that the host can do to the day, short of clearing it.
-pub type Change = begin(Names, Planned) | make(Move) | correct(game: Int, index: Int, round: Round)
+pub type Change =
+  | begin(Names, Planned)
+  | make(Move)
+  | correct(game: Int, seen: Game, index: Int, round: Round)
 
 // Returns false if the change was refused.
 pub fn Day.apply(edit self, change: Change) -> Bool {
   claim match change {
     :begin(names, planned) => Day.begin(_, names, planned) returned result
     :make(move) => Day.make(_, move) called
-    :correct(game, index, round) => Day.correct(_, game, index, round) returned result
+    :correct(game, seen, index, round) => Day.correct(_, game, seen, index, round) returned result
   }
 
   match change {
@@ -122,7 +128,7 @@ pub fn Day.apply(edit self, change: Change) -> Bool {
       @make(move)
       true
     }
-    :correct(game, index, round) => @correct(game, index, round)
+    :correct(game, seen, index, round) => @correct(game, seen, index, round)
   }
 }
 
@@ -153,7 +159,7 @@ test "a game can't be escaped by beginning another or clearing the day" {
   day.make(:stop)
   expect day.begin(pair, 40)
   expect day.games.map(game => game.score().losses) == [1, 0]
-  expect not day.correct(0, 0, Round {})
+  expect not day.correct(0, copy day.games[0], 0, Round {})
 }
 
 test "a game that's stopped before any round leaves no trace" {
@@ -170,7 +176,7 @@ test "a move does nothing once the game is over" (move: Move) {
   day.make(:stop)
   stopped = copy day
   day.make(move)
-  expect day == stopped and not day.correct(0, 0, Round {})
+  expect day == stopped and not day.correct(0, stopped.games[0], 0, Round {})
 }
 
 test "a day reads back as it was saved" (moves: List<Move>) {

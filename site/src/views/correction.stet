@@ -2,12 +2,12 @@
 import widgets/dialog
 import widgets/toasts
 import ../desk
-import ../rules/game { Game, Names }
+import ../rules/game { Game }
 import ../rules/round { Round, Seat }
 import ./pad { Pad }
 
 // This is fixed as the dialog opens, so that play in another tab can't change which round it's for.
-data Target { game: Int, index: Int, names: Names, round: Round }
+data Target { game: Int, seen: Game, index: Int }
 
 pub view CorrectButton(game: Game) {
   var target: Target? = none
@@ -15,12 +15,7 @@ pub view CorrectButton(game: Game) {
   if game.correctable() is some(index) {
     <button
       class="ghost"
-      on.click={@target = Target {
-        game: desk.games.size - 1,
-        index,
-        names: game.names,
-        round: game.entries[index].round,
-      }}
+      on.click={@target = Target { game: desk.games.size - 1, seen: game, index }}
     >
       "Correct round {index + 1}"
     </button>
@@ -29,10 +24,10 @@ pub view CorrectButton(game: Game) {
 }
 
 view Correction(target: Target, on.close) {
-  var round = target.round
+  var round = target.seen.entries[target.index].round
 
   fn save() {
-    if not desk.correct(target.game, target.index, @round) {
+    if not desk.correct(target.game, target.seen, target.index, @round) {
       toasts.show("Play has moved on, so that round can't be corrected now.", kind: :warning)
     }
 
@@ -48,7 +43,7 @@ view Correction(target: Target, on.close) {
       <div class="pads">
         for seat in Seat.all {
           <Pad
-            name={target.names.at(seat)}
+            name={target.seen.names.at(seat)}
             seat={seat}
             side={@round.side(seat)}
             on.tap={@round = @round.with_tap(value)}
