@@ -74,7 +74,8 @@ These are proved for every input. The claims are in site/src/rules, unless anoth
   round as it stands, and stopping does that too and ends the game. A game that's stopped before its
   first tap is dropped. Once a game is over, none of these changes it.
 - A correction is accepted just for the latest round of the latest game, if no other round has
-  started and the game wasn't stopped. It changes only that round, and keeps what was first entered.
+  started, the game wasn't stopped, and it's still as the host saw it. It changes only that round,
+  and keeps what was first entered.
 - No change to a game alters its names or its planned length, lowers its count of started rounds, or
   touches a round once the next has started. Short of clearing the day, no game with a started round
   is dropped, and the day can't be cleared during a game.

@@ -98,6 +98,7 @@ pub fn Day.correct(edit self, game: Int, seen: Game, index: Int, round: Round) -
   claim result
     == (old @games.last() is some(was)
       and game + 1 == old @games.size
+      and was == seen
       and was.correctable() == some(index))
   claim if result { @games[game].entries[index].round == round } else { identical(self, old self) }
 
@@ -105,7 +106,7 @@ pub fn Day.correct(edit self, game: Int, seen: Game, index: Int, round: Round) -
   claim @games.size == old @games.size and @is_playing() == old @is_playing()
   claim every i, was in old @games { @games[i].started() == was.started() }
 
-  game >= 0 and game == @games.size - 1 and @games[game].correct(index, round)
+  game == @games.size - 1 and @games.get(game) == seen and @games[game].correct(index, round)
 }
 
 // Everything that the host can do to the day, short of clearing it.
