@@ -22,6 +22,34 @@ test "with storage full the page warns, and a reload loses just the rounds playe
   expect totals(tab) == ["1", "0", "100%"] and tab.is_visible("Round 2 of 8")
 }
 
+test "the browser asks before leaving, just while there are rounds to lose" {
+  tab = start_game(8)
+  tab.set_storage_full(true)
+  play(tab, "TTrr")
+  tab.set_storage_full(false)
+  play(tab, "TTrr")
+  tab.reload()
+  expect tab.browser_messages() == []
+  tab.set_storage_full(true)
+  tap_in(tab, "H")
+  tab.click(role(:tab, each("Game", "Today")))
+  tab.reload()
+  expect tab.browser_messages() == ["Leave site?"]
+}
+
+test "a tab with unsaved rounds doesn't erase another's save, and says why it still can't save" {
+  tab = start_game(8)
+  other = open_tab("/")
+  tab.set_storage_full(true)
+  play(tab, "HHrr")
+  tab.set_storage_full(false)
+  play(other, "TTrr")
+  play(tab, "HHrr")
+  other.reload()
+  expect totals(tab) == ["0", "2", "0%"] and totals(other) == ["1", "0", "100%"]
+  expect tab.has_text(role(:alert), "or another tab has saved since")
+}
+
 test "the warning can't be put away, and shows on every screen" {
   tab = start_game(8)
   tab.set_storage_full(true)
