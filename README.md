@@ -30,7 +30,8 @@ tab at a time, since the browser can lose one of two saves that are made in the 
 A browser gives a site about 5 MB, which in Chromium holds some 50,000 rounds, less whatever else the
 site keeps there. If storage is full or turned off, the page says so on every screen, and play goes
 on. Rounds played since then are scored and can be downloaded, but **a reload or a closed tab loses
-them.** Once there's room again, the next tap saves them all.
+them,** so the page has the browser ask first. Once there's room again, the next tap in a game saves
+them all, unless another tab has saved meanwhile. Then they can only be downloaded.
 
 ## The rules it keeps
 

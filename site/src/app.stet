@@ -40,8 +40,9 @@ view Page() {
       <tabs.Panel id="screens" class="screen">
         if desk.is_unsaved {
           <p class="alert danger" role="alert">
-            "The games aren't being saved, as this browser's storage is full or turned off. A reload "
-            "would lose the latest rounds, so download them from Today."
+            "The games aren't being saved, as this browser's storage is full or turned off, or "
+            "another tab has saved since. A reload would lose the latest rounds, so download them "
+            "from Today."
           </p>
         }
         match nav.screen {

@@ -1,4 +1,5 @@
 // The host's desk: the day's games, which are saved at every tap.
+import router
 import storage
 import ./rules/day { Change, Day, Move }
 import ./rules/game { Game, Names, Planned }
@@ -15,6 +16,12 @@ pub live games = @saved.value.games
 pub live is_playing = @saved.value.is_playing()
 pub live is_unreadable = @saved.is_unreadable
 pub live is_unsaved = @saved.has_failed
+
+task guard_unsaved_rounds {
+  run while @is_unsaved
+
+  await router.ask_before_leaving("Leave, and lose the rounds that couldn't be saved?")
+}
 
 // The game on the scoreboard. A finished one stays up until the host calls the next pair.
 pub live current: Game? = if @is_playing or @games.last() != @put_away {
