@@ -50,6 +50,13 @@ test "the signaling card marks the answers that follow the far coin" {
   ]
 }
 
+test "a hint of signaling during a game is called a running figure" {
+  tab = start_game(40)
+  play(tab, "TTrr THrr HTrr HHbr ".repeat(5))
+  expect tab.has_text(css(".signals"), "about 1 time in 31")
+  expect tab.has_text(css(".signals"), "running figure")
+}
+
 test "honest play shows no hint" {
   tab = start_game(20)
   play(tab, "TTrr THrr HTrr HHrr ".repeat(5))
