@@ -57,6 +57,24 @@ test "a hint of signaling during a game is called a running figure" {
   expect tab.has_text(css(".signals"), "running figure")
 }
 
+test "every card that gives odds calls them running, unless all the planned rounds were played" {
+  rounds = each("TTrr THrr HTrr HHrr ", "TTrr THrr HTrr HHbr ", "TTrr THrr HTrr TTrr ")
+  (planned, is_stopped) = each((20, false), (40, false), (40, true))
+  tab = start_game(planned)
+  play(tab, rounds.repeat(5))
+  if is_stopped {
+    tab.click("Stop early")
+    tab.click("Stop the game")
+  }
+
+  cards = tab.texts(css(".panel"))
+  expect cards.size >= 6
+  for card in cards {
+    has_odds = card.contains("time in ") or card.contains("times in ")
+    expect card.contains("running figure") == (has_odds and planned > 20)
+  }
+}
+
 test "honest play shows no hint" {
   tab = start_game(20)
   play(tab, "TTrr THrr HTrr HHrr ".repeat(5))
