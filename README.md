@@ -52,7 +52,8 @@ Where the brief was silent:
   up before its first tap leaves no trace, so it doesn't count as another game.
 - A hint of signaling means that one player's answers, on one face of their own coin, depend on the
   other's coin (Fisher's exact test). The page also checks that no pair of coins came up too seldom.
-  Each check allows for looking in four places, and speaks up at 1 in 20.
+  Each check allows for looking in four places, and speaks up at 1 in 20. It doesn't allow for
+  looking after every round, so until a game is finished its odds are a running figure too.
 - A habit needs three answers on each face of the coin, and one color at least four times in five.
 - A paste is refused whole if a line can't be read, if a pair of coins never appears, or if it has
   over a billion trials. Columns are read by position, and the answers must differ on heads–heads.

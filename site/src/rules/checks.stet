@@ -1,6 +1,6 @@
 // The three-in-four limit assumes that no message passes and that the coins are fair. These checks
 // look for signs that either is false. Each looks in four places, so it multiplies its chances by
-// four, and honest players with steady habits set it off in at most one game in twenty.
+// four, and honest players with steady habits end at most one game in twenty with it set off.
 import ./chance { Share }
 import ./round { Coin, Seat, coin_pairs }
 import ./tally { Tally, counted }

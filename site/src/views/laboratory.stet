@@ -22,7 +22,7 @@ pub view Laboratory() {
   <div class="panels">
     if bench.results is some(tally) {
       <LadderCard rungs={[ladder.measured(bench.label, tally.share_won(), :light)]}/>
-      <SignalsCard tally={tally} names={stations}/>
+      <SignalsCard tally={tally} names={stations} is_whole={true}/>
       <StrategyCard tally={tally} names={stations}/>
     }
     <PasteForm/>

@@ -26,7 +26,7 @@ pub view Report(game: Game) {
     <LuckCard game={game} light={@light}/>
     <LadderWithLab players={ladder.measured(game.names.both(), @tally.share_won(), :players)}/>
     <StrategyCard tally={@tally} names={game.names}/>
-    <SignalsCard tally={@tally} names={game.names}/>
+    <SignalsCard tally={@tally} names={game.names} is_whole={game.is_finished()}/>
     <LogCard game={game}/>
   </div>
 }

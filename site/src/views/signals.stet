@@ -6,8 +6,10 @@ import ../rules/tally { Tally }
 import ../words
 import ./tokens { CoinFace, SplitBar }
 
-pub view SignalsCard(tally: Tally, names: Names) {
+// A tally is whole if it has all the rounds that were fixed beforehand.
+pub view SignalsCard(tally: Tally, names: Names, is_whole: Bool) {
   live signaling = checks.signaling(tally)
+  live rare = checks.rare_pair(tally)
 
   <section class="panel signals">
     <h2>"Any signaling?"</h2>
@@ -32,7 +34,7 @@ pub view SignalsCard(tally: Tally, names: Names) {
         </div>
       }
     </div>
-    if checks.rare_pair(tally) is some(rare) {
+    if @rare is some(rare) {
       <p class="coins flagged">
         "The coins look unfair: {words.coins(rare.left, rare.right)} came up in "
         "{words.out_of(rare.share)} rounds. Fair coins leave a pair that rare "
@@ -40,6 +42,12 @@ pub view SignalsCard(tally: Tally, names: Names) {
       </p>
     } else {
       <p class="coins note">"No pair of coins has come up suspiciously seldom."</p>
+    }
+    if not is_whole and (@signaling is :hint(_) or @rare is not none) {
+      <p class="note">
+        "That's a running figure. Checked after every round, honest players look suspicious more "
+        "often than it says."
+      </p>
     }
   </section>
 }
