@@ -106,7 +106,9 @@ that it runs as Stet's experimental model says.
   pair of coins, and each player's reds and blues by their own coin and the far one.
 - A habit is named by the rule above, and is "always" only if the player never gave the other color.
 - A hint of signaling is given exactly when one of the four comparisons has a computed chance of at
-  most 1 in 20. A pair of coins that's called rare is the rarest, and its count is right.
+  most 1 in 20.
+- The coins are called unfair exactly when the rarest pair's computed chance is at most 1 in 20. That
+  pair is the one named, and its count is right.
 
 These take the computed chances as they come. The chances are in floating point, and only tested.
 
@@ -123,7 +125,7 @@ mean a coin, an answer, a note or a column's name, since the claims share those 
 
 - The chances. The finding for every score of every game length is compared with exact arithmetic,
   and so is Fisher's test for up to 14 answers a side.
-- When the coins are called unfair, the day's totals, the download and the simulated pairs.
+- The day's totals, the download and the simulated pairs.
 - That a save outlasts a reload and reaches a second tab, and what happens when storage is full.
 - Everything on the screen: which move a button or a key makes, the question before a stop, and that
   each figure is drawn in its place. Page tests read back the figures, the words and the charts, and

@@ -78,16 +78,35 @@ pub fn signaling(tally: Tally) -> Signaling {
 // A pair of coins that came up too seldom. Players who could avoid one pair could win every round.
 pub data RarePair { left: Coin, right: Coin, share: Share, by_luck: F64 }
 
+spec fn is_rarest(tally: Tally, left: Coin, right: Coin) -> Bool {
+  every pair: (Coin, Coin) {
+    counted(tally, :landed(left, right)) <= counted(tally, :landed(pair.0, pair.1))
+  }
+}
+
+spec fn chance_of_so_few(tally: Tally, left: Coin, right: Coin) -> F64 {
+  flips = tally.count(round => round.left.coin is not none and round.right.coin is not none)
+  min(1.0, 4.0 * chance.at_most(tally.share_won_on(left, right).tries, flips, 0.25))
+}
+
 pub fn rare_pair(tally: Tally) -> RarePair? {
   claim if result is some(rare) {
     rare.share.hits == counted(tally, :landed(rare.left, rare.right))
-      and every pair: (Coin, Coin) { rare.share.hits <= counted(tally, :landed(pair.0, pair.1)) }
+      and is_rarest(tally, rare.left, rare.right)
+  }
+
+  // The coins are called unfair just when the rarest pair's chance is at most 1 in 20.
+  claim if result is some(rare) { not (chance_of_so_few(tally, rare.left, rare.right) > 0.05) }
+  claim if result is none {
+    coin_pairs.any(((a, b)) => is_rarest(tally, a, b) and chance_of_so_few(tally, a, b) > 0.05)
   }
 
   flips = tally.count(round => round.left.coin is not none and round.right.coin is not none)
   (left, right) = try coin_pairs.min_by(((a, b)) => tally.share_won_on(a, b).tries)
   seen = tally.share_won_on(left, right).tries
   by_luck = allowing_for_four_looks(chance.at_most(seen, flips, 0.25))
+  prove is_rarest(tally, left, right)
+  prove identical(by_luck, chance_of_so_few(tally, left, right))
   if by_luck > one_in_twenty { return none }
   RarePair { left, right, share: Share { hits: seen, tries: flips }, by_luck }
 }
