@@ -33,7 +33,7 @@ view Spread(rounds: Int, wins: Int?, light_rate: F64) {
   live tallest = [ordinary_rate, light_rate]
       .flat_map(rate => @scores.map(k => exactly(k, rounds, rate)))
       .max()
-    else 1.0
+    else panic("there is always a score to draw")
   live up = Axis { low: 0.0, high: @tallest, start: bottom, end: top }
 
   fn curve(rate: F64) -> Text {

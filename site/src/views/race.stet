@@ -19,7 +19,10 @@ pub view RaceCard(game: Game, light: Light) {
 
   // There's room from pure guessing to a perfect game, and more if a line falls below that.
   live up = Axis {
-    low: min(lead(min(guessing_rate, light.rate) * @planned, game.planned), @leads.min() else 0.0),
+    low: min(
+      lead(min(guessing_rate, light.rate) * @planned, game.planned),
+      @leads.min() else panic("the race has a start"),
+    ),
     high: lead(@planned, game.planned),
     start: bottom,
     end: top,
@@ -27,7 +30,7 @@ pub view RaceCard(game: Game, light: Light) {
 
   live path =
     List.filled_by(@leads.size, played => (@across.at(F64(played)), @up.at(@leads[played])))
-  live standing = describe(@leads.last() else 0.0, game.entries.size)
+  live standing = describe(@leads[game.entries.size], game.entries.size)
 
   <section class="panel race">
     <h2>"The race against three in four"</h2>
