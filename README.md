@@ -54,6 +54,8 @@ Where the brief was silent:
   other's coin (Fisher's exact test). The page also checks that no pair of coins came up too seldom.
   Each check allows for looking in four places, and speaks up at 1 in 20. It doesn't allow for
   looking after every round, so until a game is finished its odds are a running figure too.
+- A clearing or a correction is refused if another tab has changed its games since the dialog opened.
+  Undo brings the lab's results back only if no others have been pasted.
 - A habit needs three answers on each face of the coin, and one color at least four times in five.
 - A paste is refused whole if a line can't be read, if a pair of coins never appears, or if it has
   over a billion trials. Columns are read by position, and the answers must differ on heads–heads.
@@ -63,6 +65,21 @@ Where the brief was silent:
   a first line that names all four columns, by words such as coin, setting, answer and outcome, or
   as `x, y, a, b`. A heading that shows the columns in another order is refused. So is `a, b, x, y`,
   since labs differ on which of those are the coins.
+
+## Questions for the owner
+
+1. **Should silence count as a signal, or as breaking a habit?** Those two cards count only reds and
+   blues. A player who says red, but keeps silent on 95 of 100 heads–heads, "always says red" with
+   "no hint" of signaling. The silences are still losses. Checking them too would double the places
+   looked in, and so every hint would need more evidence.
+2. **Should a correction be able to earn a surprise?** It can turn a loss, even a missing answer, into
+   a win, and can do so after the verdict has shown. The verdict and the download own up to it, but
+   the day's board doesn't. A tap that's changed before scoring leaves no trace. The verdict could
+   use the worse of the two scores instead.
+3. **Should a paste ask before it replaces the lab's results?** It doesn't, even if it's the example,
+   and it has no Undo.
+4. **Is one tab, with about 50,000 rounds, enough?** Saving each game as a record of its own would
+   lift that limit, but the saved days would have to be moved over.
 
 ## What's proved, and what's only tested
 
@@ -120,6 +137,7 @@ These take the computed chances as they come. The chances are in floating point,
 
 That a good paste is accepted is only tested. So are splitting a line into cells, and which words
 mean a coin, an answer, a note or a column's name, since the claims share those with the code.
+Refusing mixed answers or a heading in another order, and knowing the example, are only tested too.
 
 **Only tested**
 

@@ -35,7 +35,7 @@ pub fn habit(tally: Tally, seat: Seat) -> Habit {
     is_usual(tally, seat, :heads, plan.heads) and is_usual(tally, seat, :tails, plan.tails)
   }
 
-  // Nobody is said to "always" do what they once didn't.
+  // Nobody is said to "always" give one color if they once gave the other. Silences are left out.
   claim if result is :follows(plan, is_exact) {
     is_exact == every coin: Coin {
       times_said(tally, seat, coin, plan.answer(coin)) == times_answered(tally, seat, coin)
