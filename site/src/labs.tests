@@ -1,19 +1,13 @@
 // Pasting the lab's results.
 import random
-import test_tabs { BrowserTab, css, open_tab, role }
+import test_tabs { css, open_tab, role }
 import ./app
-import ./host { play, start_game }
+import ./host { paste, play, start_game }
 
 with test_tabs
 
 // This wins 160 of 200, with 10 of the losses for want of a click.
 const run = "T T r r 40\nT H b b 40\nH T r r 40\nH H r b 40\nH H r r 30\nT T ? r 10"
-
-fn paste(tab: BrowserTab, text: Str) {
-  tab.click("Lab results")
-  tab.type("Lab results to read", text)
-  tab.click("Use these results")
-}
 
 test "pasted results are scored, saved and set beside the players" {
   tab = start_game(12)
