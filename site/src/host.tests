@@ -44,9 +44,8 @@ pub const telling_silences =
   "T,T,red,red,100\nT,H,red,red,100\nH,T,red,red,100\nH,H,red,red,5\nH,H,?,red,95"
 
 // This wins 240 of 400. Station A is silent one time in five, whatever the coins.
-pub const even_silences = ["T,T", "T,H", "H,T", "H,H"]
-  .map(coins => "{coins},red,red,80\n{coins},?,red,20")
-  .join("\n")
+pub const even_silences =
+  ["T,T", "T,H", "H,T", "H,H"].map(coins => "{coins},red,red,80\n{coins},?,red,20").join("\n")
 
 // The wins, the losses and the win rate.
 pub fn totals(tab: BrowserTab) -> List<Text> { tab.texts(css(".totals dd")) }

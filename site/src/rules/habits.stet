@@ -35,11 +35,12 @@ pub fn habit(tally: Tally, seat: Seat) -> Habit {
     is_usual(tally, seat, :heads, plan.heads) and is_usual(tally, seat, :tails, plan.tails)
   }
 
-  // Nobody is said to "always" give one color if they once gave the other. Silences are left out.
+  // Nobody is said to "always" give one color if they once gave the other, or were once silent.
   claim if result is :follows(plan, is_exact) {
-    is_exact == every coin: Coin {
-      times_said(tally, seat, coin, plan.answer(coin)) == times_answered(tally, seat, coin)
-    }
+    is_exact
+      == (counted(tally, :silent(seat)) == 0 and every coin: Coin {
+        times_said(tally, seat, coin, plan.answer(coin)) == times_answered(tally, seat, coin)
+      })
   }
 
   on_heads = tally.share_red(seat, :heads)

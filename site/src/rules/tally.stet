@@ -25,6 +25,7 @@ pub spec type Kind =
   | landed(left: Coin, right: Coin)
   | won_on(left: Coin, right: Coin)
   | said(seat: Seat, own: Coin, partner: Coin?, answer: Answer)
+  | silent(seat: Seat)
 
 spec fn is_of_kind(round: Round, kind: Kind) -> Bool {
   coins = (round.left.coin, round.right.coin)
@@ -35,6 +36,8 @@ spec fn is_of_kind(round: Round, kind: Kind) -> Bool {
       round.left == Side { coin: own, answer } and (partner is none or round.right.coin == partner)
     :said(:right, own, partner, answer) =>
       round.right == Side { coin: own, answer } and (partner is none or round.left.coin == partner)
+    :silent(:left) => round.left.answer == some(:missing)
+    :silent(:right) => round.right.answer == some(:missing)
   }
 }
 
