@@ -56,7 +56,11 @@ Where the brief was silent:
   looking after every round, so until a game is finished its odds are a running figure too.
 - A clearing or a correction is refused if another tab has changed its games since the dialog opened.
   Undo brings the lab's results back only if no others have been pasted.
-- A habit needs three answers on each face of the coin, and one color at least four times in five.
+- A silence is a tapped "No answer", or a paste's mark for no click. An answer that was never tapped
+  in isn't one, though it's a loss too.
+- A habit needs three colors given on each face of the coin, and one color at least four times in
+  five. Anyone with a silence is "mostly", never "always", and their silences are counted under their
+  habit, out of all the scored rounds or trials.
 - A paste is refused whole if a line can't be read, if a pair of coins never appears, or if it has
   over a billion trials. Columns are read by position, and the answers must differ on heads–heads.
 - A paste writes its answers one way: as colors, `+ -`, `+1 -1` or `1 0`. A mix is refused, since a
@@ -121,7 +125,8 @@ that it runs as Stet's experimental model says.
 - The headline for either kind of surprise ends in "but not proof" (views/outcome.stet).
 - The shares behind the strategy and signaling cards count the game's own rounds: the wins on each
   pair of coins, and each player's reds and blues by their own coin and the far one.
-- A habit is named by the rule above, and is "always" only if the player never gave the other color.
+- A habit is named by the rule above, and is "always" only if the player never gave the other color
+  and was never silent. The count of their silences is right.
 - A hint of signaling is given exactly when one of the four comparisons has a computed chance of at
   most 1 in 20.
 - The coins are called unfair exactly when the rarest pair's computed chance is at most 1 in 20. That

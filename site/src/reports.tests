@@ -25,7 +25,7 @@ test "a fixed plan is read from the answers, and a silence counts against it" {
   expect tab.texts(css(".ladder .measured strong")) == ["80%"]
   expect tab.attribute(css(".ladder .measured .fill"), "style") == "width: 80%;"
   expect tab.texts(css(".habit"))
-    == ["Alice always says red on heads and blue on tails.", "Bob always says blue."]
+    == ["Alice always says red on heads and blue on tails.", "Bob mostly says blue."]
   expect tab.has_text(css(".strategy .lead"), "a fixed plan that wins 3 in 4")
   expect tab.texts(css(".strategy .split-bar"))
     == ["5 red, 0 blue", "0 red, 5 blue", "0 red, 5 blue", "0 red, 4 blue"]

@@ -7,7 +7,7 @@ import ./tally { Tally, counted }
 // Fewer answers than this on a face of the coin aren't called a habit.
 const fewest_answers = 3
 
-// A plan is exact if the player never departed from it.
+// A plan is exact if the player never departed from it, even by keeping silent.
 pub type Habit = unclear | follows(plan: Plan, is_exact: Bool) | mixed
 
 spec fn times_said(tally: Tally, seat: Seat, coin: Coin, answer: Answer) -> Int {
@@ -48,7 +48,9 @@ pub fn habit(tally: Tally, seat: Seat) -> Habit {
   if min(on_heads.tries, on_tails.tries) < fewest_answers { return :unclear }
   heads = usual_answer(on_heads) else return :mixed
   tails = usual_answer(on_tails) else return :mixed
-  :follows(Plan { heads, tails }, is_unanimous(on_heads) and is_unanimous(on_tails))
+  is_exact =
+    is_unanimous(on_heads) and is_unanimous(on_tails) and tally.share_silent(seat).hits == 0
+  :follows(Plan { heads, tails }, is_exact)
 }
 
 // The color that was given at least four times in five.

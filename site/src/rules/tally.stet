@@ -132,6 +132,13 @@ pub fn Tally.share_red(self, seat: Seat, own: Coin, partner: Coin? = none) -> Sh
   Share { hits: reds, tries: reds + @answers(seat, own, partner, :blue) }
 }
 
+// One player's silences, out of all the rounds. An answer that was never tapped in isn't one.
+pub fn Tally.share_silent(self, seat: Seat) -> Share {
+  claim result.hits == counted(self, :silent(seat)) and result.tries == all_rounds(self)
+
+  Share { hits: @count(round => round.side(seat).answer == some(:missing)), tries: @rounds() }
+}
+
 fn Tally.answers(self, seat: Seat, own: Coin, partner: Coin?, answer: Answer) -> Int {
   @count(round => {
     side = round.side(seat)

@@ -14,8 +14,14 @@ pub view StrategyCard(tally: Tally, names: Names) {
     <p class="lead">{summary(habit(tally, :left), habit(tally, :right))}</p>
     <div class="players">
       for seat in Seat.all {
+        silent = tally.share_silent(seat)
         <div class="player">
-          <p class="habit"><strong>{names.at(seat)}</strong> " {describe(habit(tally, seat))}"</p>
+          <div>
+            <p class="habit"><strong>{names.at(seat)}</strong> " {describe(habit(tally, seat))}"</p>
+            if silent.hits > 0 {
+              <p class="note">"No answer in {words.out_of(silent)} rounds."</p>
+            }
+          </div>
           for coin in Coin.all {
             <div class="answers">
               <CoinFace coin={coin}/>
