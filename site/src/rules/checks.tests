@@ -1,5 +1,5 @@
-import random
-import ./round { Answer, Round }
+import random { Rng }
+import ./round { Answer, Round, Side }
 
 // The left player always says red, and the right one hears the left coin and never loses.
 fn whispered(each_pair: Size) -> Tally {
@@ -71,4 +71,98 @@ test "whichever pair of coins is avoided is named, and rounds without both coins
   tally.add(Round {}.with_tap(:coin(:right, :tails)), 7)
   found = rare_pair(tally) else panic("the avoided pair should be rare")
   expect (found.left, found.right) == avoided and found.share == Share { hits: 0, tries: 18 }
+}
+
+// What follows works out README.md's rule for a hint from a plain list of rounds, in whole numbers.
+
+// One comparison, whose chance before any allowance is `ways` in `all_ways`.
+data Worked {
+  is_color: Bool,
+  seat: Seat,
+  own: Coin,
+  heads: Share,
+  tails: Share,
+  ways: Int,
+  all_ways: Int,
+}
+
+const faces: List<(Seat, Coin)> = [
+  (:left, :heads), (:left, :tails), (:right, :heads), (:right, :tails),
+]
+
+fn choose(n: Int, k: Int) -> Int {
+  if k < 0 or k > n { return 0 }
+  var ways = 1
+  for i in 0..k { ways = ways * (n - i) / (i + 1) }
+  ways
+}
+
+fn work_out(rounds: [Round], is_color: Bool, seat: Seat, own: Coin) -> Worked {
+  shares = [Coin.heads, Coin.tails].map(far => {
+    given = rounds
+      .map(it => if seat == :left { (it.left, it.right) } else { (it.right, it.left) })
+      .filter(((near, other)) => near.coin == some(own) and other.coin == some(far))
+      .filter_map(((near, _)) => near.answer)
+    if is_color {
+      Share { hits: given.count(it => it == :red), tries: given.count(it => it != :missing) }
+    } else {
+      Share { hits: given.count(it => it == :missing), tries: given.size }
+    }
+  })
+
+  (heads, tails) = (shares[0], shares[1])
+  hits = heads.hits + tails.hits
+  splits =
+    List.filled_by(heads.tries + 1, k => choose(heads.tries, k) * choose(tails.tries, hits - k))
+  ways = 2 * min(splits[..=heads.hits].sum(), splits[heads.hits..].sum())
+  Worked { is_color, seat, own, heads, tails, ways, all_ways: splits.sum() }
+}
+
+fn any_side(edit rng: Rng, coin: Coin, answers: [Answer?]) -> Side {
+  Side {
+    coin: if rng.below(12) > 0 { coin } else { none },
+    answer: answers[rng.below(answers.size)],
+  }
+}
+
+// Long runs of one round make hints and ties common.
+fn any_rounds(edit rng: Rng, answers: [Answer?]) -> List<Round> {
+  var rounds = List<Round>()
+  for (a, b) in coin_pairs {
+    for count in [5 + rng.below(3), [0, 0, 0, 1, 2, 5][rng.below(6)]] {
+      round = Round { left: any_side(edit rng, a, answers), right: any_side(edit rng, b, answers) }
+      rounds.grow_by(count, round)
+    }
+  }
+
+  rounds
+}
+
+test "the hint, its counts and its chance agree with whole numbers, with silences and without" {
+  set_time_limit(120s)
+  var answers: List<Answer?> = [:red, :red, :red, :red, :blue, none]
+  answers.grow_by(each(0, 1, 3), :missing)
+  var rng = random.new(11)
+  for _ in 0..1000 {
+    rounds = any_rounds(edit rng, answers)
+    var tally = Tally()
+    for round in rounds { tally.add(round, 1) }
+    made = [true, false]
+      .flat_map(is_color => faces.map(((seat, own)) => work_out(rounds, is_color, seat, own)))
+      .filter(it => it.is_color or it.heads.hits + it.tails.hits > 0)
+    strongest = made.filter(a => made.all(b => a.ways * b.all_ways <= b.ways * a.all_ways))
+    (ways, all_ways) = (made.size * strongest[0].ways, strongest[0].all_ways)
+    if 20 * ways > all_ways {
+      is_few = made.any(it => it.is_color and min(it.heads.tries, it.tails.tries) < 5)
+      expect signaling(tally) == if is_few { :too_few } else { :no_hint }
+      continue
+    }
+
+    :hint(found) = signaling(tally) else panic("there should be a hint")
+    expect found.by_luck.is_near(F64(ways) / F64(all_ways), 1e-9)
+    expect strongest
+      .filter(it => it.is_color or not strongest.any(other => other.is_color))
+      .map(it => (it.seat, it.own, it.heads, it.tails))
+      .has((found.seat, found.own, found.partner_heads, found.partner_tails))
+  }
 }
