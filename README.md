@@ -50,14 +50,20 @@ Where the brief was silent:
 - The host can correct the latest round until another round or game starts, unless the game was
   stopped. What was first entered is kept, and the verdict gives that score too. A game that's given
   up before its first tap leaves no trace, so it doesn't count as another game.
-- A hint of signaling means that one player's answers, on one face of their own coin, depend on the
-  other's coin (Fisher's exact test). The page also checks that no pair of coins came up too seldom.
-  Each check allows for looking in four places, and speaks up at 1 in 20. It doesn't allow for
-  looking after every round, so until a game is finished its odds are a running figure too.
 - A clearing or a correction is refused if another tab has changed its games since the dialog opened.
   Undo brings the lab's results back only if no others have been pasted.
 - A silence is a tapped "No answer", or a paste's mark for no click. An answer that was never tapped
   in isn't one, though it's a loss too.
+- A hint of signaling means that one player's colors or silences, on one face of their own coin,
+  depend on the other's coin (Fisher's exact test). Colors are compared for both players and both
+  faces. Silences are compared with colors in the rounds that have both coins, and only for a player
+  and a face with at least one there. Every comparison allows for the number made, from four to
+  eight, and speaks up at 1 in 20. The strongest is named, and a color wins a tie. The card shows
+  the counts of each.
+- With no hint, it's "too few rounds to tell" until each comparison of colors has five on each side.
+- The page also checks that no pair of coins came up too seldom. That allows for the four pairs, and
+  speaks up at 1 in 20. Neither check allows for looking after every round, so until a game is
+  finished their odds are a running figure too.
 - A habit needs three colors given on each face of the coin, and one color at least four times in
   five. Anyone with a silence is "mostly", never "always", and their silences are counted under their
   habit, out of all the scored rounds or trials.
@@ -124,15 +130,17 @@ that it runs as Stet's experimental model says.
   that's at most 1 in 1,000. The score that it "will take" is the lowest that surprises.
 - The headline for either kind of surprise ends in "but not proof" (views/outcome.stet).
 - The shares behind the strategy and signaling cards count the game's own rounds: the wins on each
-  pair of coins, and each player's reds and blues by their own coin and the far one.
+  pair of coins, and each player's reds, blues and silences by their own coin and the far one.
 - A habit is named by the rule above, and is "always" only if the player never gave the other color
   and was never silent. The count of their silences is right.
-- A hint of signaling is given exactly when one of the four comparisons has a computed chance of at
-  most 1 in 20.
+- Just the comparisons above are made, and each allows for their number. A hint of signaling is given
+  exactly when one has a computed chance of at most 1 in 20. A hint about colors names the strongest
+  of those. Choosing between colors and silences, or among silences, is only tested.
 - The coins are called unfair exactly when the rarest pair's computed chance is at most 1 in 20. That
   pair is the one named, and its count is right.
 
-These take the computed chances as they come. The chances are in floating point, and only tested.
+These take the computed chances as they come. The chances are in floating point, and only tested. So
+a hint's chance of exactly 1 in 20 can fall on either side, and those below about 1 in 10³⁰⁸ may tie.
 
 **A paste**
 
@@ -147,7 +155,7 @@ Refusing mixed answers or a heading in another order, and knowing the example, a
 **Only tested**
 
 - The chances. The finding for every score of every game length is compared with exact arithmetic,
-  and so is Fisher's test for up to 14 answers a side.
+  and so is Fisher's test for up to 14 answers a side, and the hint for 3,000 random sets of rounds.
 - The day's totals, the download and the simulated pairs.
 - That a save outlasts a reload and reaches a second tab, and what happens when storage is full.
 - Everything on the screen: which move a button or a key makes, the question before a stop, and that

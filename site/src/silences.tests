@@ -66,6 +66,7 @@ test "silences that follow the far coin are a hint, on the card and beside the s
     "H Station A 95 of 100 silent 0 of 100 silent",
   ]
   expect tab.texts(css(".hint .split-bar")) == ["95 of 100 silent", "0 of 100 silent"]
+  expect tab.attribute(css(".hint .split-bar:nth-child(2) .silences"), "style") == "width: 95%;"
 }
 
 test "each comparison of silences makes a hint about silences need more evidence" {

@@ -73,6 +73,41 @@ test "whichever pair of coins is avoided is named, and rounds without both coins
   expect (found.left, found.right) == avoided and found.share == Share { hits: 0, tries: 18 }
 }
 
+test "honest guessers who are often silent get a hint in at most one game in twenty" {
+  rounds = each(40, 200)
+  var rng = random.new(7), hints = 0
+  for _ in 0..1000 {
+    var tally = Tally()
+    for _ in 0..rounds {
+      (a, b) = coin_pairs[rng.below(4)]
+      tally.add(Round.of(a, b, Answer.all[rng.below(3)], Answer.all[rng.below(3)]), 1)
+    }
+
+    if signaling(tally) is :hint(_) { hints += 1 }
+  }
+
+  expect hints <= 50
+}
+
+test "a color wins a tie with a silence, however the two chances are rounded" {
+  size = each(1000, 100_000, 10_000_000, 250_000_000)
+  (color, other) = each((Answer.red, Answer.blue), (Answer.blue, Answer.red))
+  for extra in 0..8 {
+    // On heads, the left player's `color` and the right one's silence have the same counts.
+    (many, few) = (size / 2 + 4 * F64(size).sqrt().to_int_clamped() + extra, size / 2 - extra)
+    var tally = Tally()
+    tally.add(Round.of(:heads, :heads, color, :missing), many)
+    tally.add(Round.of(:heads, :heads, other, :red), size - many)
+    for (a, b) in [(Coin.heads, Coin.tails), (Coin.tails, Coin.heads)] {
+      tally.add(Round.of(a, b, color, :missing), few)
+      tally.add(Round.of(a, b, other, :red), size - few - 7)
+    }
+
+    :hint(found) = signaling(tally) else panic("there should be a hint")
+    expect (found.subject, found.seat, found.own) == (:colors, :left, :heads)
+  }
+}
+
 // What follows works out README.md's rule for a hint from a plain list of rounds, in whole numbers.
 
 // One comparison, whose chance before any allowance is `ways` in `all_ways`.
@@ -86,7 +121,7 @@ data Worked {
   all_ways: Int,
 }
 
-const faces: List<(Seat, Coin)> = [
+const every_face: List<(Seat, Coin)> = [
   (:left, :heads), (:left, :tails), (:right, :heads), (:right, :tails),
 ]
 
@@ -148,7 +183,7 @@ test "the hint, its counts and its chance agree with whole numbers, with silence
     var tally = Tally()
     for round in rounds { tally.add(round, 1) }
     made = [true, false]
-      .flat_map(is_color => faces.map(((seat, own)) => work_out(rounds, is_color, seat, own)))
+      .flat_map(is_color => every_face.map(((seat, own)) => work_out(rounds, is_color, seat, own)))
       .filter(it => it.is_color or it.heads.hits + it.tails.hits > 0)
     strongest = made.filter(a => made.all(b => a.ways * b.all_ways <= b.ways * a.all_ways))
     (ways, all_ways) = (made.size * strongest[0].ways, strongest[0].all_ways)
@@ -162,7 +197,9 @@ test "the hint, its counts and its chance agree with whole numbers, with silence
     expect found.by_luck.is_near(F64(ways) / F64(all_ways), 1e-9)
     expect strongest
       .filter(it => it.is_color or not strongest.any(other => other.is_color))
-      .map(it => (it.seat, it.own, it.heads, it.tails))
-      .has((found.seat, found.own, found.partner_heads, found.partner_tails))
+      .map(it => (it.is_color, it.seat, it.own, it.heads, it.tails))
+      .has(
+        (found.subject == :colors, found.seat, found.own, found.partner_heads, found.partner_tails)
+      )
   }
 }

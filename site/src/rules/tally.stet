@@ -139,6 +139,18 @@ pub fn Tally.share_silent(self, seat: Seat) -> Share {
   Share { hits: @count(round => round.side(seat).answer == some(:missing)), tries: @rounds() }
 }
 
+// One player's silences under these coins, out of their colors and silences.
+pub fn Tally.share_silent_on(self, seat: Seat, own: Coin, partner: Coin) -> Share {
+  claim result.hits == counted(self, :said(seat, own, partner, :missing))
+  claim result.tries - result.hits
+    == counted(self, :said(seat, own, partner, :red))
+      + counted(self, :said(seat, own, partner, :blue))
+  claim 0 <= result.hits <= result.tries
+
+  silences = @answers(seat, own, partner, :missing)
+  Share { hits: silences, tries: silences + @share_red(seat, own, partner).tries }
+}
+
 fn Tally.answers(self, seat: Seat, own: Coin, partner: Coin?, answer: Answer) -> Int {
   @count(round => {
     side = round.side(seat)

@@ -4,7 +4,7 @@ import ../rules/game { Names }
 import ../rules/round { Coin }
 import ../rules/tally { Tally }
 import ../words
-import ./tokens { CoinFace, SplitBar }
+import ./tokens { CoinFace, SilenceBar, SplitBar }
 
 // A tally is whole if it has all the rounds that were fixed beforehand.
 pub view SignalsCard(tally: Tally, names: Names, is_whole: Bool) {
@@ -23,14 +23,19 @@ pub view SignalsCard(tally: Tally, names: Names, is_whole: Bool) {
     <div class="comparisons">
       <span></span>
       for coin in Coin.all { <small>"Far coin {coin.name}"</small> }
-      for compared in checks.comparisons(tally) key (compared.seat, compared.own) {
+      for compared in checks.comparisons(tally)
+          key (compared.subject, compared.seat, compared.own) {
         <div class="comparison" class.hint={compared.is_hint()}>
           <span class="who">
             <CoinFace coin={compared.own}/>
             <span>{names.at(compared.seat)}</span>
           </span>
-          <SplitBar reds={compared.partner_heads}/>
-          <SplitBar reds={compared.partner_tails}/>
+          for far, share in [compared.partner_heads, compared.partner_tails] key far {
+            match compared.subject {
+              :colors => <SplitBar reds={share}/>
+              :silences => <SilenceBar silences={share}/>
+            }
+          }
         </div>
       }
     </div>
@@ -53,7 +58,7 @@ pub view SignalsCard(tally: Tally, names: Names, is_whole: Bool) {
 }
 
 fn describe(hint: Comparison, names: Names) -> Text {
-  "A hint: on {hint.own.name}, {names.at(hint.seat)}'s answers follow "
+  "A hint: on {hint.own.name}, {names.at(hint.seat)}'s {hint.subject.noun} follow "
     + "{names.at(hint.seat.other())}'s coin. Luck makes a gap like it {words.odds(hint.by_luck)}, or less."
 }
 
@@ -62,7 +67,9 @@ pub fn doubts(tally: Tally, names: Names) -> List<Text> {
   var found = List<Text>()
   if checks.signaling(tally) is :hint(hint) {
     (listener, sender) = (names.at(hint.seat), names.at(hint.seat.other()))
-    found.push("There's a hint of signaling: {listener}'s answers follow {sender}'s coin.")
+    found.push(
+      "There's a hint of signaling: {listener}'s {hint.subject.noun} follow {sender}'s coin."
+    )
   }
 
   if checks.rare_pair(tally) is some(rare) {

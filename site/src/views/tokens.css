@@ -26,3 +26,4 @@
 .bar { display: flex; height: 0.65rem; overflow: hidden; border-radius: 1rem; background: var(--track); }
 .reds { background: var(--red); transition: width 0.25s; }
 .blues { flex: 1; background: var(--blue); }
+.silences { background: var(--loss); transition: width 0.25s; }

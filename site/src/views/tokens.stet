@@ -1,6 +1,7 @@
 // The small pictures of coins and answers that appear all over the page.
 import ../rules/chance { Share }
 import ../rules/round { Answer, Coin }
+import ../words
 
 pub view CoinFace(coin: Coin) {
   <span class="coin coin-{coin.name}" role="img" aria-label={coin.name}>{coin.letter}</span>
@@ -27,5 +28,17 @@ pub view SplitBar(reds: Share) {
       }
     </div>
     <small>"{reds.hits.with_commas()} red, {@blues.with_commas()} blue"</small>
+  </div>
+}
+
+// A bar that's filled as far as a player was silent.
+pub view SilenceBar(silences: Share) {
+  <div class="split-bar">
+    <div class="bar" aria-hidden="true">
+      if silences.rate() is some(rate) {
+        <span class="silences" style.width="{rate * 100.0}%"></span>
+      }
+    </div>
+    <small>"{words.out_of(silences)} silent"</small>
   </div>
 }
