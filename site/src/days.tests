@@ -233,3 +233,35 @@ test "the board tells a surprise from a game that only beat three in four" {
   expect tab.texts(css(".tally"))
     == ["Of 3 finished games, 2 beat three in four, and 1 did so by enough to surprise."]
 }
+
+test "a surprise that rests on a correction is marked on the board, and counted" {
+  tab = start_game(11)
+  play(tab, "TTrr ".repeat(10) + "THr-")
+  tab.click("Correct round 11")
+  tab.click(css("dialog [aria-label='Bob: Red']"))
+  tab.click("Save as a win")
+  for _ in 0..2 {
+    tab.click("Today")
+    expect tab.texts(css(".board td:nth-child(3)")) == ["11"]
+    expect tab.texts(css(".board td:last-child"))
+      == ["Surprising, but not proof Corrected, with 10 wins as first entered"]
+    expect tab.texts(css(".tally")) == [
+      "Of 1 finished game, 1 beat three in four, and 1 did so by enough to surprise.",
+      "1 surprise rests on a correction, and wasn't one as first entered.",
+    ]
+    tab.reload()
+  }
+}
+
+test "a correction that makes no surprise is marked on the board alone" {
+  tab = start_game(4)
+  play(tab, "TTrr ".repeat(4))
+  tab.click("Correct round 4")
+  tab.click(css("dialog [aria-label='Bob: Blue']"))
+  tab.click("Save as a loss")
+  tab.click("Today")
+  expect tab.texts(css(".board td:nth-child(3)")) == ["3"]
+  expect tab.texts(css(".board td:last-child"))
+    == ["Within the ordinary limit Corrected, with 4 wins as first entered"]
+  expect not tab.has_text(css(".overview"), "correct")
+}
