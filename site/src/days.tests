@@ -1,7 +1,12 @@
 // The log of rounds, and the board of the day's games.
+import json
+import random
 import test_tabs { BrowserTab, css, open_tab }
 import ./app
 import ./host { play, start_game, tap_in }
+import ./rules/day { Day }
+import ./rules/game { Names }
+import ./rules/round { Answer, Round, Seat }
 
 with test_tabs
 
@@ -264,4 +269,56 @@ test "a correction that makes no surprise is marked on the board alone" {
   expect tab.texts(css(".board td:last-child"))
     == ["Within the ordinary limit Corrected, with 4 wins as first entered"]
   expect not tab.has_text(css(".overview"), "correct")
+}
+
+// Scores a round on two tails in which Alice says red, and then corrects Bob's answer.
+fn add_round(edit day: Day, first_entered: Answer, corrected: Answer) {
+  for seat in Seat.all { day.make(:tap(:coin(seat, :tails))) }
+  day.make(:tap(:answer(:left, :red)))
+  day.make(:tap(:answer(:right, first_entered)))
+  day.make(:score_round)
+  latest = day.games.size - 1
+  seen = copy day.games[latest]
+  _ = day.correct(latest, seen, seen.entries.size - 1, Round.of(:tails, :tails, :red, corrected))
+}
+
+test "however games are corrected and end, the board marks each, and counts the surprises made" {
+  set_time_limit(120s)
+  var rng = random.new(each(1, 2, 3)), day = Day(), marks = List<Text>(), made = 0
+  for number in 1..=24 {
+    _ = day.begin(Names.from_typed("", ""), 25)
+    played = if number % 6 == 0 { 24 } else { 25 }
+    var first_wins = 0, wins = 0, is_corrected = false
+    for _ in 0..played {
+      first = if rng.chance(0.1) { Answer.all[1 + rng.below(2)] } else { Answer.red }
+      now = if rng.chance(if first == :red { 0.02 } else { 0.5 }) {
+        Answer.all[rng.below(3)]
+      } else {
+        first
+      }
+
+      add_round(edit day, first, now)
+      if first == :red { first_wins += 1 }
+      if now == :red { wins += 1 }
+      if now != first { is_corrected = true }
+    }
+
+    // The last game is left running. It takes 23 wins in 25 to surprise, and 25 are very
+    // surprising.
+    if number < 24 { day.make(:stop) }
+    if played == 25 and wins >= 23 and first_wins < 23 { made += 1 }
+    marks.insert(0, if is_corrected { ", with {first_wins} wins as first entered" } else { "" })
+  }
+
+  tab = open_tab("/")
+  tab.store(:unsent, "day", json.encode(day))
+  tab.click("Today")
+  expect tab.texts(css(".board td:last-child"))
+      .map(cell => "{cell.cut_text("Corrected").1 else ""}")
+    == marks
+  expect tab.texts(css(".tally"))[1..] == match made {
+    0 => List<Text>()
+    1 => ["1 surprise rests on a correction, and wasn't one as first entered."]
+    else => ["{made} surprises rest on corrections, and weren't surprises as first entered."]
+  }
 }

@@ -7,7 +7,12 @@ import ./host { play, tap_in, totals }
 
 with test_tabs
 
-data Sheet { planned: Int, rounds: List<Text> = [], is_stopped: Bool = false }
+data Sheet {
+  planned: Int,
+  rounds: List<Text> = [],
+  first_entered: List<Text> = [],
+  is_stopped: Bool = false,
+}
 
 fn Sheet.is_over(self) -> Bool { @is_stopped or @rounds.size == @planned }
 
@@ -27,6 +32,13 @@ fn Sheet.verdict(self) -> Text {
   } else {
     "Above three in four, but it could be luck"
   }
+}
+
+// The last cell of the game's line on the board.
+fn Sheet.remarks(self) -> Text {
+  if @rounds == @first_entered { return @verdict() }
+  wins = @first_entered.count(round => is_win(round))
+  "{@verdict()} Corrected, with {wins.with_noun("win")} as first entered"
 }
 
 fn any_round(edit rng: Rng) -> Text {
@@ -59,6 +71,7 @@ fn take_turn(tab: BrowserTab, edit sheet: Sheet, edit rng: Rng) {
       tab.click("Stop early")
       tab.click("Stop the game")
       sheet.rounds.push(part)
+      sheet.first_entered.push(part)
       sheet.is_stopped = sheet.rounds.size < sheet.planned
     }
     1 | 2 if not sheet.rounds.is_empty() => {
@@ -69,6 +82,7 @@ fn take_turn(tab: BrowserTab, edit sheet: Sheet, edit rng: Rng) {
     else => {
       play(tab, round)
       sheet.rounds.push(round)
+      sheet.first_entered.push(round)
     }
   }
 }
@@ -95,7 +109,7 @@ test "the scoreboard and the day's board agree with a day that's kept on paper" 
   tab.click("Today")
   (rounds, wins) = (day.sum(sheet => sheet.rounds.size), day.sum(sheet => sheet.wins()))
   expect tab.texts(css(".overview dd")) == ["{rounds}", "{wins}", "{rounds - wins}"]
-  expect tab.texts(css(".board td:last-child")) == day.reversed().map(sheet => sheet.verdict())
+  expect tab.texts(css(".board td:last-child")) == day.reversed().map(sheet => sheet.remarks())
   tab.click("Download every round")
   results = tab.downloads()[0].text().lines()[1..].map(row => row.contains(",win,"))
   expect results == day.flat_map(sheet => sheet.rounds.map(round => is_win(round)))
