@@ -48,8 +48,12 @@ them all, unless another tab has saved meanwhile. Then they can only be download
 Where the brief was silent:
 
 - The host can correct the latest round until another round or game starts, unless the game was
-  stopped. What was first entered is kept, and the verdict gives that score too. A game that's given
-  up before its first tap leaves no trace, so it doesn't count as another game.
+  stopped. The corrected score decides the verdict. What was first entered is kept, and the verdict
+  gives that score too. A round that's put back as first entered no longer counts as corrected.
+- Every corrected game's line on the board is marked, with its wins as first entered, even if it's
+  unfinished or its score is the same. If any surprises wouldn't have been surprises as first entered,
+  "The day so far" says how many.
+- A game that's given up before its first tap leaves no trace, so it doesn't count as another game.
 - A clearing or a correction is refused if another tab has changed its games since the dialog opened.
   Undo brings the lab's results back only if no others have been pasted.
 - A silence is a tapped "No answer", or a paste's mark for no click. An answer that was never tapped
@@ -128,6 +132,8 @@ that it runs as Stet's experimental model says.
 - There's a verdict exactly when all the planned rounds are scored. A score above three in four is a
   surprise exactly when its computed chance is at most 1 in 20, and very surprising exactly when
   that's at most 1 in 1,000. The score that it "will take" is the lowest that surprises.
+- A surprise is said to rest on a correction exactly when its wins as first entered wouldn't have
+  surprised. Counting those, and marking the board's lines, are only tested.
 - The headline for either kind of surprise ends in "but not proof" (views/outcome.stet).
 - The shares behind the strategy and signaling cards count the game's own rounds: the wins on each
   pair of coins, and each player's reds, blues and silences by their own coin and the far one.

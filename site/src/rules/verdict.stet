@@ -49,6 +49,20 @@ pub fn verdict(game: Game) -> Finding? {
   finding(game.score().wins, game.planned)
 }
 
+// Whether the game is a surprise, and wouldn't have been one as first entered.
+pub fn rests_on_correction(game: Game) -> Bool {
+  claim result
+    == (game.entries.size == game.planned
+      and finding(game.score().wins, game.planned).is_surprise()
+      and not finding(game.wins_as_first_entered(), game.planned).is_surprise())
+
+  // No doubt is cast on a game that the host never corrected.
+  claim if result { game.corrections() > 0 }
+
+  found = verdict(game) else return false
+  found.is_surprise() and not finding(game.wins_as_first_entered(), game.planned).is_surprise()
+}
+
 // The lowest score that would be a surprise. It's none if even a perfect score wouldn't be.
 pub fn wins_to_surprise(rounds: Int) -> Int? {
   claim if result is some(needed) { needed <= rounds and finding(needed, rounds).is_surprise() }

@@ -10,7 +10,7 @@ import ../nav
 import ../rules/chance { Share }
 import ../rules/export
 import ../rules/game { Game }
-import ../rules/verdict { verdict }
+import ../rules/verdict { rests_on_correction, verdict }
 import ../words
 import ./ladder
 import ./outcome { Outcome }
@@ -25,6 +25,8 @@ data Line {
   planned: Int,
   rate: F64,
   verdict: Text,
+  // This is none unless the game was corrected.
+  wins_as_first_entered: Int?,
 }
 
 Line is fields.Fields
@@ -59,6 +61,7 @@ pub view Today() {
 
 view Overview() {
   live findings = desk.games.filter_map(game => verdict(game))
+  live made_by_correction = desk.games.count(game => rests_on_correction(game))
 
   <section class="panel overview">
     <h2>"The day so far"</h2>
@@ -74,6 +77,14 @@ view Overview() {
         "Of {@findings.size.with_noun("finished game", "finished games")}, "
         "{@findings.count(found => found != :within_limit)} beat three in four, and "
         "{@findings.count(found => found.is_surprise())} did so by enough to surprise."
+      </p>
+    }
+    if @made_by_correction > 0 {
+      <p class="tally flagged">
+        match @made_by_correction {
+          1 => "1 surprise rests on a correction, and wasn't one as first entered."
+          else => "{@made_by_correction} surprises rest on corrections, and weren't surprises as first entered."
+        }
       </p>
     }
     <p class="note">
@@ -127,6 +138,12 @@ view Board(on.open: Int) {
         match field {
           "pair" => <button class="link" on.click={on.open(line.number - 1)}>{line.pair}</button>
           "rate" => "{words.percent_of(Share { hits: line.wins, tries: line.wins + line.losses })}"
+          "verdict" => <div>
+            {line.verdict}
+            if line.wins_as_first_entered is some(wins) {
+              <p class="flagged">"Corrected, with {wins.with_noun("win")} as first entered"</p>
+            }
+          </div>
           else => "{@table.cell_text(line, field)}"
         }
       }
@@ -148,5 +165,6 @@ fn line_for(number: Int, game: Game) -> Line {
       some(found) => outcome.headline(found)
       none => if game.is_stopped { "Stopped early, so no verdict" } else { "Still playing" }
     },
+    wins_as_first_entered: if game.corrections() > 0 { game.wins_as_first_entered() } else { none },
   }
 }
