@@ -1,5 +1,4 @@
 // Pasting the lab's results.
-import random
 import test_tabs { css, open_tab, role }
 import ./app
 import ./host { paste, play, start_game }
@@ -46,33 +45,6 @@ test "undoing a removal doesn't replace results that were pasted since" {
   tab.click("Undo")
   expect tab.texts(css(".summary h2")) == ["The lab's light: 80%"]
   expect tab.is_visible("Other results have been pasted since, so those stay.")
-}
-
-test "in two tabs, results stay until they're removed or pasted over" {
-  set_time_limit(120s)
-  var rng = random.new(each(1, 2, 3)), shown = List<Text>()
-  tabs = [open_tab("/"), open_tab("/")]
-  for tab in tabs { tab.click("Lab results") }
-
-  // What each tab's Undo is offering to bring back.
-  var removed: List<List<Text>> = [[], []]
-  for wins in 10..40 {
-    which = rng.below(2)
-    tab = tabs[which]
-    if rng.below(3) == 0 {
-      paste(tab, "T T r r {wins}\nT H r b 1\nH T r b 1\nH H r r {98 - wins}")
-      shown = ["The lab's light: {wins}%"]
-    } else if tab.count(role(:button, "Undo")) > 0 {
-      tab.click("Undo")
-      if shown.is_empty() { shown = removed[which] }
-    } else if not shown.is_empty() {
-      tab.click("Remove these results")
-      removed[which] = shown
-      shown = []
-    }
-
-    for either in tabs { expect either.texts(css(".summary h2")) == shown }
-  }
 }
 
 test "a bad paste says where, and leaves the earlier results alone" {

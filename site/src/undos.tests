@@ -1,4 +1,5 @@
-// Taking back a paste of the lab's results.
+// Taking back a paste or a removal of the lab's results.
+import random
 import test_tabs { BrowserTab, css, open_tab, role }
 import ./app
 import ./host { even_silences, paste, telling_silences }
@@ -51,5 +52,55 @@ test "a first paste or a refused one offers no Undo" {
   for text in [telling_silences, "T T r pink"] {
     paste(tab, text)
     expect shows(tab, 300) and tab.count(role(:button, "Undo")) == 0
+  }
+}
+
+// One paste, as it's kept on paper. It wins `wins` of 100.
+data Pasted { step: Int, wins: Int }
+
+// An Undo that's on offer, for the step that put `added` in place of `lost`.
+data Offer { lost: Pasted, added: Pasted? }
+
+fn Offer.notice(self) -> Text {
+  if @added is none { return "The lab's results were removed. Undo ×" }
+  "The earlier results, with {@lost.wins} of 100 won, were replaced. Undo ×"
+}
+
+test "in two tabs, whatever is removed or pasted over can be undone, and Undo erases no other paste" {
+  set_time_limit(120s)
+  var rng = random.new(each(1, 2, 3)), shown: Pasted? = none
+  var offers: List<List<Offer>> = [[], []], latest: List<Pasted?> = [none, none]
+  tabs = [open_tab("/"), open_tab("/")]
+  for tab in tabs { tab.click("Lab results") }
+  for step in 0..50 {
+    which = rng.below(2)
+    tab = tabs[which]
+    move = rng.below(6)
+    if move < 3 and not offers[which].is_empty() {
+      index = rng.below(offers[which].size)
+      offer = offers[which].remove(index)
+      tab.click(css("[data-kind]:nth-child({index + 1}) button", text: "Undo"))
+      is_refused = shown is not none and shown != offer.added
+      expect tab.is_visible(others_stay) == is_refused
+      if is_refused { tab.click(css("[data-kind='warning'] button")) } else { shown = offer.lost }
+    } else if move == 3 and shown is some(lost) {
+      tab.click("Remove these results")
+      offers[which].push(Offer { lost, added: none })
+      shown = none
+    } else {
+      // With so few scores, the same counts are often pasted again.
+      added = Pasted { step, wins: 10 + rng.below(3) }
+      paste(tab, "T T r r {added.wins}\nT H r b 1\nH T r b 1\nH H r r {98 - added.wins}")
+      if shown != latest[which] or shown?.wins != some(added.wins) {
+        if shown is some(lost) { offers[which].push(Offer { lost, added }) }
+        (shown, latest[which]) = (some(added), some(added))
+      }
+    }
+
+    for i, either in tabs {
+      expect either.texts(css(".summary h2")).first()
+        == shown.map(it => "The lab's light: {it.wins}%")
+      expect either.texts(css("[data-kind]")) == offers[i].map(offer => offer.notice())
+    }
   }
 }
