@@ -55,7 +55,10 @@ Where the brief was silent:
   "The day so far" says how many.
 - A game that's given up before its first tap leaves no trace, so it doesn't count as another game.
 - A clearing or a correction is refused if another tab has changed its games since the dialog opened.
-  Undo brings the lab's results back only if no others have been pasted.
+- A paste doesn't ask first. When it replaces results, it says so and offers Undo for ten seconds, as
+  removing them does. A first paste or a refused one offers none. If other results have been pasted
+  since, in any tab, Undo leaves those and says so, even if their counts are the same. Using the same
+  results twice running in one tab is one paste.
 - A silence is a tapped "No answer", or a paste's mark for no click. An answer that was never tapped
   in isn't one, though it's a loss too.
 - A hint of signaling means that one player's colors or silences, on one face of their own coin,
@@ -114,16 +117,16 @@ These are proved for every input. The claims are in site/src/rules, unless anoth
   is dropped, and the day can't be cleared during a game.
 - A game's wins and losses total its scored rounds. Once it's over, that's every started round.
 
-**The saved day** (app.stet and desk.stet)
+**What's saved** (app.stet, desk.stet and bench.stet)
 
-- On every screen, only three functions write to the browser's storage. `desk.record` hands its
-  change to `Day.apply`, which keeps the rules above. `desk.clear` calls `Day.clear`, and
-  `bench.keep` is for the lab's results.
+- On every screen, only five functions write to the browser's storage. `desk.record` hands its
+  change to `Day.apply`, which keeps the rules above. `desk.clear` calls `Day.clear`.
+  `bench.paste`, `bench.remove` and `bench.undo` call the rules for the lab's results, below.
 - The day is cleared only after the host has said yes to "Clear all of today's games?".
 - Clearing is told which games the host saw, and erases no others. That it's given the games as they
   stood when the question was asked is only tested.
 
-The proof stops at the one line in each of those three that calls the storage library. That they
+The proof stops at the one line in each of those five that calls the storage library. That they
 save just what they should, under the right key, is only tested. Claims about a page also assume
 that it runs as Stet's experimental model says.
 
@@ -153,6 +156,9 @@ a hint's chance of exactly 1 in 20 can fall on either side, and those below abou
 - If a paste is accepted, each line is blank, a note, a trial, or a first line that names the
   columns. The trials and wins are exactly those of its lines, there are at most a billion, and all
   four pairs of coins appear.
+- Replacing or removing results gives an Undo that holds just those results, and a first paste gives
+  none. Undo brings them back exactly when there are no results, or those of the paste that it undoes.
+  Otherwise it changes nothing. That each paste gets its own id, and that Undo is shown, are only tested.
 
 That a good paste is accepted is only tested. So are splitting a line into cells, and which words
 mean a coin, an answer, a note or a column's name, since the claims share those with the code.

@@ -15,8 +15,8 @@ import ./views/simulation { DemoChoices, DemoStage }
 import ./views/stage { LiveStage }
 import ./views/today { Today }
 
-// Whatever is pressed, on any screen, only these three functions write to the browser's storage.
-claim never uses Storage.set except [desk.record, desk.clear, bench.keep]
+// Whatever is pressed, on any screen, only these functions write to the browser's storage.
+claim never uses Storage.set except [desk.record, desk.clear, bench.paste, bench.remove, bench.undo]
 
 // The day is only cleared once the host has said yes to that very question.
 claim before desk.clear(_) { dialog.confirm(title: today.clear_question) returned true }

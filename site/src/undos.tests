@@ -55,6 +55,74 @@ test "a first paste or a refused one offers no Undo" {
   }
 }
 
+test "pressing the button twice is one paste, with one Undo" {
+  tab = open_tab("/")
+  paste(tab, telling_silences)
+  paste(tab, even_silences)
+  tab.click("Use these results")
+  tab.click("Undo")
+  expect shows(tab, 300) and tab.count(role(:button, "Undo")) == 0
+}
+
+test "Undo leaves another tab's paste, even one with the same counts" {
+  tab = open_tab("/")
+  paste(tab, telling_silences)
+  paste(tab, even_silences)
+  paste(open_tab("/"), even_silences)
+  tab.click("Undo")
+  expect shows(tab, 240) and tab.is_visible(others_stay)
+}
+
+test "Undo works from another screen, and with storage full" {
+  tab = open_tab("/")
+  paste(tab, telling_silences)
+  tab.set_storage_full(each(false, true))
+  paste(tab, even_silences)
+  expect shows(tab, 240)
+  tab.click("Today")
+  tab.click("Undo")
+  tab.click("Lab results")
+  expect shows(tab, 300)
+}
+
+test "undoing a paste that couldn't be saved doesn't erase what another tab has saved since" {
+  tab = open_tab("/")
+  paste(tab, telling_silences)
+  tab.set_storage_full(true)
+  paste(tab, "T T r r\nT H r r\nH T r r\nH H r r")
+  tab.set_storage_full(false)
+  other = open_tab("/")
+  paste(other, even_silences)
+  tab.click("Undo")
+  expect shows(tab, 240) and tab.is_visible(others_stay)
+  for either in [tab, other] {
+    reload(either)
+    expect shows(either, 240)
+  }
+}
+
+test "a paste that couldn't be saved is saved by pressing again, once there's room" {
+  tab = open_tab("/")
+  tab.set_storage_full(true)
+  paste(tab, telling_silences)
+  tab.set_storage_full(false)
+  tab.click("Use these results")
+  reload(tab)
+  expect shows(tab, 300)
+}
+
+test "results that were saved with no id still open, and Undo brings them back" {
+  tab = open_tab("/")
+  side = `{"coin":"tails","answer":"red"}`
+  batch = `{"round":{"left":SIDE,"right":SIDE},"count":400}`.replace("SIDE", side)
+  tab.store(:local, "lab", `{"results":{"batches":[BATCH]}}`.replace("BATCH", batch))
+  reload(tab)
+  expect shows(tab, 400)
+  paste(tab, even_silences)
+  tab.click("Undo")
+  expect shows(tab, 400)
+}
+
 // One paste, as it's kept on paper. It wins `wins` of 100.
 data Pasted { step: Int, wins: Int }
 
@@ -62,8 +130,8 @@ data Pasted { step: Int, wins: Int }
 data Offer { lost: Pasted, added: Pasted? }
 
 fn Offer.notice(self) -> Text {
-  if @added is none { return "The lab's results were removed. Undo ×" }
-  "The earlier results, with {@lost.wins} of 100 won, were replaced. Undo ×"
+  if @added is none { return "The lab's results were removed." }
+  "The earlier results, with {@lost.wins} of 100 won, were replaced."
 }
 
 test "in two tabs, whatever is removed or pasted over can be undone, and Undo erases no other paste" {
@@ -79,20 +147,20 @@ test "in two tabs, whatever is removed or pasted over can be undone, and Undo er
     if move < 3 and not offers[which].is_empty() {
       index = rng.below(offers[which].size)
       offer = offers[which].remove(index)
-      tab.click(css("[data-kind]:nth-child({index + 1}) button", text: "Undo"))
+      tab.click(css("[data-kind]:nth-child({index + 1}) button", showing: "Undo"))
       is_refused = shown is not none and shown != offer.added
       expect tab.is_visible(others_stay) == is_refused
       if is_refused { tab.click(css("[data-kind='warning'] button")) } else { shown = offer.lost }
     } else if move == 3 and shown is some(lost) {
       tab.click("Remove these results")
-      offers[which].push(Offer { lost, added: none })
+      offers[which].insert(0, Offer { lost, added: none })
       shown = none
     } else {
       // With so few scores, the same counts are often pasted again.
       added = Pasted { step, wins: 10 + rng.below(3) }
       paste(tab, "T T r r {added.wins}\nT H r b 1\nH T r b 1\nH H r r {98 - added.wins}")
       if shown != latest[which] or shown?.wins != some(added.wins) {
-        if shown is some(lost) { offers[which].push(Offer { lost, added }) }
+        if shown is some(lost) { offers[which].insert(0, Offer { lost, added }) }
         (shown, latest[which]) = (some(added), some(added))
       }
     }
@@ -100,7 +168,8 @@ test "in two tabs, whatever is removed or pasted over can be undone, and Undo er
     for i, either in tabs {
       expect either.texts(css(".summary h2")).first()
         == shown.map(it => "The lab's light: {it.wins}%")
-      expect either.texts(css("[data-kind]")) == offers[i].map(offer => offer.notice())
+      expect either.texts(css("[data-kind]")).map(toast => "{toast.cut_text(" Undo").0}")
+        == offers[i].map(offer => offer.notice())
     }
   }
 }

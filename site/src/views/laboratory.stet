@@ -5,6 +5,7 @@ import ../nav
 import ../rules/chance { quantum_rate }
 import ../rules/game { Names }
 import ../rules/lab { Mistake, Problem }
+import ../rules/pastes { Undo }
 import ../rules/tally { Tally }
 import ../rules/verdict
 import ../words
@@ -48,19 +49,25 @@ view Summary(tally: Tally) {
       "On physicists' scale, that win rate is S = {(8.0 * @rate - 4.0).to_fixed(2)}, where the "
       "ordinary limit is 2. It's evidence only if no trial was left out, and the stations couldn't signal."
     </p>
-    <button on.click={remove(tally)}>"Remove these results"</button>
+    <button on.click={remove()}>"Remove these results"</button>
   </section>
 }
 
-action remove(tally: Tally) {
+fn remove() {
+  if bench.remove() is some(undo) { offer_undo("The lab's results were removed.", undo) }
+}
+
+// Several can be on offer at once, so each names the results that it would bring back.
+fn replaced(undo: Undo) -> Text {
+  earlier = undo.lost.results else panic("an Undo has results to bring back")
+  "The earlier results, with {words.out_of(earlier.share_won())} won, were replaced."
+}
+
+action offer_undo(notice: Text, undo: Undo) {
   overlap if running
 
-  bench.keep(none)
-  is_undone = await toasts.show_with_button("The lab's results were removed.", "Undo")
-  if not is_undone { return }
-  if bench.results is none {
-    bench.keep(tally)
-  } else {
+  is_pressed = await toasts.show_with_button(notice, "Undo")
+  if is_pressed and not bench.undo(undo) {
     toasts.show("Other results have been pasted since, so those stay.", kind: :warning)
   }
 }
@@ -94,7 +101,7 @@ view PasteForm() {
       return
     }
 
-    bench.keep(tally)
+    if bench.paste(tally) is some(undo) { offer_undo(replaced(undo), undo) }
     nav.scroll_to_top()
   }
 
