@@ -20,12 +20,14 @@ only been tried in Chromium.
   signaling. With nobody to play, watch a simulated pair.
 - **Lab results.** Paste a line for each trial, as `coin A, coin B, answer A, answer B`, with a count
   in a fifth column if you like. The lab is then drawn beside every pair. The built-in example is
-  made up, and is labeled so.
+  made up, and is labeled so. It's known only by its counts, so an edited example passes as the lab's
+  own.
 - **Today.** This lists every game, and downloads every round as CSV.
 - **Why 3 in 4?** Visitors can look for a plan that always wins.
 
 Every tap is saved in the browser while it has room, and a second tab follows along. Tap in only one
 tab at a time, since the browser can lose one of two saves that are made in the same instant.
+The page is meant for one tab and about 50,000 rounds.
 
 A browser gives a site about 5 MB, which in Chromium holds some 50,000 rounds, less whatever else the
 site keeps there. If storage is full or turned off, the page says so on every screen, and play goes
@@ -45,7 +47,7 @@ them all, unless another tab has saved meanwhile. Then they can only be download
    headlines end in "but not proof".
 5. **Wins and losses total the rounds played.**
 
-Where the brief was silent:
+Beyond the brief:
 
 - The host can correct the latest round until another round or game starts, unless the game was
   stopped. The corrected score decides the verdict. What was first entered is kept, and the verdict
@@ -82,21 +84,6 @@ Where the brief was silent:
   a first line that names all four columns, by words such as coin, setting, answer and outcome, or
   as `x, y, a, b`. A heading that shows the columns in another order is refused. So is `a, b, x, y`,
   since labs differ on which of those are the coins.
-
-## Questions for the owner
-
-1. **Should silence count as a signal, or as breaking a habit?** Those two cards count only reds and
-   blues. A player who says red, but keeps silent on 95 of 100 heads–heads, "always says red" with
-   "no hint" of signaling. The silences are still losses. Checking them too would double the places
-   looked in, and so every hint would need more evidence.
-2. **Should a correction be able to earn a surprise?** It can turn a loss, even a missing answer, into
-   a win, and can do so after the verdict has shown. The verdict and the download own up to it, but
-   the day's board doesn't. A tap that's changed before scoring leaves no trace. The verdict could
-   use the worse of the two scores instead.
-3. **Should a paste ask before it replaces the lab's results?** It doesn't, even if it's the example,
-   and it has no Undo.
-4. **Is one tab, with about 50,000 rounds, enough?** Saving each game as a record of its own would
-   lift that limit, but the saved days would have to be moved over.
 
 ## What's proved, and what's only tested
 
@@ -157,8 +144,9 @@ a hint's chance of exactly 1 in 20 can fall on either side, and those below abou
   columns. The trials and wins are exactly those of its lines, there are at most a billion, and all
   four pairs of coins appear.
 - Replacing or removing results gives an Undo that holds just those results, and a first paste gives
-  none. Undo brings them back exactly when there are no results, or those of the paste that it undoes.
-  Otherwise it changes nothing. That each paste gets its own id, and that Undo is shown, are only tested.
+  none. Undo brings them back exactly when there are no results, or those of the paste that it
+  undoes. Otherwise it changes nothing. That each paste gets its own id, and that Undo is shown, are
+  only tested.
 
 That a good paste is accepted is only tested. So are splitting a line into cells, and which words
 mean a coin, an answer, a note or a column's name, since the claims share those with the code.
