@@ -108,6 +108,20 @@ test "a color wins a tie with a silence, however the two chances are rounded" {
   }
 }
 
+test "the strongest hint is named, even among chances that are too small for floating point" {
+  // On tails, the left player's silences split perfectly. On heads, the right one's answers do.
+  (silent, answered) =
+    each((1000, 2000), (2000, 1000), (1_000_001, 1_000_000), (1_000_000, 1_000_001))
+  (answer, subject) = each((Answer.blue, Subject.colors), (Answer.missing, Subject.silences))
+  var tally = Tally()
+  tally.add(Round.of(:tails, :tails, :missing, :red), silent)
+  tally.add(Round.of(:tails, :heads, :red, :red), 1000)
+  tally.add(Round.of(:heads, :heads, :red, answer), answered)
+  :hint(found) = signaling(tally) else panic("there should be a hint")
+  expect (found.subject, found.seat, found.own)
+    == if silent > answered { (:silences, :left, :tails) } else { (subject, :right, :heads) }
+}
+
 // What follows works out README.md's rule for a hint from a plain list of rounds, in whole numbers.
 
 // One comparison, whose chance before any allowance is `ways` in `all_ways`.
