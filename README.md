@@ -136,7 +136,8 @@ that it runs as Stet's experimental model says.
   pair is the one named, and its count is right.
 
 These take the computed chances as they come. The chances are in floating point, and only tested. So
-a hint's chance of exactly 1 in 20 can fall on either side, and those below about 1 in 10³⁰⁸ may tie.
+a hint's chance of exactly 1 in 20 can fall on either side, and of two hints about colors that are
+both below about 1 in 10³²³, the first is named.
 
 **A paste**
 

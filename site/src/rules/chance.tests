@@ -49,7 +49,9 @@ test "every table of up to 14 answers a side agrees with Fisher's test in whole 
       all_hits = hits + other_hits
       ways = List.filled_by(tries + 1, k => choose(tries, k) * choose(other_tries, all_hits - k))
       nearer_tail = min(ways[..=hits].sum(), ways[hits..].sum())
-      found = of_gap(Share { hits, tries }, Share { hits: other_hits, tries: other_tries })
+      (a, b) = (Share { hits, tries }, Share { hits: other_hits, tries: other_tries })
+      found = of_gap(a, b)
+      expect is_close(min(1.0, ln_of_gap(a, b).exp()), found)
       expect is_close(found, min(1.0, 2.0 * F64(nearer_tail) / F64(ways.sum())))
     }
   }

@@ -27,6 +27,8 @@ pub data Comparison {
 
 pub fn Comparison.is_hint(self) -> Bool { @by_luck <= one_in_twenty }
 
+fn Comparison.strength(self) -> F64 { -chance.ln_of_gap(@partner_heads, @partner_tails) }
+
 const faces: List<(Seat, Coin)> = [
   (:left, :heads), (:left, :tails), (:right, :heads), (:right, :tails),
 ]
@@ -56,7 +58,6 @@ spec fn is_drawn_from(tally: Tally, compared: Comparison) -> Bool {
     and identical(compared.by_luck, min(1.0, F64(looks(tally)) * chance.of_gap(heads, tails)))
 }
 
-// Those of colors come first.
 pub fn comparisons(tally: Tally) -> List<Comparison> {
   claim result.size == looks(tally) and 4 <= result.size <= 8
   claim every compared in result { is_drawn_from(tally, compared) }
@@ -121,20 +122,24 @@ pub fn signaling(tally: Tally) -> Signaling {
   }
 
   compared = comparisons(tally)
-  hints = compared.filter(it => it.is_hint())
-  if hints.min_by(it => weakness(it, tally.rounds())) is some(strongest) { return :hint(strongest) }
+  colors = compared.filter(it => it.is_hint() and it.subject == :colors)
+  silences = compared.filter(it => it.is_hint() and it.subject == :silences)
+
+  // A color wins a tie. Equal chances can be computed a hair apart, and further with more rounds,
+  // so a silence has to be stronger by more than that.
+  rounding = 1e-13 * F64(tally.rounds())
+  if silences.max_by(it => it.strength()) is some(silence)
+      and colors.all(color => silence.strength() > color.strength() + rounding) {
+    return :hint(silence)
+  }
+
+  if colors.min_by(it => it.by_luck) is some(color) { return :hint(color) }
 
   has_enough = compared.all(it => {
     it.subject != :colors or min(it.partner_heads.tries, it.partner_tails.tries) >= fewest_answers
   })
 
   if has_enough { :no_hint } else { :too_few }
-}
-
-// A color wins a tie. Equal chances can be computed a hair apart, and further with more rounds, so
-// a silence has to be stronger by more than that.
-fn weakness(hint: Comparison, rounds: Int) -> F64 {
-  if hint.subject == :colors { hint.by_luck } else { hint.by_luck * (1.0 + 1e-13 * F64(rounds)) }
 }
 
 // A pair of coins that came up too seldom. Players who could avoid one pair could win every round.
