@@ -2,7 +2,7 @@
 import json
 import test_tabs { css, open_tab }
 import ./app
-import ./host { play, totals }
+import ./host { paste, play, totals }
 import ./rules/day { Day }
 import ./rules/game { Names, Planned }
 import ./rules/round { Seat }
@@ -49,4 +49,18 @@ test "a paste of twenty thousand lines, and one of a billion trials" {
   tab.click("Use these results")
   expect tab.has_text(css(".summary"), "It won 750,000,000 of 1,000,000,000 trials.")
   expect tab.has_text(css(".summary"), "about 50 times in 100")
+}
+
+test "a billion trials with silences everywhere make eight comparisons" {
+  set_time_limit(120s)
+  lines = ["T T", "T H", "H T", "H H"].flat_map(
+    coins => ["r r 100000000", "b b 100000000", "? r 25000000", "b ? 25000000"].map(
+      rest => "{coins} {rest}"
+    )
+  )
+  tab = open_tab("/")
+  paste(tab, lines.join("\n"))
+  expect tab.has_text(css(".signals .lead"), "No hint") and tab.count(css(".comparison")) == 8
+  expect tab.texts(css(".player .note"))
+    == List.filled(2, "No answer in 100,000,000 of 1,000,000,000 rounds.")
 }
