@@ -22,7 +22,10 @@ only been tried in Chromium.
   in a fifth column if you like. The lab is then drawn beside every pair. The built-in example is
   made up, and is labeled so. It's known only by its counts, so an edited example passes as the lab's
   own.
-- **Today.** This lists every game, and downloads every round as CSV.
+- **Today.** This lists every game and every challenge, and downloads every round as CSV. Fix a
+  challenge here, of 20 to 5,000 rounds, for all the visitors to play together.
+- **The crowd's screen.** Today links to it, at `?screen=crowd`. Open it in a second tab of the same
+  browser, and put that on a projector.
 - **Why 3 in 4?** Visitors can look for a plan that always wins.
 
 Every tap is saved in the browser while it has room, and a second tab follows along. Tap in only one
@@ -56,7 +59,12 @@ Beyond the brief:
   unfinished or its score is the same. If any surprises wouldn't have been surprises as first entered,
   "The day so far" says how many.
 - A game that's given up before its first tap leaves no trace, so it doesn't count as another game.
-- A clearing or a correction is refused if another tab has changed its games since the dialog opened.
+- The board marks every game that's over, stopped ones too, if it has a hint of signaling or its
+  coins look unfair.
+- A correction is refused if another tab has changed its game since the dialog opened. Clearing the
+  day or stopping a challenge is refused if the games or challenges aren't as they were at the
+  question. Changes that cancel out, such as a challenge that's stopped with no rounds and fixed again
+  at the same length, aren't noticed.
 - A paste doesn't ask first. When it replaces results, it says so and offers Undo for ten seconds, as
   removing them does. A first paste or a refused one offers none. If other results have been pasted
   since, in any tab, Undo leaves those and says so, even if their counts are the same. Using the same
@@ -84,6 +92,33 @@ Beyond the brief:
   a first line that names all four columns, by words such as coin, setting, answer and outcome, or
   as `x, y, a, b`. A heading that shows the columns in another order is refused. So is `a, b, x, y`,
   since labs differ on which of those are the coins.
+
+### Challenges
+
+The five rules hold for a challenge too, and no challenge changes a game's score or verdict.
+
+- A challenge is fixed only with no game in progress and no challenge running. Its length never
+  changes.
+- **It holds exactly the rounds started after it was fixed,** from every game, until it's full or
+  stopped. No round is skipped or is in two. Each counts once it's scored. Simulations and lab trials
+  never count. A game that crosses the end gives its first rounds, and carries on.
+- While it runs, it shows the wins that would surprise, and its odds are a running figure. Once it's
+  full, it gets a game's verdict. The Game screen shows its progress, and says that it's full for as
+  long as the game that filled it is on show.
+- Its rate stands beside three in four and the lab's, or perfect light's until there's a paste.
+- A correction reaches the challenge that holds the round, even one that has ended. That challenge is
+  marked, with its wins as first entered, even if its score is the same.
+- Its pooled rounds are checked for signaling and unfair coins, as a game's are. Unless it's full, a
+  hint is labeled as a running check. The rounds of a game that has a hint still count.
+- With no game in progress, the host can stop it, after a question. It stays listed, with no verdict
+  and no odds. One with no rounds leaves no trace, so the next takes its number.
+- Challenges are numbered from 1, and none can be removed alone. Clearing the day says first that it
+  removes them all, and is refused while one runs.
+- The download's last column has the number of the challenge that holds the round, open or scored.
+- The crowd's screen shows the latest challenge, and how many came before. With none, it shows the
+  day's totals, and no verdict. **It's the same whatever has been tapped into the open round,** and no
+  tap or key there changes anything that's saved. It shows only what's saved, so it falls behind
+  while storage is full.
 
 ## What's proved, and what's only tested
 
