@@ -1,7 +1,7 @@
 // Reads back the cards under the scoreboard.
-import test_tabs { css }
+import test_tabs { css, open_tab }
 import ./app
-import ./host { play, start_game }
+import ./host { paste, play, start_game }
 
 with test_tabs
 
@@ -95,7 +95,13 @@ test "the odds on a pair of coins that never comes up" {
 
   // (4/3)¹⁸ is 177, and there are four pairs that could have been the rare one.
   expect tab.has_text(css(".signals .coins"), "heads–heads came up in 0 of 18 rounds.")
-  expect tab.has_text(css(".signals .coins"), "about 1 time in 44,")
+  expect tab.has_text(css(".signals .coins"), "about 1 time in 44, or less.")
+}
+
+test "the longest odds on unfair coins say \"less\" only once" {
+  tab = open_tab("/")
+  paste(tab, "T,T,r,r,100\nT,H,r,r,100\nH,T,r,r,100\nH,H,r,r,1")
+  expect tab.has_text(css(".signals .coins"), "that rare less than 1 time in a billion. The limit")
 }
 
 test "every count on the strategy and signaling cards stands beside its own player and coins" {

@@ -46,7 +46,7 @@ test "a pasted line that counts no trials holds no silence" {
 fn hint(subject: Str, odds: Str) -> List<Text> {
   [
     "A hint: on heads, Station A's {subject} follow Station B's coin. "
-      + "Luck makes a gap like it {odds}, or less.",
+      + "Luck makes a gap like it {odds}.",
   ]
 }
 
@@ -75,10 +75,10 @@ test "each comparison of silences makes a hint about silences need more evidence
 
   // There are 252 ways to split ten rounds in half, and two tails, so these are 10 and 12 in 252.
   paste(tab, five)
-  expect tab.texts(css(".signals .lead")) == hint("silences", "about 1 time in 25")
+  expect tab.texts(css(".signals .lead")) == hint("silences", "about 1 time in 25, or less")
   expect tab.count(css(".comparison")) == 5
   paste(tab, "{five}\nT,T,red,?,1")
-  expect tab.texts(css(".signals .lead")) == hint("silences", "about 1 time in 21")
+  expect tab.texts(css(".signals .lead")) == hint("silences", "about 1 time in 21, or less")
   expect tab.count(css(".comparison")) == 6
   paste(tab, "{five}\nT,T,red,?,1\nT,H,red,?,1")
   expect tab.has_text(css(".signals .lead"), "Too few rounds to tell.")
@@ -89,9 +89,9 @@ test "a hint about colors allows for the comparisons of silences too" {
   four = "{all_but_two_heads}\nH,H,blue,red,5"
   tab = open_tab("/")
   paste(tab, four)
-  expect tab.texts(css(".signals .lead")) == hint("answers", "about 1 time in 31")
+  expect tab.texts(css(".signals .lead")) == hint("answers", "about 1 time in 31, or less")
   paste(tab, "{four}\nT,T,red,?,1")
-  expect tab.texts(css(".signals .lead")) == hint("answers", "about 1 time in 25")
+  expect tab.texts(css(".signals .lead")) == hint("answers", "about 1 time in 25, or less")
 }
 
 test "silences that ignore the far coin are no hint" {

@@ -13,12 +13,19 @@ pub fn out_of(share: Share) -> Text { "{share.hits.with_commas()} of {share.trie
 
 pub fn coins(left: Coin, right: Coin) -> Text { "{left.name}–{right.name}" }
 
+const one_in_a_billion = 1e-9
+
 // A chance in the form "about 1 time in 23".
 pub fn odds(chance: F64) -> Text {
-  if chance < 1e-9 { return "less than 1 time in a billion" }
+  if chance < one_in_a_billion { return "less than 1 time in a billion" }
   if chance > 0.995 { return "almost every time" }
   if chance >= 0.1 { return "about {(chance * 100.0).to_fixed(0)} times in 100" }
   "about 1 time in {two_figures(1.0 / chance).with_commas()}"
+}
+
+// The same for a chance that's only an upper bound. The longest odds already read as one.
+pub fn odds_or_less(chance: F64) -> Text {
+  if chance < one_in_a_billion { odds(chance) } else { "{odds(chance)}, or less" }
 }
 
 // This rounds down, so that a chance just short of a threshold doesn't read as reaching it.
@@ -35,3 +42,5 @@ expect odds(0.00001006) == "about 1 time in 99,000"
 expect odds(0.0508) == "about 1 time in 19"
 expect odds(0.584) == "about 58 times in 100"
 expect (odds(0.0), odds(1.0)) == ("less than 1 time in a billion", "almost every time")
+expect odds_or_less(1.1e-9) == "about 1 time in 900,000,000, or less"
+expect odds_or_less(0.9e-9) == "less than 1 time in a billion"

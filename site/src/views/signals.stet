@@ -43,7 +43,7 @@ pub view SignalsCard(tally: Tally, names: Names, is_whole: Bool) {
       <p class="coins flagged">
         "The coins look unfair: {words.coins(rare.left, rare.right)} came up in "
         "{words.out_of(rare.share)} rounds. Fair coins leave a pair that rare "
-        "{words.odds(rare.by_luck)}, or less. The limit only holds for fair coins."
+        "{words.odds_or_less(rare.by_luck)}. The limit only holds for fair coins."
       </p>
     } else {
       <p class="coins note">"No pair of coins has come up suspiciously seldom."</p>
@@ -59,7 +59,7 @@ pub view SignalsCard(tally: Tally, names: Names, is_whole: Bool) {
 
 fn describe(hint: Comparison, names: Names) -> Text {
   "A hint: on {hint.own.name}, {names.at(hint.seat)}'s {hint.subject.noun} follow "
-    + "{names.at(hint.seat.other())}'s coin. Luck makes a gap like it {words.odds(hint.by_luck)}, or less."
+    + "{names.at(hint.seat.other())}'s coin. Luck makes a gap like it {words.odds_or_less(hint.by_luck)}."
 }
 
 // What the two checks found, in short, to go beside a headline score.
