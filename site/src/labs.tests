@@ -2,6 +2,7 @@
 import test_tabs { css, open_tab, role }
 import ./app
 import ./host { paste, play, start_game }
+import ./rules/lab
 
 with test_tabs
 
@@ -131,4 +132,13 @@ test "each way that a paste is refused has its own explanation" {
     tab.click("Use these results")
     expect tab.texts(role(:alert)) == [explanation]
   }
+}
+
+test "the signaling card names both stations in full on a phone" {
+  set_time_limit(120s)
+  tab = open_tab("/")
+  tab.resize(360, 740)
+  paste(tab, each(lab.example, host.telling_silences))
+  expect not tab.overflows_horizontally(css(".comparison .who > span:last-child"))
+  expect not tab.overflows_horizontally(css("html"))
 }

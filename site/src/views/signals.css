@@ -1,4 +1,4 @@
-.comparisons { display: grid; grid-template-columns: fit-content(30%) 1fr 1fr; gap: 0.2rem 0.75rem; }
+.comparisons { display: grid; grid-template-columns: fit-content(40%) 1fr 1fr; gap: 0.2rem 0.75rem; }
 .comparisons > small { color: var(--muted-foreground); }
 .comparison {
   display: grid;
