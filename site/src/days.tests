@@ -271,6 +271,31 @@ test "a correction that makes no surprise is marked on the board alone" {
   expect not tab.has_text(css(".overview"), "correct")
 }
 
+test "the board marks a game for signaling, and another for unfair coins" {
+  tab = start_game(20)
+  play(tab, "TTrr THrr HTrr HHbr ".repeat(5))
+  next_game(tab, 20)
+  play(tab, "TTrr ".repeat(20))
+  tab.click("Today")
+  expect tab.texts(css(".board td:last-child")) == [
+    "Surprising, but not proof The coins look unfair",
+    "Surprising, but not proof A hint of signaling",
+  ]
+}
+
+test "the board marks a game's hints only once it's over, even if it was stopped" {
+  tab = start_game(40)
+  play(tab, "HTrr HHbr ".repeat(10))
+  tab.click("Today")
+  expect tab.texts(css(".board td:last-child")) == ["Still playing"]
+  tab.click("Alice and Bob")
+  tab.click("Stop early")
+  tab.click("Stop the game")
+  tab.click("Today")
+  expect tab.texts(css(".board td:last-child"))
+    == ["Stopped early, so no verdict A hint of signaling The coins look unfair"]
+}
+
 // Scores a round on two tails in which Alice says red, and then corrects Bob's answer.
 fn add_round(edit day: Day, first_entered: Answer, corrected: Answer) {
   for seat in Seat.all { day.make(:tap(:coin(seat, :tails))) }

@@ -8,8 +8,10 @@ import widgets/toasts
 import ../desk
 import ../nav
 import ../rules/chance { Share }
+import ../rules/checks
 import ../rules/export
 import ../rules/game { Game }
+import ../rules/tally { Tally }
 import ../rules/verdict { rests_on_correction, verdict }
 import ../words
 import ./ladder
@@ -140,6 +142,10 @@ view Board(on.open: Int) {
           "rate" => "{words.percent_of(Share { hits: line.wins, tries: line.wins + line.losses })}"
           "verdict" => <div>
             {line.verdict}
+            // The checks are slow, so they're made only for the lines on show.
+            if desk.games.get(line.number - 1) is some(game) {
+              for mark in hint_marks(game) { <p class="flagged">{mark}</p> }
+            }
             if line.wins_as_first_entered is some(wins) {
               <p class="flagged">"Corrected, with {wins.with_noun("win")} as first entered"</p>
             }
@@ -167,4 +173,14 @@ fn line_for(number: Int, game: Game) -> Line {
     },
     wins_as_first_entered: if game.corrections() > 0 { game.wins_as_first_entered() } else { none },
   }
+}
+
+// A challenge pools its games, which can hide one pair that cheats, so each game is checked alone.
+fn hint_marks(game: Game) -> List<Text> {
+  if not game.is_over() { return [] }
+  tally = Tally.of(game)
+  var marks = List<Text>()
+  if checks.signaling(tally) is :hint(_) { marks.push("A hint of signaling") }
+  if checks.rare_pair(tally) is not none { marks.push("The coins look unfair") }
+  marks
 }
