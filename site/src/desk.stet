@@ -12,6 +12,7 @@ live saved = storage.slot("day", Day(), area: :unsent, shows_notice: false)
 // The game that the host last put away to set up another.
 var put_away: Game? = none
 
+pub live today = @saved.value
 pub live games = @saved.value.games
 pub live is_playing = @saved.value.is_playing()
 pub live is_unreadable = @saved.is_unreadable
@@ -60,8 +61,8 @@ fn record(change: Change) -> Bool {
   @saved.change(day => day.apply(change))
 }
 
-// Returns false if play has moved on since the host saw those games.
-pub fn clear(seen: [Game]) -> Bool {
+// Returns false if play has moved on since the host saw that day.
+pub fn clear(seen: Day) -> Bool {
   claim Day.clear(_, seen) called
 
   @saved.change(day => day.clear(seen))

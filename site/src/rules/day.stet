@@ -1,10 +1,12 @@
-// All the games of an open day. Only the latest can be in progress.
+// All the games and challenges of an open day. Only the latest of each can be in progress.
 import json { Json }
+import ./challenge { Challenge, Length, are_in_order }
 import ./game { Entry, Game, Names, Planned, carries_on }
 import ./round { Round, Tap }
 
-pub type Day { pub readonly games: List<Game> = [] }
+pub type Day { pub readonly games: List<Game> = [], pub readonly challenges: List<Challenge> = [] }
   claim every i in 0..@games.size - 1 { @games[i].is_over() }
+  claim @challenges.is_empty() or are_in_order(@challenges, scored_in(@games))
   claim every method except [clear] { keeps_games(old self, self) }
 
 pub Day is Json
@@ -21,6 +23,8 @@ pub spec fn keeps_games(was: Day, now: Day) -> Bool {
   }
 }
 
+fn scored_in(games: [Game]) -> Int { games.sum(game => game.entries.size) }
+
 pub type Move = tap(Tap) | score_round | stop
 
 pub fn Day.new() -> Day { Day {} }
@@ -29,6 +33,13 @@ pub fn Day.is_playing(self) -> Bool {
   claim result == any game in @games { not game.is_over() }
 
   @games.last() is some(game) and not game.is_over()
+}
+
+pub fn Day.scored(self) -> Int { scored_in(@games) }
+
+// A challenge runs until its last round has been scored, or it's stopped.
+pub fn Day.has_running_challenge(self) -> Bool {
+  @challenges.last() is some(latest) and @scored() < latest.end()
 }
 
 // Returns false if a game is still in progress.
@@ -109,11 +120,35 @@ pub fn Day.correct(edit self, game: Int, seen: Game, index: Int, round: Round) -
   game == @games.size - 1 and @games.get(game) == seen and @games[game].correct(index, round)
 }
 
+// Returns false if a game is in progress or a challenge is running.
+pub fn Day.fix_challenge(edit self, planned: Length) -> Bool {
+  if @is_playing() or @has_running_challenge() { return false }
+  @challenges.push(Challenge { planned, start: @scored() })
+  true
+}
+
+// Returns false if a game is in progress, if no challenge is running, or if the day is no longer as
+// the host had seen it.
+pub fn Day.stop_challenge(edit self, seen: Day) -> Bool {
+  if @is_playing() or not @has_running_challenge() or self != seen { return false }
+  latest = @challenges.size - 1
+  held = @scored() - @challenges[latest].start
+  if held == 0 {
+    @challenges.truncate(latest)
+  } else {
+    @challenges[latest] = Challenge { ..@challenges[latest], stopped_after: held }
+  }
+
+  true
+}
+
 // Everything that the host can do to the day, short of clearing it.
 pub type Change =
   | begin(Names, Planned)
   | make(Move)
   | correct(game: Int, seen: Game, index: Int, round: Round)
+  | fix_challenge(Length)
+  | stop_challenge(seen: Day)
 
 // Returns false if the change was refused.
 pub fn Day.apply(edit self, change: Change) -> Bool {
@@ -121,6 +156,8 @@ pub fn Day.apply(edit self, change: Change) -> Bool {
     :begin(names, planned) => Day.begin(_, names, planned) returned result
     :make(move) => Day.make(_, move) called
     :correct(game, seen, index, round) => Day.correct(_, game, seen, index, round) returned result
+    :fix_challenge(planned) => Day.fix_challenge(_, planned) returned result
+    :stop_challenge(seen) => Day.stop_challenge(_, seen) returned result
   }
 
   match change {
@@ -130,23 +167,26 @@ pub fn Day.apply(edit self, change: Change) -> Bool {
       true
     }
     :correct(game, seen, index, round) => @correct(game, seen, index, round)
+    :fix_challenge(planned) => @fix_challenge(planned)
+    :stop_challenge(seen) => @stop_challenge(seen)
   }
 }
 
-// Clears the board for a new day. Returns false if a game is still in progress, or if the games
-// are no longer those that the host had seen.
-pub fn Day.clear(edit self, seen: [Game]) -> Bool {
-  // No game is erased unless the host was asked about it, just as it stands.
-  claim every i, game in old @games { @games.get(i) == game or seen.get(i) == game }
+// Clears the board for a new day. Returns false if a game is in progress, if a challenge is
+// running, or if the day is no longer as the host had seen it.
+pub fn Day.clear(edit self, seen: Day) -> Bool {
+  // Nothing is erased unless the host was asked about it, just as it stands.
+  claim every i, game in old @games { @games.get(i) == game or seen.games.get(i) == game }
+  claim every i, it in old @challenges { @challenges.get(i) == it or seen.challenges.get(i) == it }
 
-  claim if old @is_playing() or old @games != seen {
+  claim if old @is_playing() or old @has_running_challenge() or old self != seen {
     not result and identical(self, old self)
   } else {
-    result and @games.is_empty()
+    result and @games.is_empty() and @challenges.is_empty()
   }
 
-  if @is_playing() or @games != seen { return false }
-  @games.clear()
+  if @is_playing() or @has_running_challenge() or self != seen { return false }
+  self = Day()
   true
 }
 
@@ -156,7 +196,7 @@ test "a game can't be escaped by beginning another or clearing the day" {
   var day = Day()
   expect day.begin(pair, 20)
   day.make(:tap(:coin(:left, :heads)))
-  expect not day.begin(pair, 20) and not day.clear(copy day.games)
+  expect not day.begin(pair, 20) and not day.clear(copy day)
   day.make(:stop)
   expect day.begin(pair, 40)
   expect day.games.map(game => game.score().losses) == [1, 0]

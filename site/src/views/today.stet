@@ -108,7 +108,7 @@ view Overview() {
 pub const clear_question = "Clear all of today's games?"
 
 fn clear_day() {
-  seen = desk.games
+  seen = desk.today
   is_sure = await dialog.confirm(
     clear_question,
     detail: "This can't be undone, so download them first if you want them. The lab's results stay.",
