@@ -35,6 +35,9 @@ pub fn Day.is_playing(self) -> Bool {
   @games.last() is some(game) and not game.is_over()
 }
 
+// The day's scored rounds, each at its place.
+pub fn Day.entries(self) -> List<Entry> { @games.flat_map(game => game.entries) }
+
 pub fn Day.scored(self) -> Int { scored_in(@games) }
 
 // A challenge runs until its last round has been scored, or it's stopped.

@@ -34,6 +34,11 @@ pub fn Entry.first_entered(self) -> Round {
 
 pub data Score { wins: Int, losses: Int }
 
+pub fn Score.of(entries: [Entry]) -> Score {
+  wins = entries.count(entry => entry.round.is_won())
+  Score { wins, losses: entries.size - wins }
+}
+
 pub fn Score.played(self) -> Int { @wins + @losses }
 
 pub type Game {
@@ -93,8 +98,7 @@ pub fn Game.score(self) -> Score {
   // Once a game is over, every round that was started is a win or a loss.
   claim if @is_over() { result.wins + result.losses == @started() }
 
-  wins = @entries.count(entry => entry.round.is_won())
-  Score { wins, losses: @entries.size - wins }
+  Score.of(@entries)
 }
 
 // The number of wins before the first round, and then after each.

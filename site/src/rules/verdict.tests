@@ -1,4 +1,5 @@
 import big { Nat }
+import ./challenge
 import ./game { Names, most_rounds }
 import ./round { Round }
 
@@ -52,5 +53,36 @@ test "every score of every game length agrees with exact arithmetic" {
     }
 
     expect wins_to_surprise(rounds) == lowest_surprise
+  }
+}
+
+fn times(number: Nat, factor: Int) -> Nat { number.mul(Nat.from_u64(u64(factor))) }
+
+fn over(number: Nat, divisor: Int) -> Nat {
+  number.div_rem(Nat.from_u64(u64(divisor)))?.quotient else panic("a divisor is never zero")
+}
+
+// Every score would be too many here, so this follows the lowest one that beats the odds. Of the 4ⁿ
+// ways, `as_good` counts those with at least `needed` wins, and `just_short` those with one fewer.
+test "at every length of a challenge, the findings change just where exact arithmetic says" {
+  set_time_limit(120s)
+  (odds, short, enough) = each(
+    (20, Finding.luck, Finding.surprising),
+    (1000, Finding.surprising, Finding.very_surprising),
+  )
+  var needed = 1, as_good = Nat.zero(), just_short = Nat.from_u64(1)
+  for rounds in 1..=challenge.longest {
+    as_good = times(as_good, 4).add(times(just_short, 3))
+    just_short = over(times(just_short, rounds), rounds - needed + 1)
+    while times(as_good, odds).compare(Nat.from_u64(1).shl(2 * rounds)) > 0 {
+      just_short = over(times(just_short, 3 * (rounds - needed + 1)), needed)
+      as_good = as_good.checked_sub(just_short) else panic("those ways were among them")
+      needed += 1
+    }
+
+    if rounds < challenge.shortest { continue }
+    expect finding(needed - 1, rounds) == short
+    expect needed > rounds or finding(needed, rounds) == enough
+    if odds == 20 { expect wins_to_surprise(rounds) == needed }
   }
 }

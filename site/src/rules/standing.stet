@@ -1,0 +1,39 @@
+// How a challenge stands: the scored rounds that it holds, and what they show.
+import ./challenge { Challenge, Length }
+import ./day { Day }
+import ./game { Entry, Score }
+import ./verdict { Finding, finding }
+
+pub data Standing { number: Int, planned: Length, is_stopped: Bool, entries: List<Entry> }
+
+// Every challenge of the day, from the first.
+pub fn all(day: Day) -> List<Standing> {
+  entries = day.entries()
+  List.filled_by(day.challenges.size, index => of(index + 1, day.challenges[index], entries))
+}
+
+fn of(number: Int, challenge: Challenge, entries: [Entry]) -> Standing {
+  Standing {
+    number,
+    planned: challenge.planned,
+    is_stopped: challenge.stopped_after is not none,
+    entries: entries[challenge.start..min(challenge.end(), entries.size)],
+  }
+}
+
+pub fn Standing.is_full(self) -> Bool { @entries.size == @planned }
+
+pub fn Standing.is_running(self) -> Bool { not @is_full() and not @is_stopped }
+
+pub fn Standing.score(self) -> Score { Score.of(@entries) }
+
+pub fn Standing.verdict(self) -> Finding? {
+  if not @is_full() { return none }
+  finding(@score().wins, @planned)
+}
+
+// This is none unless one of its rounds was corrected.
+pub fn Standing.wins_as_first_entered(self) -> Int? {
+  if @entries.all(entry => entry.original is none) { return none }
+  @entries.count(entry => entry.first_entered().is_won())
+}
