@@ -2,7 +2,7 @@
 // this, so that the same code judges them.
 import json { Json }
 import ./chance { Share }
-import ./game { Game }
+import ./game { Entry, Score }
 import ./round { Answer, Coin, Round, Seat, Side }
 
 data Batch { round: Round, count: Size }
@@ -72,16 +72,16 @@ pub fn Tally.add(edit self, round: Round, count: Size) {
   }
 }
 
-pub fn Tally.of(game: Game) -> Tally {
-  claim all_rounds(result) == game.entries.size and all_wins(result) == game.score().wins
+pub fn Tally.of(entries: [Entry]) -> Tally {
+  claim all_rounds(result) == entries.size and all_wins(result) == Score.of(entries).wins
   claim every kind: Kind {
-    counted(result, kind) == game.entries.count(entry => is_of_kind(entry.round, kind))
+    counted(result, kind) == entries.count(entry => is_of_kind(entry.round, kind))
   }
 
   var tally = Tally()
-  for done, entry in game.entries {
+  for done, entry in entries {
     invariant every kind: Kind {
-      counted(tally, kind) == game.entries[..done].count(earlier => is_of_kind(earlier.round, kind))
+      counted(tally, kind) == entries[..done].count(earlier => is_of_kind(earlier.round, kind))
     }
 
     tally.add(entry.round, 1)

@@ -24,7 +24,7 @@ pub view Outcome(game: Game) {
       }
       for caution in cautions(game) { <p class="caution">{caution}</p> }
     </div>
-    <Totals game={game}/>
+    <Totals score={game.score()}/>
   </div>
 }
 
@@ -59,7 +59,7 @@ fn reason(found: Finding, wins: Int, rounds: Int) -> Text {
 
 // What anyone who reads the score should know before they trust it.
 fn cautions(game: Game) -> List<Text> {
-  var found = signals.doubts(Tally.of(game), game.names)
+  var found = signals.doubts(Tally.of(game.entries), game.names)
   if game.corrections() > 0 {
     found.push(
       "The host corrected {game.corrections().with_noun("round", "rounds")}. As first entered, "

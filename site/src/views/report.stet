@@ -19,7 +19,7 @@ live light = match bench.results?.share_won().rate() {
 }
 
 pub view Report(game: Game) {
-  live tally = Tally.of(game)
+  live tally = Tally.of(game.entries)
 
   <div class="panels">
     <RaceCard game={game} light={@light}/>

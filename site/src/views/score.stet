@@ -1,17 +1,15 @@
 // The running score, as figures and as a strip of rounds.
 import ../rules/chance { Share }
-import ../rules/game { Game }
+import ../rules/game { Game, Score }
 import ../words
 
-pub view Totals(game: Game) {
-  live score = game.score()
-
+pub view Totals(score: Score) {
   <dl class="totals">
-    <div class="wins"><dt>"Wins"</dt><dd>"{@score.wins}"</dd></div>
-    <div class="losses"><dt>"Losses"</dt><dd>"{@score.losses}"</dd></div>
+    <div class="wins"><dt>"Wins"</dt><dd>{score.wins.with_commas()}</dd></div>
+    <div class="losses"><dt>"Losses"</dt><dd>{score.losses.with_commas()}</dd></div>
     <div class="rate">
       <dt>"Win rate"</dt>
-      <dd>{words.percent_of(Share { hits: @score.wins, tries: @score.played() })}</dd>
+      <dd>{words.percent_of(Share { hits: score.wins, tries: score.played() })}</dd>
     </div>
   </dl>
 }

@@ -49,7 +49,7 @@ pub view DemoStage(shown: Demo) {
               if side.answer is some(answer) { <Lamp answer={answer}/> }
             </div>
           </div>
-          if seat == :left { <Totals game={@game}/> }
+          if seat == :left { <Totals score={@game.score()}/> }
         }
       </div>
     }

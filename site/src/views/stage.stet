@@ -29,7 +29,7 @@ pub view LiveStage(game: Game) {
         }
         <div class="middle">
           <h2>"Round {game.entries.size + 1} of {game.planned}"</h2>
-          <Totals game={game}/>
+          <Totals score={game.score()}/>
           <p class="prompt" role="status">{prompt(game)}</p>
           <button
             class="primary"

@@ -178,7 +178,7 @@ fn line_for(number: Int, game: Game) -> Line {
 // A challenge pools its games, which can hide one pair that cheats, so each game is checked alone.
 fn hint_marks(game: Game) -> List<Text> {
   if not game.is_over() { return [] }
-  tally = Tally.of(game)
+  tally = Tally.of(game.entries)
   var marks = List<Text>()
   if checks.signaling(tally) is :hint(_) { marks.push("A hint of signaling") }
   if checks.rare_pair(tally) is not none { marks.push("The coins look unfair") }
