@@ -1,9 +1,11 @@
-// The host's desk: the day's games, which are saved at every tap.
+// The host's desk: the day's games and challenges, which are saved at every tap.
 import router
 import storage
+import ./rules/challenge { Length }
 import ./rules/day { Change, Day, Move }
 import ./rules/game { Game, Names, Planned }
 import ./rules/round { Round }
+import ./rules/standing
 
 // This area outlasts a crash of the browser, which would otherwise lose started rounds. The
 // page gives its own warning of a failed save, since the usual one stays away once it's dismissed.
@@ -14,6 +16,7 @@ var put_away: Game? = none
 
 pub live today = @saved.value
 pub live games = @saved.value.games
+pub live challenges = standing.all(@today)
 pub live is_playing = @saved.value.is_playing()
 pub live is_unreadable = @saved.is_unreadable
 pub live is_unsaved = @saved.has_failed
@@ -52,6 +55,9 @@ pub fn make(move: Move) {
 pub fn correct(game: Int, seen: Game, index: Int, round: Round) -> Bool {
   record(:correct(game, seen, index, round))
 }
+
+// Returns false if a game is in progress or a challenge is running.
+pub fn fix_challenge(planned: Length) -> Bool { record(:fix_challenge(planned)) }
 
 // This and `clear` are the only two ways to the saved day, as the claims in app.stet make sure.
 // Returns false if the change was refused.

@@ -1,12 +1,38 @@
 // What a host does, for the page tests. A round is written as the two coins and then the two
 // answers, so "HTrb" is heads and tails, with red and blue. A dash is a missing answer.
-import test_tabs { BrowserTab, css, open_tab }
+import test_tabs { BrowserTab, css, open_tab, role }
 
 pub fn start_game(rounds: Int) -> BrowserTab {
   tab = open_tab("/")
   tab.type("Rounds", "{rounds}")
   tab.click("Fix the rounds and start")
   tab
+}
+
+// Starts a game from any screen, so long as none is in progress.
+pub fn begin(tab: BrowserTab, rounds: Int) {
+  tab.click(role(:tab, "Game"))
+  if tab.count(role(:button, "Next pair")) > 0 { tab.click("Next pair") }
+  tab.type("Rounds", "{rounds}")
+  tab.click("Fix the rounds and start")
+}
+
+pub fn play_game(tab: BrowserTab, rounds: Str) {
+  begin(tab, rounds.words().list().size)
+  play(tab, rounds)
+}
+
+pub fn fix_challenge(tab: BrowserTab, rounds: Int) {
+  tab.click("Today")
+  tab.type("Rounds in the challenge", "{rounds}")
+  tab.click("Fix the challenge")
+}
+
+// A challenge's progress, its headline, its wins and losses, and then any cautions.
+pub fn challenge(tab: BrowserTab, number: Int) -> List<Text> {
+  [".progress p", "h3", ".wins dd", ".losses dd", ".caution"].flat_map(
+    part => tab.texts(css("[aria-label='Challenge {number}'] {part}"))
+  )
 }
 
 table key_label(letter: u8) -> Str {

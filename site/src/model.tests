@@ -1,9 +1,9 @@
 // Plays a random day on the page, from two tabs in turn, and keeps the same day on paper. The paper
 // follows README.md and calls none of the page's code. Rounds are written as in host.tests.
 import random { Rng }
-import test_tabs { BrowserTab, css, open_tab, role }
+import test_tabs { BrowserTab, css, open_tab }
 import ./app
-import ./host { play, tap_in, totals }
+import ./host { begin, play, tap_in, totals }
 
 with test_tabs
 
@@ -44,12 +44,6 @@ fn Sheet.remarks(self) -> Text {
 fn any_round(edit rng: Rng) -> Text {
   coins = ["TT", "TH", "HT", "HH"][rng.below(4)]
   "{coins}{["rr", "bb", "rr", "bb", "rb", "br", "r-", "--"][rng.below(8)]}"
-}
-
-fn begin(tab: BrowserTab, planned: Int) {
-  if tab.count(role(:button, "Next pair")) > 0 { tab.click("Next pair") }
-  tab.type("Rounds", "{planned}")
-  tab.click("Fix the rounds and start")
 }
 
 fn correct(tab: BrowserTab, number: Int, round: Str) {

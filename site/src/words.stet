@@ -13,6 +13,10 @@ pub fn out_of(share: Share) -> Text { "{share.hits.with_commas()} of {share.trie
 
 pub fn coins(left: Coin, right: Coin) -> Text { "{left.name}–{right.name}" }
 
+pub fn corrected(wins_as_first_entered: Int) -> Text {
+  "Corrected, with {wins_as_first_entered.with_noun("win")} as first entered"
+}
+
 const one_in_a_billion = 1e-9
 
 // A chance in the form "about 1 time in 23".
@@ -37,6 +41,7 @@ fn two_figures(number: F64) -> Int {
 
 expect [0.75, 0.8536, 1.0, 0.0].map(percent) == ["75%", "85.4%", "100%", "0%"]
 expect percent_of(Share { hits: 0, tries: 0 }) == "–"
+expect corrected(3801) == "Corrected, with 3,801 wins as first entered"
 expect odds(0.0433) == "about 1 time in 23"
 expect odds(0.00001006) == "about 1 time in 99,000"
 expect odds(0.0508) == "about 1 time in 19"

@@ -16,7 +16,7 @@ pub view Outcome(game: Game) {
         <h2>{headline(found)}</h2>
         <p class="reason">{reason(found, game.score().wins, game.planned)}</p>
       } else {
-        <h2>"Stopped early, so no verdict"</h2>
+        <h2>{stopped_early}</h2>
         <p class="reason">
           "They played {game.entries.size} of the {game.planned} rounds that were fixed beforehand. "
           "Anyone can look lucky by choosing when to stop."
@@ -27,6 +27,8 @@ pub view Outcome(game: Game) {
     <Totals score={game.score()}/>
   </div>
 }
+
+pub const stopped_early = "Stopped early, so no verdict"
 
 pub table headline(found: Finding) -> Str {
   :within_limit    => "Within the ordinary limit"

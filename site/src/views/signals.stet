@@ -62,13 +62,14 @@ fn describe(hint: Comparison, names: Names) -> Text {
     + "{names.at(hint.seat.other())}'s coin. Luck makes a gap like it {words.odds_or_less(hint.by_luck)}."
 }
 
-// What the two checks found, in short, to go beside a headline score.
-pub fn doubts(tally: Tally, names: Names) -> List<Text> {
+// What the two checks found, in short, to go beside a headline score. Names that are plural take
+// another possessive.
+pub fn doubts(tally: Tally, names: Names, possessive: Str = "'s") -> List<Text> {
   var found = List<Text>()
   if checks.signaling(tally) is :hint(hint) {
-    (listener, sender) = (names.at(hint.seat), names.at(hint.seat.other()))
+    (listener, sender) = (names.at(hint.seat) + possessive, names.at(hint.seat.other()) + possessive)
     found.push(
-      "There's a hint of signaling: {listener}'s {hint.subject.noun} follow {sender}'s coin."
+      "There's a hint of signaling: {listener} {hint.subject.noun} follow {sender} coin."
     )
   }
 

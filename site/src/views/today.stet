@@ -14,6 +14,7 @@ import ../rules/game { Game }
 import ../rules/tally { Tally }
 import ../rules/verdict { rests_on_correction, verdict }
 import ../words
+import ./challenges { EarlierChallenges, LatestChallenge }
 import ./ladder
 import ./outcome { Outcome }
 import ./report { LadderWithLab, Report }
@@ -46,7 +47,15 @@ pub view Today() {
     <div><button autofocus on.click={@opened = none}>"← All of today's games"</button></div>
     <section class="stage dark"><Outcome game={game}/><Strip game={game}/></section>
     <Report game={game}/>
-  } else if desk.games.is_empty() {
+  } else {
+    <LatestChallenge/>
+    <Games on.open={if desk.games[value].is_over() { @opened = value } else { nav.show(:game) }}/>
+    <EarlierChallenges/>
+  }
+}
+
+view Games(on.open: Int) {
+  if desk.games.is_empty() {
     <section class="panel empty">
       <h2>"Nobody has played yet"</h2>
       <p>"Every game will be listed here, however it goes."</p>
@@ -57,7 +66,7 @@ pub view Today() {
       <Overview/>
       <LadderWithLab players={ladder.measured("Everyone today", @everyone, :players)}/>
     </div>
-    <Board on.open={if desk.games[value].is_over() { @opened = value } else { nav.show(:game) }}/>
+    <Board on.open={on.open(value)}/>
   }
 }
 
@@ -147,7 +156,7 @@ view Board(on.open: Int) {
               for mark in hint_marks(game) { <p class="flagged">{mark}</p> }
             }
             if line.wins_as_first_entered is some(wins) {
-              <p class="flagged">"Corrected, with {wins.with_noun("win")} as first entered"</p>
+              <p class="flagged">{words.corrected(wins)}</p>
             }
           </div>
           else => "{@table.cell_text(line, field)}"
@@ -169,7 +178,7 @@ fn line_for(number: Int, game: Game) -> Line {
     rate: Share { hits: score.wins, tries: score.played() }.rate() else 0.0,
     verdict: match verdict(game) {
       some(found) => outcome.headline(found)
-      none => if game.is_stopped { "Stopped early, so no verdict" } else { "Still playing" }
+      none => if game.is_stopped { outcome.stopped_early } else { "Still playing" }
     },
     wins_as_first_entered: if game.corrections() > 0 { game.wins_as_first_entered() } else { none },
   }

@@ -1,0 +1,166 @@
+// Challenges, as the host sees them.
+import test_tabs { BrowserTab, css, open_tab, role, wait }
+import ./app
+import ./host { begin, challenge, fix_challenge, play, play_game, tap_in }
+
+with test_tabs
+
+const won = "TTrr "
+const lost = "TTrb "
+
+// Rounds that are all on two tails look like unfair coins, once there are 16.
+const unfair = "The coins look unfair: tails–heads came up too seldom."
+
+fn reasons(tab: BrowserTab) -> List<Text> { tab.texts(css(".challenge .reason")) }
+
+test "a challenge takes the next rounds from every game, and gets its verdict when it's full" {
+  tab = open_tab("/")
+  play_game(tab, won.repeat(4))
+  fix_challenge(tab, 20)
+  expect challenge(tab, 1) == ["0 of 20 rounds", "It will take 19 wins to surprise", "0", "0"]
+  expect reasons(tab) == ["The next 20 rounds count, whoever plays them."]
+  play_game(tab, won.repeat(6) + lost.repeat(2))
+  begin(tab, 10)
+  play(tab, won.repeat(3))
+  tap_in(tab, "T")
+  tab.click("Stop early")
+  tab.click("Stop the game")
+  tab.click("Next pair")
+  tab.click("Watch the photons")
+  wait(1m)
+  tab.click("Back to setup")
+  for _ in 0..2 {
+    tab.click("Today")
+    expect challenge(tab, 1) == ["12 of 20 rounds", "It will take 19 wins to surprise", "9", "3"]
+    expect reasons(tab) == [
+      "The best ordinary strategy does at least this well about 65 times in 100. "
+        + "That's a running figure, and only round 20 gives a verdict.",
+    ]
+    expect tab.attribute(css(".meter .won"), "style") == "width: 45%;"
+    expect tab.attribute(css(".meter .lost"), "style") == "width: 15%;"
+    tab.reload()
+  }
+
+  begin(tab, 11)
+  for rounds in [8, 3] {
+    tab.click(role(:tab, "Game"))
+    play(tab, won.repeat(rounds))
+    tab.click("Today")
+    expect challenge(tab, 1)
+      == ["20 of 20 rounds", "Above three in four, but it could be luck", "17", "3", unfair]
+    expect reasons(tab) == [
+      "The 20 rounds were fixed beforehand. "
+        + "The best ordinary strategy does at least this well about 23 times in 100.",
+    ]
+  }
+
+  expect tab.texts(css(".board td:last-child"))[0] == "Surprising, but not proof"
+  expect tab.texts(css(".overview dd")) == ["27", "24", "3"]
+}
+
+test "a challenge's rate stands beside three in four and the lab's, whose trials don't count" {
+  tab = open_tab("/")
+  fix_challenge(tab, 20)
+  play_game(tab, won.repeat(4) + lost)
+  tab.click("Today")
+  expect tab.texts(css(".challenge .label")) == [
+    "Everyone together 4 of 5 won",
+    "Perfect entangled light in theory",
+    "Best ordinary plan on average",
+  ]
+  expect tab.texts(css(".challenge strong")) == ["80%", "85.4%", "75%"]
+  host.paste(tab, host.even_silences)
+  tab.click("Today")
+  expect tab.texts(css(".challenge .label"))[1] == "The lab's light 240 of 400 won"
+  expect tab.texts(css(".challenge strong")) == ["80%", "60%", "75%"]
+}
+
+test "a correction reaches the challenge that holds its round, though another has been fixed" {
+  tab = open_tab("/")
+  fix_challenge(tab, 20)
+  play_game(tab, won.repeat(9) + lost)
+  play_game(tab, won.repeat(9) + "THr-")
+  fix_challenge(tab, 40)
+  expect challenge(tab, 1)[..4]
+    == ["20 of 20 rounds", "Above three in four, but it could be luck", "18", "2"]
+  tab.click(role(:tab, "Game"))
+  tab.click("Correct round 10")
+  tab.click(css("dialog [aria-label='Bob: Red']"))
+  tab.click("Save as a win")
+  tab.click("Today")
+  expect challenge(tab, 1) == [
+    "20 of 20 rounds",
+    "Surprising, but not proof",
+    "19",
+    "1",
+    "The coins look unfair: heads–tails came up too seldom.",
+    "Corrected, with 18 wins as first entered",
+  ]
+  expect reasons(tab)[1].ends_with("about 1 time in 41.")
+  expect challenge(tab, 2) == ["0 of 40 rounds", "It will take 35 wins to surprise", "0", "0"]
+}
+
+test "the host is offered 200 rounds, and told why a bad length is refused" {
+  tab = open_tab("/")
+  tab.click("Today")
+  expect tab.value("Rounds in the challenge") == "200"
+  for typed in ["19", "5001", "5,001", "20.5", ""] {
+    tab.type("Rounds in the challenge", "200")
+    tab.type("Rounds in the challenge", typed)
+    expect tab.is_disabled("Fix the challenge")
+    expect tab.is_visible("Choose a whole number of rounds, from 20 to 5,000.")
+    tab.press_in("Rounds in the challenge", "enter")
+    expect tab.count(css(".challenge")) == 0
+  }
+
+  (typed, length, needed) =
+    each(("200", "200", "161"), ("5000", "5,000", "3,801"), ("5,000", "5,000", "3,801"))
+  tab.type("Rounds in the challenge", typed)
+  tab.click("Fix the challenge")
+  expect challenge(tab, 1)[..2]
+    == ["0 of {length} rounds", "It will take {needed} wins to surprise"]
+}
+
+test "no challenge can be fixed during a game, even before its first tap, or while one runs" {
+  (tab, other) = (open_tab("/"), open_tab("/"))
+  other.click("Today")
+  begin(tab, 4)
+  expect other.is_disabled("Fix the challenge")
+  expect other.is_visible("A challenge can be fixed once the current game is over.")
+  tab.click("Back to setup")
+  expect other.is_enabled("Fix the challenge")
+  fix_challenge(tab, 20)
+  expect other.count(role(:button, "Fix the challenge")) == 0
+}
+
+test "pooled rounds can show a signal that no game does" {
+  tab = open_tab("/")
+  fix_challenge(tab, 20)
+  for _ in 0..5 { play_game(tab, "TTrr THrr HTrr HHbr") }
+  tab.click("Today")
+  expect challenge(tab, 1) == [
+    "20 of 20 rounds",
+    "Surprising, but not proof",
+    "20",
+    "0",
+    "There's a hint of signaling: the first players' answers follow the second players' coin.",
+  ]
+  expect reasons(tab)[0].ends_with("about 1 time in 310.")
+  expect tab.count(css(".cautions .note")) == 0
+  expect tab.texts(css(".board td:last-child"))
+    == List.filled(5, "Above three in four, but it could be luck")
+}
+
+test "a hint before the end is called a running check, and a marked game's rounds still count" {
+  tab = open_tab("/")
+  fix_challenge(tab, 40)
+  play_game(tab, "TTrr THrr HTr- HHrr ".repeat(5))
+  tab.click("Today")
+  expect challenge(tab, 1)[2..] == [
+    "10",
+    "10",
+    "There's a hint of signaling: the second players' silences follow the first players' coin.",
+  ]
+  expect tab.has_text(css(".cautions .note"), "That's a running check.")
+  expect tab.texts(css(".board .flagged")) == ["A hint of signaling"]
+}

@@ -1,0 +1,94 @@
+// How one challenge stands. This has no controls of its own, so the crowd's screen can draw it too.
+import ../bench
+import ../rules/chance { Share }
+import ../rules/game { Names, Score }
+import ../rules/standing { Standing }
+import ../rules/tally { Tally }
+import ../rules/verdict
+import ../words
+import ./ladder { Ladder }
+import ./outcome
+import ./score { Totals }
+import ./signals
+
+const everyone = Names { left: "the first players", right: "the second players" }
+
+pub view ChallengeCard(standing: Standing) {
+  live doubts = signals.doubts(Tally.of(standing.entries), everyone, possessive: "'")
+
+  <section
+    class="stage dark challenge"
+    aria-label="Challenge {standing.number}"
+    data-finding={standing.verdict()?.name}
+  >
+    <Progress standing={standing}/>
+    <div class="words" role="status">
+      <h3>{headline(standing)}</h3>
+      <p class="reason">{reason(standing)}</p>
+    </div>
+    <Scores label="Everyone together" score={standing.score()}/>
+    <div class="cautions">
+      for doubt in @doubts { <p class="caution">{doubt}</p> }
+      if not @doubts.is_empty() and not standing.is_full() {
+        <p class="note">
+          "That's a running check. Made after every round, it suspects honest players more often."
+        </p>
+      }
+      if standing.wins_as_first_entered() is some(wins) {
+        <p class="caution">{words.corrected(wins)}</p>
+      }
+    </div>
+  </section>
+}
+
+view Progress(standing: Standing) {
+  live score = standing.score()
+  live played = Share { hits: @score.played(), tries: standing.planned }
+
+  <div class="progress">
+    <h2>"Challenge {standing.number}"</h2>
+    <p>"{words.out_of(@played)} rounds"</p>
+    <div class="meter" aria-hidden="true">
+      <span class="won" style.width="{100.0 * F64(@score.wins) / F64(standing.planned)}%"></span>
+      <span class="lost" style.width="{100.0 * F64(@score.losses) / F64(standing.planned)}%"></span>
+    </div>
+  </div>
+}
+
+// Wins and losses, and their rate beside three in four and the lab's.
+view Scores(label: Str, score: Score) {
+  live won = Share { hits: score.wins, tries: score.played() }
+  live light = match bench.results {
+    some(lab) => ladder.measured(bench.label, lab.share_won(), :light)
+    none => ladder.perfect_light
+  }
+
+  <div class="scores">
+    <Totals score={score}/>
+    <div class="rates">
+      <Ladder rungs={[ladder.measured(label, @won, :players)]} benchmarks={[@light, ladder.ordinary]}/>
+    </div>
+  </div>
+}
+
+fn headline(standing: Standing) -> Text {
+  if standing.verdict() is some(found) { return outcome.headline(found) }
+  if standing.is_stopped { return outcome.stopped_early }
+  needed = verdict.wins_to_surprise(standing.planned)
+    else panic("a perfect score surprises in any challenge")
+  "It will take {needed.with_commas()} wins to surprise"
+}
+
+fn reason(standing: Standing) -> Text {
+  (score, planned) = (standing.score(), standing.planned.with_commas())
+  if standing.is_stopped { return "Anyone can look lucky by choosing when to stop." }
+  if score.played() == 0 { return "The next {planned} rounds count, whoever plays them." }
+
+  by_luck = words.odds(verdict.ordinary_chance(score.wins, score.played()))
+  odds = "The best ordinary strategy does at least this well {by_luck}."
+  if standing.is_full() {
+    "The {planned} rounds were fixed beforehand. {odds}"
+  } else {
+    "{odds} That's a running figure, and only round {planned} gives a verdict."
+  }
+}
