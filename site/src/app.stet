@@ -7,6 +7,7 @@ import ./desk
 import ./keys
 import ./nav { Screen }
 import ./rules/day { Day }
+import ./views/challenges
 import ./views/explainer { Explainer }
 import ./views/laboratory { Laboratory }
 import ./views/report { Report }
@@ -21,6 +22,9 @@ claim never uses Storage.set except [desk.record, desk.clear, bench.paste, bench
 // The day is only cleared once the host has said yes to that very question.
 claim before desk.clear(_) { dialog.confirm(title: today.clear_question) returned true }
 claim never uses Day.clear except [desk.clear]
+
+// The same goes for stopping a challenge.
+claim before Day.stop_challenge(_, _) { dialog.confirm(title: challenges.stop_question) returned true }
 
 view Page() {
   <div class="page" on.keydown={keys.press(event)}>

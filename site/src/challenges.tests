@@ -1,7 +1,7 @@
 // Challenges, as the host sees them.
 import test_tabs { BrowserTab, css, open_tab, role, wait }
 import ./app
-import ./host { begin, challenge, fix_challenge, play, play_game, tap_in }
+import ./host { begin, challenge, fix_challenge, play, play_game, stop_challenge, tap_in }
 
 with test_tabs
 
@@ -163,4 +163,90 @@ test "a hint before the end is called a running check, and a marked game's round
   ]
   expect tab.has_text(css(".cautions .note"), "That's a running check.")
   expect tab.texts(css(".board .flagged")) == ["A hint of signaling"]
+}
+
+test "a stopped challenge stays listed, unless it has no rounds, until the day is cleared" {
+  tab = open_tab("/")
+  fix_challenge(tab, 20)
+  begin(tab, 11)
+  tab.click("Today")
+  expect tab.is_disabled("Stop the challenge")
+  expect tab.is_visible("The challenge can be stopped once the current game is over.")
+  tab.click(role(:tab, "Game"))
+  play(tab, won.repeat(11))
+  tab.click("Today")
+  expect tab.is_disabled("Clear the day")
+  expect tab.is_visible("The day can't be cleared while a challenge is running.")
+  tab.click("Stop the challenge")
+  expect tab.has_text(css("dialog"), "It stays listed, but gets no verdict")
+  tab.click("Keep it running")
+  expect challenge(tab, 1)[1] == "It will take 19 wins to surprise"
+  stop_challenge(tab)
+  stopped: List<Text> = ["11 of 20 rounds", "Stopped early, so no verdict", "11", "0"]
+  expect challenge(tab, 1) == stopped
+  expect reasons(tab) == ["Anyone can look lucky by choosing when to stop."]
+
+  fix_challenge(tab, 30)
+  tab.click("Stop the challenge")
+  expect tab.has_text(css("dialog"), "It has no rounds yet, so it will leave no trace.")
+  tab.click("Stop it")
+  expect tab.texts(css(".challenge h2")) == ["Challenge 1"]
+
+  fix_challenge(tab, 40)
+  play_game(tab, won.repeat(4))
+  tab.reload()
+  tab.click("Today")
+  expect tab.texts(css(".challenge h2")) == ["Challenge 2", "Challenge 1"]
+  expect challenge(tab, 2) == ["4 of 40 rounds", "It will take 35 wins to surprise", "4", "0"]
+  expect challenge(tab, 1) == stopped
+
+  stop_challenge(tab)
+  tab.click("Clear the day")
+  expect tab.has_text(css("dialog"), "That removes all of today's challenges too.")
+  tab.click("Clear them")
+  expect tab.count(css(".challenge")) == 0 and tab.is_visible("Nobody has played yet")
+  fix_challenge(tab, 20)
+  expect tab.texts(css(".challenge h2")) == ["Challenge 1"]
+}
+
+type Meddling = begins | plays | corrects | stops | fixes
+
+fn meddle(other: BrowserTab, meddling: Meddling) {
+  match meddling {
+    :begins => begin(other, 4)
+    :plays => play_game(other, lost.repeat(4))
+    :corrects => {
+      other.click("Correct round 4")
+      other.click(css("dialog [aria-label='Bob: Blue']"))
+      other.click("Save as a loss")
+    }
+    :stops => stop_challenge(other)
+    :fixes => fix_challenge(other, 30)
+  }
+}
+
+test "a yes to stopping is refused if another tab has changed the day since the question" {
+  (tab, other) = (open_tab("/"), open_tab("/"))
+  fix_challenge(tab, 20)
+  play_game(tab, won.repeat(4))
+  tab.click("Today")
+  tab.click("Stop the challenge")
+  meddlings: List<Meddling> = each([:begins], [:plays], [:corrects], [:stops], [:stops, :fixes])
+  for meddling in meddlings { meddle(other, meddling) }
+  saved = other.stored(:unsent, "day")
+  tab.click("Stop it")
+  expect tab.stored(:unsent, "day") == saved
+  expect tab.is_visible("Play has moved on in another tab, so nothing was stopped.")
+}
+
+test "a yes to clearing doesn't take a challenge that another tab has fixed since" {
+  (tab, other) = (open_tab("/"), open_tab("/"))
+  play_game(tab, won.repeat(4))
+  tab.click("Today")
+  tab.click("Clear the day")
+  expect not tab.has_text(css("dialog"), "challenges")
+  fix_challenge(other, 20)
+  tab.click("Clear them")
+  expect tab.is_visible("Play has moved on in another tab, so nothing was cleared.")
+  expect challenge(tab, 1)[0] == "0 of 20 rounds" and tab.texts(css(".overview dd"))[0] == "4"
 }

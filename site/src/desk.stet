@@ -59,6 +59,9 @@ pub fn correct(game: Int, seen: Game, index: Int, round: Round) -> Bool {
 // Returns false if a game is in progress or a challenge is running.
 pub fn fix_challenge(planned: Length) -> Bool { record(:fix_challenge(planned)) }
 
+// Returns false if play has moved on since the host saw that day.
+pub fn stop_challenge(seen: Day) -> Bool { record(:stop_challenge(seen)) }
+
 // This and `clear` are the only two ways to the saved day, as the claims in app.stet make sure.
 // Returns false if the change was refused.
 fn record(change: Change) -> Bool {

@@ -28,6 +28,12 @@ pub fn fix_challenge(tab: BrowserTab, rounds: Int) {
   tab.click("Fix the challenge")
 }
 
+pub fn stop_challenge(tab: BrowserTab) {
+  tab.click("Today")
+  tab.click("Stop the challenge")
+  tab.click("Stop it")
+}
+
 // A challenge's progress, its headline, its wins and losses, and then any cautions.
 pub fn challenge(tab: BrowserTab, number: Int) -> List<Text> {
   [".progress p", "h3", ".wins dd", ".losses dd", ".caution"].flat_map(

@@ -1,7 +1,9 @@
 // The host's controls for challenges, and the list of them, on Today.
+import widgets/dialog
 import widgets/toasts
 import ../desk
 import ../rules/challenge { Length }
+import ../rules/standing { Standing }
 import ./challenge_card { ChallengeCard }
 
 pub view LatestChallenge() {
@@ -11,7 +13,16 @@ pub view LatestChallenge() {
       "One pair's game is too short to tell visitors from light. A challenge takes the next rounds "
       "from every game until it's full, and gets a verdict of its own."
     </p>
-    if not desk.today.has_running_challenge() { <FixForm/> }
+    if desk.challenges.last() is some(latest) and latest.is_running() {
+      <div>
+        <button disabled={desk.is_playing} on.click={await stop(latest)}>"Stop the challenge"</button>
+      </div>
+      if desk.is_playing {
+        <p class="note">"The challenge can be stopped once the current game is over."</p>
+      }
+    } else {
+      <FixForm/>
+    }
   </section>
   if desk.challenges.last() is some(latest) { <ChallengeCard standing={latest}/> }
 }
@@ -46,4 +57,25 @@ view FixForm() {
       "Its length can't be changed afterward."
     }
   </p>
+}
+
+pub const stop_question = "Stop this challenge early?"
+
+fn stop(running: Standing) {
+  seen = desk.today
+  is_sure = await dialog.confirm(
+    stop_question,
+    detail: stop_warning(running),
+    accept: "Stop it",
+    decline: "Keep it running",
+    is_destructive: true,
+  )
+  if is_sure and not desk.stop_challenge(seen) {
+    toasts.show("Play has moved on in another tab, so nothing was stopped.", kind: :warning)
+  }
+}
+
+fn stop_warning(running: Standing) -> Text {
+  if running.entries.is_empty() { return "It has no rounds yet, so it will leave no trace." }
+  "It stays listed, but gets no verdict, since that needs all {running.planned.with_commas()} rounds."
 }

@@ -73,6 +73,7 @@ view Games(on.open: Int) {
 view Overview() {
   live findings = desk.games.filter_map(game => verdict(game))
   live made_by_correction = desk.games.count(game => rests_on_correction(game))
+  live is_challenge_on = desk.today.has_running_challenge()
 
   <section class="panel overview">
     <h2>"The day so far"</h2>
@@ -106,9 +107,11 @@ view Overview() {
       <button on.click={Files.download(File([export.as_csv(desk.games)], "bell-game.csv"))}>
         "Download every round"
       </button>
-      <button disabled={desk.is_playing} on.click={await clear_day()}>"Clear the day"</button>
+      <button disabled={desk.is_playing or @is_challenge_on} on.click={await clear_day()}>"Clear the day"</button>
     </div>
-    if desk.is_playing {
+    if @is_challenge_on {
+      <p class="note">"The day can't be cleared while a challenge is running."</p>
+    } else if desk.is_playing {
       <p class="note">"The day can be cleared once the current game is over."</p>
     }
   </section>
@@ -118,9 +121,10 @@ pub const clear_question = "Clear all of today's games?"
 
 fn clear_day() {
   seen = desk.today
+  also = if seen.challenges.is_empty() { "" } else { "That removes all of today's challenges too. " }
   is_sure = await dialog.confirm(
     clear_question,
-    detail: "This can't be undone, so download them first if you want them. The lab's results stay.",
+    detail: "{also}This can't be undone, so download them first if you want them. The lab's results stay.",
     accept: "Clear them",
     is_destructive: true,
   )
