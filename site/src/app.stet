@@ -7,7 +7,7 @@ import ./desk
 import ./keys
 import ./nav { Screen }
 import ./rules/day { Day }
-import ./views/challenges
+import ./views/challenges { ChallengeNews }
 import ./views/explainer { Explainer }
 import ./views/laboratory { Laboratory }
 import ./views/report { Report }
@@ -70,12 +70,15 @@ view GameScreen() {
   }
   if desk.current is some(game) {
     <LiveStage game={game}/>
+    <ChallengeNews/>
     <Report game={game}/>
   } else if demo.current is some(shown) {
     <DemoStage shown={shown}/>
+    <ChallengeNews/>
     <Report game={shown.game}/>
   } else {
     <Setup/>
+    <ChallengeNews/>
     <DemoChoices/>
   }
 }

@@ -11,6 +11,10 @@ const lost = "TTrb "
 // Rounds that are all on two tails look like unfair coins, once there are 16.
 const unfair = "The coins look unfair: tails–heads came up too seldom."
 
+const filled = "Challenge 1 is full: this game gave it its last round. Its verdict is on Today."
+
+fn news(tab: BrowserTab) -> List<Text> { tab.texts(css(".filled, .progress")) }
+
 fn reasons(tab: BrowserTab) -> List<Text> { tab.texts(css(".challenge .reason")) }
 
 test "a challenge takes the next rounds from every game, and gets its verdict when it's full" {
@@ -28,6 +32,7 @@ test "a challenge takes the next rounds from every game, and gets its verdict wh
   tab.click("Next pair")
   tab.click("Watch the photons")
   wait(1m)
+  expect news(tab) == ["Challenge 1 12 of 20 rounds"]
   tab.click("Back to setup")
   for _ in 0..2 {
     tab.click("Today")
@@ -45,6 +50,7 @@ test "a challenge takes the next rounds from every game, and gets its verdict wh
   for rounds in [8, 3] {
     tab.click(role(:tab, "Game"))
     play(tab, won.repeat(rounds))
+    expect news(tab) == [filled]
     tab.click("Today")
     expect challenge(tab, 1)
       == ["20 of 20 rounds", "Above three in four, but it could be luck", "17", "3", unfair]
@@ -207,6 +213,32 @@ test "a stopped challenge stays listed, unless it has no rounds, until the day i
   expect tab.count(css(".challenge")) == 0 and tab.is_visible("Nobody has played yet")
   fix_challenge(tab, 20)
   expect tab.texts(css(".challenge h2")) == ["Challenge 1"]
+}
+
+test "the Game screen follows a challenge, and says so for just the game that filled it" {
+  tab = open_tab("/")
+  expect news(tab) == []
+  fix_challenge(tab, 20)
+  tab.click(role(:tab, "Game"))
+  expect news(tab) == ["Challenge 1 0 of 20 rounds"]
+  begin(tab, 30)
+  play(tab, won.repeat(19))
+  tap_in(tab, "T")
+  expect news(tab) == ["Challenge 1 19 of 20 rounds"]
+  tab.click("Stop early")
+  tab.click("Stop the game")
+  expect news(tab) == [filled]
+  fix_challenge(tab, 40)
+  expect challenge(tab, 1)[..2] == ["20 of 20 rounds", "Surprising, but not proof"]
+  tab.click(role(:tab, "Game"))
+  expect news(tab) == [filled, "Challenge 2 0 of 40 rounds"]
+  tab.click("Next pair")
+  expect news(tab) == ["Challenge 2 0 of 40 rounds"]
+  play_game(tab, won.repeat(4))
+  expect news(tab) == ["Challenge 2 4 of 40 rounds"]
+  stop_challenge(tab)
+  tab.click(role(:tab, "Game"))
+  expect news(tab) == []
 }
 
 type Meddling = begins | plays | corrects | stops | fixes

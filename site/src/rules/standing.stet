@@ -21,6 +21,14 @@ fn of(number: Int, challenge: Challenge, entries: [Entry]) -> Standing {
   }
 }
 
+// The number of the challenge whose last round was scored in the latest game, if that filled it.
+pub fn filled_by_latest_game(day: Day) -> Int? {
+  scored = day.scored()
+  before = scored - (try day.games.last()).entries.size
+  index = try day.challenges.find_where(it => it.stopped_after is none and before < it.end() <= scored)
+  index + 1
+}
+
 pub fn Standing.is_full(self) -> Bool { @entries.size == @planned }
 
 pub fn Standing.is_running(self) -> Bool { not @is_full() and not @is_stopped }

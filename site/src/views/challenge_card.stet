@@ -41,7 +41,7 @@ pub view ChallengeCard(standing: Standing) {
   </section>
 }
 
-view Progress(standing: Standing) {
+pub view Progress(standing: Standing) {
   live score = standing.score()
   live played = Share { hits: @score.played(), tries: standing.planned }
 

@@ -1,10 +1,24 @@
-// The host's controls for challenges, and the list of them, on Today.
+// Challenges as the host sees them: the controls and the list on Today, and a line on Game.
 import widgets/dialog
 import widgets/toasts
 import ../desk
 import ../rules/challenge { Length }
 import ../rules/standing { Standing }
-import ./challenge_card { ChallengeCard }
+import ./challenge_card { ChallengeCard, Progress }
+
+live running = desk.challenges.last_where(it => it.is_running())
+
+// This goes under the stage, so that the keys don't move when a challenge fills.
+pub view ChallengeNews() {
+  if desk.current is not none and standing.filled_by_latest_game(desk.today) is some(number) {
+    <p class="panel filled flagged" role="status">
+      "Challenge {number} is full: this game gave it its last round. Its verdict is on Today."
+    </p>
+  }
+  if @running is some(challenge) {
+    <section class="panel"><Progress standing={challenge}/></section>
+  }
+}
 
 pub view LatestChallenge() {
   <section class="panel together">
@@ -13,9 +27,9 @@ pub view LatestChallenge() {
       "One pair's game is too short to tell visitors from light. A challenge takes the next rounds "
       "from every game until it's full, and gets a verdict of its own."
     </p>
-    if desk.challenges.last() is some(latest) and latest.is_running() {
+    if @running is some(challenge) {
       <div>
-        <button disabled={desk.is_playing} on.click={await stop(latest)}>"Stop the challenge"</button>
+        <button disabled={desk.is_playing} on.click={await stop(challenge)}>"Stop the challenge"</button>
       </div>
       if desk.is_playing {
         <p class="note">"The challenge can be stopped once the current game is over."</p>
@@ -28,8 +42,8 @@ pub view LatestChallenge() {
 }
 
 pub view EarlierChallenges() {
-  for standing in desk.challenges.reversed() key standing.number {
-    if standing.number < desk.challenges.size { <ChallengeCard standing={standing}/> }
+  for challenge in desk.challenges.reversed() key challenge.number {
+    if challenge.number < desk.challenges.size { <ChallengeCard standing={challenge}/> }
   }
 }
 
@@ -61,11 +75,11 @@ view FixForm() {
 
 pub const stop_question = "Stop this challenge early?"
 
-fn stop(running: Standing) {
+fn stop(challenge: Standing) {
   seen = desk.today
   is_sure = await dialog.confirm(
     stop_question,
-    detail: stop_warning(running),
+    detail: stop_warning(challenge),
     accept: "Stop it",
     decline: "Keep it running",
     is_destructive: true,
@@ -75,7 +89,7 @@ fn stop(running: Standing) {
   }
 }
 
-fn stop_warning(running: Standing) -> Text {
-  if running.entries.is_empty() { return "It has no rounds yet, so it will leave no trace." }
-  "It stays listed, but gets no verdict, since that needs all {running.planned.with_commas()} rounds."
+fn stop_warning(challenge: Standing) -> Text {
+  if challenge.entries.is_empty() { return "It has no rounds yet, so it will leave no trace." }
+  "It stays listed, but gets no verdict, since that needs all {challenge.planned.with_commas()} rounds."
 }
