@@ -15,6 +15,12 @@ const filled = "Challenge 1 is full: this game gave it its last round. Its verdi
 
 fn news(tab: BrowserTab) -> List<Text> { tab.texts(css(".filled, .progress")) }
 
+// Each cell is followed by a comma.
+fn last_column(tab: BrowserTab) -> Text {
+  tab.click("Download every round")
+  tab.downloads()[0].text().lines()[1..].map(row => "{row.cut_last(',').1 else "?"},").join("")
+}
+
 fn reasons(tab: BrowserTab) -> List<Text> { tab.texts(css(".challenge .reason")) }
 
 test "a challenge takes the next rounds from every game, and gets its verdict when it's full" {
@@ -62,6 +68,7 @@ test "a challenge takes the next rounds from every game, and gets its verdict wh
 
   expect tab.texts(css(".board td:last-child"))[0] == "Surprising, but not proof"
   expect tab.texts(css(".overview dd")) == ["27", "24", "3"]
+  expect last_column(tab) == ",".repeat(4) + "1,".repeat(20) + ",".repeat(3)
 }
 
 test "a challenge's rate stands beside three in four and the lab's, whose trials don't count" {
@@ -239,6 +246,21 @@ test "the Game screen follows a challenge, and says so for just the game that fi
   stop_challenge(tab)
   tab.click(role(:tab, "Game"))
   expect news(tab) == []
+}
+
+test "the download names the challenge that holds an open round, if one does" {
+  (scored, open_cell) = each((19, "2,"), (20, ","))
+  tab = open_tab("/")
+  fix_challenge(tab, 20)
+  play_game(tab, won.repeat(4))
+  stop_challenge(tab)
+  play_game(tab, won.repeat(4))
+  fix_challenge(tab, 20)
+  begin(tab, 30)
+  play(tab, won.repeat(scored))
+  tap_in(tab, "H")
+  tab.click("Today")
+  expect last_column(tab) == "1,".repeat(4) + ",".repeat(4) + "2,".repeat(scored) + open_cell
 }
 
 type Meddling = begins | plays | corrects | stops | fixes

@@ -82,9 +82,9 @@ test "the download has every started round" {
   tab.click("Today")
   tab.click("Download every round")
   expect tab.downloads()[0].text().lines()[1..] == [
-    "1,Alice,Bob,4,1,heads,tails,red,blue,loss,",
-    "1,Alice,Bob,4,2,heads,heads,red,blue,win,heads heads red missing",
-    "1,Alice,Bob,4,3,tails,missing,missing,missing,in progress,",
+    "1,Alice,Bob,4,1,heads,tails,red,blue,loss,,",
+    "1,Alice,Bob,4,2,heads,heads,red,blue,win,heads heads red missing,",
+    "1,Alice,Bob,4,3,tails,missing,missing,missing,in progress,,",
   ]
 }
 
@@ -104,11 +104,11 @@ test "a stopped game keeps its names and its rounds, and an open round isn't yet
   expect tab.texts(css(".stats > div")) == ["Rounds 4", "Wins 3", "Losses 1"]
   tab.click("Download every round")
   expect tab.downloads()[0].text().lines()[1..] == [
-    "1,Mo,Jo,40,1,tails,tails,red,red,win,",
-    "1,Mo,Jo,40,2,heads,missing,missing,missing,loss,",
-    "2,Alice,Bob,4,1,tails,tails,red,red,win,",
-    "2,Alice,Bob,4,2,tails,tails,red,red,win,",
-    "2,Alice,Bob,4,3,heads,missing,missing,missing,in progress,",
+    "1,Mo,Jo,40,1,tails,tails,red,red,win,,",
+    "1,Mo,Jo,40,2,heads,missing,missing,missing,loss,,",
+    "2,Alice,Bob,4,1,tails,tails,red,red,win,,",
+    "2,Alice,Bob,4,2,tails,tails,red,red,win,,",
+    "2,Alice,Bob,4,3,heads,missing,missing,missing,in progress,,",
   ]
 }
 
@@ -123,8 +123,8 @@ test "the download keeps each pair's names in their columns, and lets none run a
   expect tab.downloads()[0].body.starts_with("\u{feff}game,")
   expect tab.downloads()[0].text().lines() == [
     "game,first player,second player,planned rounds,round,"
-      + "first coin,second coin,first answer,second answer,result,as first entered",
-    `"1","'=1+1","Zoë, ""Z""","40","1","heads","tails","red","red","win",""`,
+      + "first coin,second coin,first answer,second answer,result,as first entered,challenge",
+    `"1","'=1+1","Zoë, ""Z""","40","1","heads","tails","red","red","win","",""`,
   ]
 }
 

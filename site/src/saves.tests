@@ -68,7 +68,7 @@ test "rounds that couldn't be saved are still in the download" {
   play(tab, "HTrb")
   tab.click("Today")
   tab.click("Download every round")
-  expect tab.downloads()[0].text().lines()[1..] == ["1,Alice,Bob,8,1,heads,tails,red,blue,loss,"]
+  expect tab.downloads()[0].text().lines()[1..] == ["1,Alice,Bob,8,1,heads,tails,red,blue,loss,,"]
 }
 
 test "once there's room again, the next tap saves all that was missed" {

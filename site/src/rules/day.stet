@@ -45,6 +45,11 @@ pub fn Day.has_running_challenge(self) -> Bool {
   @challenges.last() is some(latest) and @scored() < latest.end()
 }
 
+// The number of the challenge that holds the round at this place, whether it's open or scored.
+pub fn Day.holder(self, place: Int) -> Int? {
+  @challenges.find_where(it => it.holds(place)).map(index => index + 1)
+}
+
 // Returns false if a game is still in progress.
 pub fn Day.begin(edit self, names: Names, planned: Planned) -> Bool {
   claim result == not old @is_playing()

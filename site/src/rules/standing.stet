@@ -25,7 +25,8 @@ fn of(number: Int, challenge: Challenge, entries: [Entry]) -> Standing {
 pub fn filled_by_latest_game(day: Day) -> Int? {
   scored = day.scored()
   before = scored - (try day.games.last()).entries.size
-  index = try day.challenges.find_where(it => it.stopped_after is none and before < it.end() <= scored)
+  index =
+    try day.challenges.find_where(it => it.stopped_after is none and before < it.end() <= scored)
   index + 1
 }
 

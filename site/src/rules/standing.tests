@@ -78,6 +78,7 @@ test "the challenges agree with a day that's kept on paper" {
   var rng = random.new(each(0..10)), day = Day(), paper = Paper {}
   for _ in 0..1500 {
     take_step(edit day, edit paper, edit rng)
+    if paper.open is some(row) { expect day.holder(paper.rows.size) == row.challenge }
     standings = all(day)
     expect standings.size == paper.sheets.size
     for index, sheet in paper.sheets {
@@ -99,6 +100,7 @@ test "the challenges agree with a day that's kept on paper" {
     }
   }
 
+  for place, row in paper.rows { expect day.holder(place) == row.challenge }
   expect all(day).any(it => it.is_full()) and all(day).any(it => it.is_stopped)
   expect json.try_decode<Day>(json.encode(day)) == day
 }

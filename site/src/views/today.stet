@@ -104,7 +104,7 @@ view Overview() {
       "The day's total gets no verdict, since nobody fixed its length beforehand."
     </p>
     <div class="row">
-      <button on.click={Files.download(File([export.as_csv(desk.games)], "bell-game.csv"))}>
+      <button on.click={Files.download(File([export.as_csv(desk.today)], "bell-game.csv"))}>
         "Download every round"
       </button>
       <button disabled={desk.is_playing or @is_challenge_on} on.click={await clear_day()}>"Clear the day"</button>
