@@ -76,6 +76,12 @@ h1, h2, h3, p, ul, dl, figure { margin: 0; }
 .note { color: var(--muted-foreground); font-size: 0.9rem; }
 .flagged { color: var(--gold); font-weight: 600; }
 
+/* The crowd's screen grows to fill the projector, and draws smaller to make room for cautions. */
+html:has(.projector) { --font-size: 1rem; font-size: max(16px, min(100vh / 29, 100vw / 51)); }
+html:has(.projector .caution) { font-size: max(16px, min(100vh / 33, 100vw / 56)); }
+.projector .stage { gap: 0.6rem; align-content: space-evenly; padding: 0.6rem 1.25rem; }
+.challenge .totals { column-gap: 1.5rem; }
+
 /* Charts */
 .chart { width: 100%; overflow: visible; }
 .chart text { fill: var(--muted-foreground); font-size: 13px; }

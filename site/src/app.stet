@@ -6,10 +6,12 @@ import ./demo
 import ./desk
 import ./keys
 import ./nav { Screen }
+import ./rules/crowd
 import ./rules/day { Day }
 import ./views/challenges { ChallengeNews }
 import ./views/explainer { Explainer }
 import ./views/laboratory { Laboratory }
+import ./views/projector { Projector }
 import ./views/report { Report }
 import ./views/setup { Setup }
 import ./views/simulation { DemoChoices, DemoStage }
@@ -24,9 +26,15 @@ claim before desk.clear(_) { dialog.confirm(title: today.clear_question) returne
 claim never uses Day.clear except [desk.clear]
 
 // The same goes for stopping a challenge.
-claim before Day.stop_challenge(_, _) { dialog.confirm(title: challenges.stop_question) returned true }
+claim before Day.stop_challenge(_, _) {
+  dialog.confirm(title: challenges.stop_question) returned true
+}
 
 view Page() {
+  if nav.is_for_crowd { <Projector showing={crowd.showing(desk.today)}/> } else { <HostScreens/> }
+}
+
+view HostScreens() {
   <div class="page" on.keydown={keys.press(event)}>
     <header class="masthead" id="masthead">
       <h1><span class="logo" aria-hidden="true"></span>"Bell Game Scoreboard"</h1>

@@ -1,4 +1,5 @@
 // Which part of the page is showing.
+import router
 
 pub table Screen | label: Str {
   game           | "Game"
@@ -8,6 +9,10 @@ pub table Screen | label: Str {
 }
 
 pub var screen = Screen.game
+
+// This is in the query, since a host that only serves the site's files has no other paths.
+pub const crowd_address: Href = "?screen=crowd"
+pub live is_for_crowd = router.query("screen") == "crowd"
 
 pub fn show(next: Screen) {
   @screen = next

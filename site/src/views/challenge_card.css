@@ -6,11 +6,11 @@
 .lost { background: var(--loss); }
 
 .words { display: grid; gap: 0.4rem; }
-h3 { font-size: clamp(1.6rem, 3.3vw, 2.4rem); line-height: 1.15; letter-spacing: -0.02em; }
+h3 { font-size: clamp(1.6rem, 4vw, 2.4rem); line-height: 1.15; letter-spacing: -0.02em; }
 [data-finding="luck"] h3 { color: var(--win); }
 [data-finding$="surprising"] h3 { color: var(--gold); }
 
-.scores { display: grid; grid-template-columns: minmax(0, 2fr) minmax(0, 3fr); gap: 1.25rem 2rem; align-items: center; }
+.scores { display: grid; grid-template-columns: minmax(max-content, 1fr) minmax(0, 2fr); gap: 1.25rem 2rem; align-items: center; }
 .rates { display: grid; gap: 0.9rem; }
 
 .cautions { display: grid; padding-inline-start: 0.75rem; border-inline-start: 3px solid var(--gold); }

@@ -41,6 +41,18 @@ pub view ChallengeCard(standing: Standing) {
   </section>
 }
 
+// What the crowd sees in a challenge's place, when there's none.
+pub view DayCard(score: Score) {
+  <section class="stage dark challenge">
+    <div class="progress"><h2>"The day so far"</h2></div>
+    <div class="words" role="status">
+      <h3>"{score.wins.with_noun("win")} of {score.played().with_noun("round")}"</h3>
+      <p class="reason">{words.no_verdict_for_day}</p>
+    </div>
+    <Scores label="Everyone today" score={score}/>
+  </section>
+}
+
 pub view Progress(standing: Standing) {
   live score = standing.score()
   live played = Share { hits: @score.played(), tries: standing.planned }

@@ -2,6 +2,7 @@
 import widgets/dialog
 import widgets/toasts
 import ../desk
+import ../nav
 import ../rules/challenge { Length }
 import ../rules/standing { Standing }
 import ./challenge_card { ChallengeCard, Progress }
@@ -22,7 +23,10 @@ pub view ChallengeNews() {
 
 pub view LatestChallenge() {
   <section class="panel together">
-    <h2>"A challenge for everyone"</h2>
+    <header>
+      <h2>"A challenge for everyone"</h2>
+      <a href={nav.crowd_address} target="_blank">"Open the crowd's screen in a new tab"</a>
+    </header>
     <p class="lead">
       "One pair's game is too short to tell visitors from light. A challenge takes the next rounds "
       "from every game until it's full, and gets a verdict of its own."

@@ -101,7 +101,7 @@ view Overview() {
     }
     <p class="note">
       "Luck alone can surprise in up to one game in twenty, so a busy day may well have a few. "
-      "The day's total gets no verdict, since nobody fixed its length beforehand."
+      {words.no_verdict_for_day}
     </p>
     <div class="row">
       <button on.click={Files.download(File([export.as_csv(desk.today)], "bell-game.csv"))}>
