@@ -11,7 +11,7 @@ const lost = "TTrb "
 // Rounds that are all on two tails look like unfair coins, once there are 16.
 const unfair = "The coins look unfair: tails–heads came up too seldom."
 
-const filled = "Challenge 1 is full: this game gave it its last round. Its verdict is on Today."
+const filled = "Challenge 1 is full: this game has filled it. Its verdict is on Today."
 
 fn news(tab: BrowserTab) -> List<Text> { tab.texts(css(".filled, .progress")) }
 
@@ -303,4 +303,13 @@ test "a yes to clearing doesn't take a challenge that another tab has fixed sinc
   tab.click("Clear them")
   expect tab.is_visible("Play has moved on in another tab, so nothing was cleared.")
   expect challenge(tab, 1)[0] == "0 of 20 rounds" and tab.texts(css(".overview dd"))[0] == "4"
+}
+
+test "with a challenge running, whatever is pressed, nothing panics" {
+  set_time_limit(120s)
+  tab = open_tab("/")
+  fix_challenge(tab, 20)
+  play_game(tab, won.repeat(18))
+  tab.click("Today")
+  tab.run_random_steps(100)
 }

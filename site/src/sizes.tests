@@ -64,3 +64,20 @@ test "a billion trials with silences everywhere make eight comparisons" {
   expect tab.texts(css(".player .note"))
     == List.filled(2, "No answer in 100,000,000 of 1,000,000,000 rounds.")
 }
+
+test "the longest challenge fills in the middle of a game, and fits a phone" {
+  set_time_limit(120s)
+  var day = Day()
+  _ = day.fix_challenge(5000)
+  for _ in 0..124 { add_game(edit day, 40, 40) }
+  add_game(edit day, 60, 39)
+  tab = open_tab("/")
+  tab.resize(360, 740)
+  tab.store(:unsent, "day", json.encode(day))
+  expect tab.is_visible("4,999 of 5,000 rounds") and not tab.overflows_horizontally(css("html"))
+  play(tab, "TTrr TTrr")
+  tab.click("Today")
+  expect host.challenge(tab, 1)[..4]
+    == ["5,000 of 5,000 rounds", "Above three in four, but it could be luck", "3,751", "1,249"]
+  expect not tab.overflows_horizontally(css("html, .challenge"))
+}

@@ -13,7 +13,7 @@ live running = desk.challenges.last_where(it => it.is_running())
 pub view ChallengeNews() {
   if desk.current is not none and standing.filled_by_latest_game(desk.today) is some(number) {
     <p class="panel filled flagged" role="status">
-      "Challenge {number} is full: this game gave it its last round. Its verdict is on Today."
+      "Challenge {number} is full: this game has filled it. Its verdict is on Today."
     </p>
   }
   if @running is some(challenge) {
