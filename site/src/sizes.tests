@@ -81,3 +81,22 @@ test "the longest challenge fills in the middle of a game, and fits a phone" {
     == ["5,000 of 5,000 rounds", "Above three in four, but it could be luck", "3,751", "1,249"]
   expect not tab.overflows_horizontally(css("html, .challenge"))
 }
+
+test "a day of many challenges lists the earlier ones ten at a time" {
+  set_time_limit(120s)
+  var day = Day()
+  for _ in 0..12 {
+    _ = day.fix_challenge(20)
+    add_game(edit day, 20, 20)
+  }
+
+  tab = open_tab("/")
+  tab.store(:unsent, "day", json.encode(day))
+  tab.click("Today")
+  expect tab.texts(css(".challenge h2")) == List.filled_by(11, i => "Challenge {12 - i}")
+  tab.click(css("nav[aria-label='Earlier challenges'] button", text: "2"))
+  expect tab.texts(css(".challenge h2")) == ["Challenge 12", "Challenge 1"]
+  tab.click("Clear the day")
+  tab.click("Clear them")
+  expect tab.count(css(".challenge")) == 0 and tab.is_visible("Nobody has played yet")
+}

@@ -1,4 +1,5 @@
 // Challenges as the host sees them: the controls and the list on Today, and a line on Game.
+import extra/data_table/pagination { Pagination }
 import widgets/dialog
 import widgets/toasts
 import ../desk
@@ -45,10 +46,22 @@ pub view LatestChallenge() {
   if desk.challenges.last() is some(latest) { <ChallengeCard standing={latest}/> }
 }
 
+const cards_a_page = 10
+
 pub view EarlierChallenges() {
-  for challenge in desk.challenges.reversed() key challenge.number {
-    if challenge.number < desk.challenges.size { <ChallengeCard standing={challenge}/> }
+  var chosen = 1
+  live earlier = desk.challenges.filter(it => it.number < desk.challenges.size).reversed()
+  live pages = @earlier.size.ceil_div(cards_a_page)
+
+  // Clearing the day may have taken away the page that was chosen.
+  live page = if @chosen <= @pages { @chosen } else { 1 }
+  live shown = @earlier[(@page - 1) * cards_a_page..min(@page * cards_a_page, @earlier.size)]
+
+  if @pages > 0 { <h2>"Earlier challenges"</h2> }
+  if @pages > 1 {
+    <Pagination label="Earlier challenges" page={@page} page_count={@pages} on.change={@chosen = value}/>
   }
+  for challenge in @shown key challenge.number { <ChallengeCard standing={challenge}/> }
 }
 
 view FixForm() {
