@@ -13,7 +13,8 @@ pub fn out_of(share: Share) -> Text { "{share.hits.with_commas()} of {share.trie
 
 pub fn coins(left: Coin, right: Coin) -> Text { "{left.name}–{right.name}" }
 
-pub const no_verdict_for_day = "The day's total gets no verdict, since nobody fixed its length beforehand."
+pub const no_verdict_for_day =
+  "The day's total gets no verdict, since nobody fixed its length beforehand."
 
 pub fn corrected(wins_as_first_entered: Int) -> Text {
   "Corrected, with {wins_as_first_entered.with_noun("win")} as first entered"

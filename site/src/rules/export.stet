@@ -19,12 +19,16 @@ pub fn as_csv(day: Day) -> Text {
     for index, entry in game.entries {
       original = entry.original.map(round => cells(round).join(" ")) else ""
       result = if entry.round.is_won() { "win" } else { "loss" }
-      out.write_row(copy about + ["{index + 1}"] + cells(entry.round) + [result, original, holder(day, place)])
+      out.write_row(
+        copy about + ["{index + 1}"] + cells(entry.round) + [result, original, holder(day, place)]
+      )
       place += 1
     }
 
     if game.open is some(round) {
-      out.write_row(about + ["{game.started()}"] + cells(round) + ["in progress", "", holder(day, place)])
+      out.write_row(
+        about + ["{game.started()}"] + cells(round) + ["in progress", "", holder(day, place)]
+      )
     }
   }
 

@@ -78,7 +78,10 @@ view Scores(label: Str, score: Score) {
   <div class="scores">
     <Totals score={score}/>
     <div class="rates">
-      <Ladder rungs={[ladder.measured(label, @won, :players)]} benchmarks={[@light, ladder.ordinary]}/>
+      <Ladder
+        rungs={[ladder.measured(label, @won, :players)]}
+        benchmarks={[@light, ladder.ordinary]}
+      />
     </div>
   </div>
 }
@@ -94,7 +97,9 @@ fn headline(standing: Standing) -> Text {
 fn reason(standing: Standing) -> Text {
   (score, planned) = (standing.score(), standing.planned.with_commas())
   if standing.is_stopped { return "Anyone can look lucky by choosing when to stop." }
-  if score.played() == 0 { return "The next {planned} rounds count, whoever plays them." }
+  if score.played() == 0 {
+    return "The next {planned} rounds count, whoever plays them."
+  }
 
   by_luck = words.odds(verdict.ordinary_chance(score.wins, score.played()))
   odds = "The best ordinary strategy does at least this well {by_luck}."

@@ -34,7 +34,9 @@ pub view LatestChallenge() {
     </p>
     if @running is some(challenge) {
       <div>
-        <button disabled={desk.is_playing} on.click={await stop(challenge)}>"Stop the challenge"</button>
+        <button disabled={desk.is_playing} on.click={await stop(challenge)}>
+          "Stop the challenge"
+        </button>
       </div>
       if desk.is_playing {
         <p class="note">"The challenge can be stopped once the current game is over."</p>
@@ -59,7 +61,12 @@ pub view EarlierChallenges() {
 
   if @pages > 0 { <h2>"Earlier challenges"</h2> }
   if @pages > 1 {
-    <Pagination label="Earlier challenges" page={@page} page_count={@pages} on.change={@chosen = value}/>
+    <Pagination
+      label="Earlier challenges"
+      page={@page}
+      page_count={@pages}
+      on.change={@chosen = value}
+    />
   }
   for challenge in @shown key challenge.number { <ChallengeCard standing={challenge}/> }
 }

@@ -11,12 +11,26 @@ pub fn measured(label: Str, won: Share, tone: Tone) -> Rung {
   Rung { label, detail: "{words.out_of(won)} won", rate: won.rate(), tone }
 }
 
-const guessing =
-  Rung { label: "Pure guessing", detail: "on average", rate: guessing_rate, tone: :benchmark }
-pub const ordinary =
-  Rung { label: "Best ordinary plan", detail: "on average", rate: ordinary_rate, tone: :benchmark }
-pub const perfect_light =
-  Rung { label: "Perfect entangled light", detail: "in theory", rate: quantum_rate, tone: :light }
+const guessing = Rung {
+  label: "Pure guessing",
+  detail: "on average",
+  rate: guessing_rate,
+  tone: :benchmark,
+}
+
+pub const ordinary = Rung {
+  label: "Best ordinary plan",
+  detail: "on average",
+  rate: ordinary_rate,
+  tone: :benchmark,
+}
+
+pub const perfect_light = Rung {
+  label: "Perfect entangled light",
+  detail: "in theory",
+  rate: quantum_rate,
+  tone: :light,
+}
 
 pub view LadderCard(rungs: List<Rung>, children: view()) {
   <section class="panel ladder">

@@ -67,10 +67,9 @@ fn describe(hint: Comparison, names: Names) -> Text {
 pub fn doubts(tally: Tally, names: Names, possessive: Str = "'s") -> List<Text> {
   var found = List<Text>()
   if checks.signaling(tally) is :hint(hint) {
-    (listener, sender) = (names.at(hint.seat) + possessive, names.at(hint.seat.other()) + possessive)
-    found.push(
-      "There's a hint of signaling: {listener} {hint.subject.noun} follow {sender} coin."
-    )
+    (listener, sender) =
+      (names.at(hint.seat) + possessive, names.at(hint.seat.other()) + possessive)
+    found.push("There's a hint of signaling: {listener} {hint.subject.noun} follow {sender} coin.")
   }
 
   if checks.rare_pair(tally) is some(rare) {

@@ -107,7 +107,9 @@ view Overview() {
       <button on.click={Files.download(File([export.as_csv(desk.today)], "bell-game.csv"))}>
         "Download every round"
       </button>
-      <button disabled={desk.is_playing or @is_challenge_on} on.click={await clear_day()}>"Clear the day"</button>
+      <button disabled={desk.is_playing or @is_challenge_on} on.click={await clear_day()}>
+        "Clear the day"
+      </button>
     </div>
     if @is_challenge_on {
       <p class="note">"The day can't be cleared while a challenge is running."</p>
@@ -121,7 +123,12 @@ pub const clear_question = "Clear all of today's games?"
 
 fn clear_day() {
   seen = desk.today
-  also = if seen.challenges.is_empty() { "" } else { "That removes all of today's challenges too. " }
+  also = if seen.challenges.is_empty() {
+    ""
+  } else {
+    "That removes all of today's challenges too. "
+  }
+
   is_sure = await dialog.confirm(
     clear_question,
     detail: "{also}This can't be undone, so download them first if you want them. The lab's results stay.",
