@@ -226,6 +226,19 @@ test "a save that breaks the rules is treated as damaged" {
   expect tab.is_visible("The saved games couldn't be read, so the day starts afresh.") != is_read
 }
 
+test "a save whose challenge doesn't fit its rounds is treated as damaged" {
+  (start, is_read) = each((0, true), (1, false))
+  tab = open_tab("/")
+  tab.store(
+    :unsent,
+    "day",
+    `{"games":[],"challenges":[{"planned":20,"start":N}]}`.replace("N", "{start}"),
+  )
+  tab.reload()
+  expect tab.is_visible("0 of 20 rounds") == is_read
+  expect tab.is_visible("The saved games couldn't be read, so the day starts afresh.") != is_read
+}
+
 test "the board tells a surprise from a game that only beat three in four" {
   tab = start_game(11)
   play(tab, "TTrr ".repeat(11))

@@ -21,7 +21,7 @@ pub fn Challenge.end(self) -> Int { @start + (@stopped_after else @planned) }
 pub fn Challenge.holds(self, place: Int) -> Bool { @start <= place < @end() }
 
 // Whether these could be the challenges of a day on which so many rounds have been scored.
-pub fn are_in_order(challenges: [Challenge], scored: Int) -> Bool {
+pub spec fn are_in_order(challenges: [Challenge], scored: Int) -> Bool {
   (every i in 1..challenges.size { challenges[i - 1].end() <= challenges[i].start })
     and challenges.all(it => {
       it.start <= scored and (it.stopped_after is none or it.end() <= scored)

@@ -2,13 +2,27 @@
 // a round in progress.
 import ./day { Day }
 import ./game { Score }
+import ./round { Tap }
 import ./standing { Standing }
 
 pub type Showing = latest(Standing) | totals(Score)
 
 pub fn showing(day: Day) -> Showing {
+  claim match result {
+    :latest(latest) => standing.all(day).last() == latest
+    :totals(score) => day.challenges.is_empty() and score.played() == day.scored()
+  }
+
   match standing.all(day).last() {
     some(latest) => :latest(latest)
     none => :totals(Score.of(day.entries()))
   }
+}
+
+// No tap changes it, whether that starts a round or goes into the open one.
+pub proof fn hides_taps(day: Day, tap: Tap) { claim showing(tapped(day, tap)) == showing(day) }
+
+fn tapped(take day: Day, tap: Tap) -> Day {
+  day.make(:tap(tap))
+  day
 }

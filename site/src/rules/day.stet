@@ -8,6 +8,7 @@ pub type Day { pub readonly games: List<Game> = [], pub readonly challenges: Lis
   claim every i in 0..@games.size - 1 { @games[i].is_over() }
   claim @challenges.is_empty() or are_in_order(@challenges, scored_in(@games))
   claim every method except [clear] { keeps_games(old self, self) }
+  claim every method except [clear] { keeps_challenges(old self, self) }
 
 pub Day is Json
 
@@ -23,7 +24,44 @@ pub spec fn keeps_games(was: Day, now: Day) -> Bool {
   }
 }
 
-fn scored_in(games: [Game]) -> Int { games.sum(game => game.entries.size) }
+// The rounds that have been started, counting one that's open.
+pub spec fn started(day: Day) -> Int { day.games.sum(game => game.started()) }
+
+// Whether the challenge at this index holds the round at this place.
+pub spec fn is_held(day: Day, index: Int, place: Int) -> Bool {
+  0 <= index < day.challenges.size and day.challenges[index].holds(place)
+}
+
+// Short of clearing the whole day, a challenge keeps its length and its number, and one that has
+// ended never changes. No round joins or leaves a challenge once it has started.
+pub spec fn keeps_challenges(was: Day, now: Day) -> Bool {
+  (every i, it in was.challenges {
+    if i < now.challenges.size {
+      now.challenges[i].planned == it.planned
+        and now.challenges[i].start == it.start
+        and (if it.end() <= was.scored() { now.challenges[i] == it })
+    } else {
+      it.start == started(was)
+    }
+  })
+    and every place in 0..started(was) {
+      every index: Int { is_held(now, index, place) == is_held(was, index, place) }
+    }
+}
+
+spec fn scored_in(games: [Game]) -> Int { games.sum(game => game.entries.size) }
+
+spec fn entries_in(games: [Game]) -> [Entry] { games.flat_map(game => game.entries) }
+
+// The day's rounds are those of the earlier games, and then the latest's.
+proof fn ends_with_latest(games: [Game]) {
+  claim entries_in(games).size == scored_in(games)
+  claim if games.last() is some(latest) {
+    entries_in(games) == entries_in(games[..games.size - 1]) + latest.entries
+  }
+
+  if games.size > 0 { ends_with_latest(games[..games.size - 1]) }
+}
 
 pub type Move = tap(Tap) | score_round | stop
 
@@ -36,17 +74,34 @@ pub fn Day.is_playing(self) -> Bool {
 }
 
 // The day's scored rounds, each at its place.
-pub fn Day.entries(self) -> List<Entry> { @games.flat_map(game => game.entries) }
+pub fn Day.entries(self) -> List<Entry> {
+  claim result.size == @scored()
 
-pub fn Day.scored(self) -> Int { scored_in(@games) }
+  proof ends_with_latest(@games)
+  @games.flat_map(game => game.entries)
+}
+
+pub fn Day.scored(self) -> Int { @games.sum(game => game.entries.size) }
 
 // A challenge runs until its last round has been scored, or it's stopped.
 pub fn Day.has_running_challenge(self) -> Bool {
+  claim result == any it in @challenges {
+    it.stopped_after is none and @scored() < it.start + it.planned
+  }
+
   @challenges.last() is some(latest) and @scored() < latest.end()
 }
 
 // The number of the challenge that holds the round at this place, whether it's open or scored.
 pub fn Day.holder(self, place: Int) -> Int? {
+  // No round is in two challenges.
+  claim every index: Int { is_held(self, index, place) == (result == some(index + 1)) }
+
+  // No round is skipped: the one that's open, or else the next, goes to the running challenge.
+  claim if place == @scored() {
+    if @has_running_challenge() { result == some(@challenges.size) } else { result is none }
+  }
+
   @challenges.find_where(it => it.holds(place)).map(index => index + 1)
 }
 
@@ -58,6 +113,8 @@ pub fn Day.begin(edit self, names: Names, planned: Planned) -> Bool {
   } else {
     identical(self, old self)
   }
+
+  claim @challenges == old @challenges and @entries() == old @entries()
 
   if @is_playing() { return false }
   @games.push(Game(names, planned))
@@ -98,6 +155,14 @@ pub fn Day.make(edit self, move: Move) {
 
   claim if move == :stop { not @is_playing() }
 
+  // A round takes the next place as it's scored, and the earlier ones keep theirs.
+  claim @challenges == old @challenges
+  claim if move is not :tap(_) and old @games.last() is some(was) and was.open is some(round) {
+    @entries() == old @entries() + [Entry { round }]
+  } else {
+    @entries() == old @entries()
+  }
+
   if not @is_playing() { return }
   latest = @games.size - 1
   match move {
@@ -125,11 +190,28 @@ pub fn Day.correct(edit self, game: Int, seen: Game, index: Int, round: Round) -
   claim @games.size == old @games.size and @is_playing() == old @is_playing()
   claim every i, was in old @games { @games[i].started() == was.started() }
 
+  // Whichever challenge holds the latest round sees the correction, and no other round moves.
+  claim @challenges == old @challenges
+  claim if result {
+    @entries() == (old @entries())[..@scored() - 1] + [@games[game].entries[index]]
+  }
+
   game == @games.size - 1 and @games.get(game) == seen and @games[game].correct(index, round)
 }
 
 // Returns false if a game is in progress or a challenge is running.
 pub fn Day.fix_challenge(edit self, planned: Length) -> Bool {
+  claim result == (not old @is_playing() and not old @has_running_challenge())
+  claim if result {
+    @challenges == old @challenges + [Challenge { planned, start: @scored() }]
+      and @scored() == started(self)
+      and @has_running_challenge()
+  } else {
+    identical(self, old self)
+  }
+
+  claim @games == old @games
+
   if @is_playing() or @has_running_challenge() { return false }
   @challenges.push(Challenge { planned, start: @scored() })
   true
@@ -138,6 +220,22 @@ pub fn Day.fix_challenge(edit self, planned: Length) -> Bool {
 // Returns false if a game is in progress, if no challenge is running, or if the day is no longer as
 // the host had seen it.
 pub fn Day.stop_challenge(edit self, seen: Day) -> Bool {
+  claim result == (not old @is_playing() and old @has_running_challenge() and old self == seen)
+  claim if result { not @has_running_challenge() } else { identical(self, old self) }
+  claim @games == old @games
+
+  // It's dropped if it has no rounds, and otherwise ends with the latest.
+  claim if result and old @challenges.last() is some(was) {
+    if was.start == started(self) {
+      @challenges + [was] == old @challenges
+    } else {
+      @challenges.size == old @challenges.size
+        and @challenges.last() is some(now)
+        and now.stopped_after is not none
+        and now.end() == started(self)
+    }
+  }
+
   if @is_playing() or not @has_running_challenge() or self != seen { return false }
   latest = @challenges.size - 1
   held = @scored() - @challenges[latest].start

@@ -8,6 +8,31 @@ pub data Standing { number: Int, planned: Length, is_stopped: Bool, entries: Lis
 
 // Every challenge of the day, from the first.
 pub fn all(day: Day) -> List<Standing> {
+  claim result.size == day.challenges.size
+  claim every i, it in result {
+    it.number == i + 1
+      and it.planned == day.challenges[i].planned
+      and it.is_stopped == (day.challenges[i].stopped_after is not none)
+  }
+
+  // Each has just the scored rounds that it holds, in order.
+  claim every i, it in result {
+    it.entries == day.entries()[day.challenges[i].start..min(day.challenges[i].end(), day.scored())]
+  }
+
+  // None has more rounds than it planned, and the download agrees on which they are.
+  claim every it in result { it.entries.size <= it.planned }
+  claim every i, it in result {
+    every place in 0..day.scored() {
+      (day.holder(place) == some(it.number)) == (0 <= place - day.challenges[i].start < it.entries.size)
+    }
+  }
+
+  // Nobody gets a verdict by stopping while they're ahead.
+  claim every it in result {
+    if it.is_stopped { it.verdict() is none }
+  }
+
   entries = day.entries()
   List.filled_by(day.challenges.size, index => of(index + 1, day.challenges[index], entries))
 }
@@ -34,15 +59,28 @@ pub fn Standing.is_full(self) -> Bool { @entries.size == @planned }
 
 pub fn Standing.is_running(self) -> Bool { not @is_full() and not @is_stopped }
 
-pub fn Standing.score(self) -> Score { Score.of(@entries) }
+pub fn Standing.score(self) -> Score {
+  claim result.wins + result.losses == @entries.size
+  claim result.wins == @entries.count(entry => entry.round.is_won())
+
+  Score.of(@entries)
+}
 
 pub fn Standing.verdict(self) -> Finding? {
+  claim (result is not none) == (@entries.size == @planned)
+  claim if result is some(found) { found == finding(@score().wins, @planned) }
+
   if not @is_full() { return none }
   finding(@score().wins, @planned)
 }
 
 // This is none unless one of its rounds was corrected.
 pub fn Standing.wins_as_first_entered(self) -> Int? {
+  claim (result is not none) == any entry in @entries { entry.original is not none }
+
+  // A score can't differ from what was first entered unless a correction is owned up to.
+  claim (result else @score().wins) == @entries.count(entry => entry.first_entered().is_won())
+
   if @entries.all(entry => entry.original is none) { return none }
   @entries.count(entry => entry.first_entered().is_won())
 }
