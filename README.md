@@ -30,7 +30,7 @@ only been tried in Chromium.
 
 Every tap is saved in the browser while it has room, and a second tab follows along. Tap in only one
 tab at a time, since the browser can lose one of two saves that are made in the same instant.
-The page is meant for one tab and about 50,000 rounds.
+The page is meant for one host's tab, the crowd's, and about 50,000 rounds.
 
 A browser gives a site about 5 MB, which in Chromium holds some 50,000 rounds, less whatever else the
 site keeps there. If storage is full or turned off, the page says so on every screen, and play goes
@@ -113,7 +113,8 @@ The five rules hold for a challenge too, and no challenge changes a game's score
 - With no game in progress, the host can stop it, after a question. It stays listed, with no verdict
   and no odds. One with no rounds leaves no trace, so the next takes its number.
 - Challenges are numbered from 1, and none can be removed alone. Clearing the day says first that it
-  removes them all, and is refused while one runs.
+  removes them all, and is refused while one runs. Today has the latest at the top, and the earlier
+  ones under the board, ten to a page.
 - The download's last column has the number of the challenge that holds the round, open or scored.
 - The crowd's screen shows the latest challenge, and how many came before. With none, it shows the
   day's totals, and no verdict. **It's the same whatever has been tapped into the open round,** and no
@@ -139,14 +140,36 @@ These are proved for every input. The claims are in site/src/rules, unless anoth
   is dropped, and the day can't be cleared during a game.
 - A game's wins and losses total its scored rounds. Once it's over, that's every started round.
 
+**Challenges and the crowd's screen**
+
+- A challenge is fixed exactly when no game is in progress and none is running, and begins with the
+  next round to start. It's stopped exactly when it's running, no game is in progress and the day is
+  as the host saw it. It then keeps the rounds so far, or is dropped if it has none. Neither changes
+  any game.
+- The open round, or else the next, belongs to the running challenge, and to none if none is running.
+  No round is in two. Short of clearing the day, no started round joins or leaves a challenge, no
+  challenge's length changes, and none that has a round is dropped.
+- A challenge's score counts just the scored rounds that it holds, as corrected, and its wins and
+  losses total them. It has a verdict exactly when it's full, by a game's rule, so a stopped one has
+  none. It's marked exactly when one of its rounds is, and its wins as first entered are right.
+- The crowd's screen is handed the latest challenge, or the day's totals if there's none, and no tap
+  in a round changes what it's handed. That it draws nothing else but the lab's rate, and takes no
+  taps or keys, is only tested.
+
+Pooling a challenge's rounds for the two checks uses the proved code below, but handing it those
+rounds is only tested. So are the Game screen's news of a challenge, the board's marks for hints, and
+writing each round's challenge in its row of the download.
+
 **What's saved** (app.stet, desk.stet and bench.stet)
 
 - On every screen, only five functions write to the browser's storage. `desk.record` hands its
   change to `Day.apply`, which keeps the rules above. `desk.clear` calls `Day.clear`.
   `bench.paste`, `bench.remove` and `bench.undo` call the rules for the lab's results, below.
-- The day is cleared only after the host has said yes to "Clear all of today's games?".
-- Clearing is told which games the host saw, and erases no others. That it's given the games as they
-  stood when the question was asked is only tested.
+- The day is cleared only after the host has said yes to "Clear all of today's games?", and a
+  challenge is stopped only after a yes to "Stop this challenge early?".
+- Clearing is told which games and challenges the host saw, erases no others, and is refused while a
+  challenge runs. That a clearing or a stop is given the day as it stood when the question was asked
+  is only tested.
 
 The proof stops at the one line in each of those five that calls the storage library. That they
 save just what they should, under the right key, is only tested. Claims about a page also assume
@@ -192,25 +215,29 @@ Refusing mixed answers or a heading in another order, and knowing the example, a
 
 - The chances. The finding for every score of every game length is compared with exact arithmetic,
   and so is Fisher's test for up to 14 answers a side, and the hint for 3,000 random sets of rounds.
+  For every length of a challenge, so are the scores on each side of 1 in 20 and 1 in 1,000.
 - The day's totals, the download and the simulated pairs.
 - That a save outlasts a reload and reaches a second tab, and what happens when storage is full.
 - Everything on the screen: which move a button or a key makes, the question before a stop, and that
   each figure is drawn in its place. Page tests read back the figures, the words and the charts, and
-  compare random days with a plain record. They don't check colors or the fixed explanations.
+  compare random days with a plain record. The crowd's screen is measured at three projectors' sizes.
+  They don't check colors or the fixed explanations.
 
 **Checked as the page runs**
 
-- A typed length has to be from 4 to 500 rounds.
+- A typed length has to be from 4 to 500 rounds, or from 20 to 5,000 for a challenge.
 - A saved day is read only if no game has more rounds than it planned, no stopped game has a round
-  open, and only the latest game is unfinished. Otherwise the page says so, and starts afresh.
+  open, only the latest game is unfinished, and its challenges fit its rounds without overlapping.
+  Otherwise the page says so, and starts afresh.
 
 The page can't know about a round that the host never taps in, or a trial that the lab left out.
 
 ## The code
 
 site/src/rules has the rules, with no vars or views. desk.stet, bench.stet and demo.stet hold the
-day's games, the lab's results and a simulation, and site/src/views draws them.
+day's games and challenges, the lab's results and a simulation, and site/src/views draws them.
 
-It uses Stet's look, tabs, dialogs, toasts, shortcuts, icons and data table. It leaves out uploads,
-since results are pasted and there's no server to send a file to, and tooltips, since a host's
-tablet has no hover. The charts are plain SVG, as this toolchain has no part for them.
+It uses Stet's look, tabs, dialogs, toasts, shortcuts, icons, data table and pagination. It leaves out
+uploads, since results are pasted and there's no server to send a file to, and tooltips, since a
+host's tablet has no hover. Challenges are cards and not rows of a data table, since each has its own
+chart of rates. The charts are plain SVG and CSS, as this toolchain has no part for them.
