@@ -24,7 +24,8 @@ pub fn all(day: Day) -> List<Standing> {
   claim every it in result { it.entries.size <= it.planned }
   claim every i, it in result {
     every place in 0..day.scored() {
-      (day.holder(place) == some(it.number)) == (0 <= place - day.challenges[i].start < it.entries.size)
+      (day.holder(place) == some(it.number))
+        == (0 <= place - day.challenges[i].start < it.entries.size)
     }
   }
 
