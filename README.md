@@ -25,7 +25,7 @@ only been tried in Chromium.
 - **Today.** This lists every game and every challenge, and downloads every round as CSV. Fix a
   challenge here, of 20 to 5,000 rounds, for all the visitors to play together.
 - **The crowd's screen.** Today links to it, at `?screen=crowd`. Open it in a second tab of the same
-  browser, and put that on a projector.
+  browser, and put that on a projector. A band along its bottom follows the latest pair.
 - **Why 3 in 4?** Visitors can look for a plan that always wins.
 
 Every tap is saved in the browser while it has room, and a second tab follows along. Tap in only one
@@ -105,6 +105,8 @@ The five rules hold for a challenge too, and no challenge changes a game's score
 - While it runs, it shows the wins that would surprise, and its odds are a running figure. Once it's
   full, it gets a game's verdict. The Game screen shows its progress, and says that it's full for as
   long as the game that filled it is on show.
+- Once winning every remaining round wouldn't be enough, it says "A surprise is out of reach" in
+  place of the wins that it would take. It runs on, and a correction can bring it back in reach.
 - Its rate stands beside three in four and the lab's, or perfect light's until there's a paste.
 - A correction reaches the challenge that holds the round, even one that has ended. That challenge is
   marked, with its wins as first entered, even if its score is the same.
@@ -120,6 +122,19 @@ The five rules hold for a challenge too, and no challenge changes a game's score
   day's totals, and no verdict. **It's the same whatever has been tapped into the open round,** and no
   tap or key there changes anything that's saved. It shows only what's saved, so it falls behind
   while storage is full.
+
+### The band for the latest pair
+
+- It's on the crowd's screen with or without a challenge, and is for the game that has the day's
+  latest **scored** round. A round that's still open doesn't count, since no tap may change that
+  screen. So a pair stays up until the next pair's first round is scored. Until the day has one, it
+  says "Waiting for the first pair". Simulations never appear.
+- It gives the names, the wins, the progress and the last five rounds, oldest first, as they now
+  stand. Each has its number, its coins, its answers and its result, with the first player's on the
+  left. A coin or an answer that's missing, or was never tapped in, is a dashed ring.
+- **Its score, headline and marks agree with that game's line on the board.** A correction is marked
+  at once. The headline and any marks for hints come when the game is over.
+- With the band, all of the screen still fits 1280 by 720 without scrolling.
 
 ## What's proved, and what's only tested
 
