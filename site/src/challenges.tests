@@ -42,7 +42,7 @@ test "a challenge takes the next rounds from every game, and gets its verdict wh
   tab.click("Back to setup")
   for _ in 0..2 {
     tab.click("Today")
-    expect challenge(tab, 1) == ["12 of 20 rounds", "It will take 19 wins to surprise", "9", "3"]
+    expect challenge(tab, 1) == ["12 of 20 rounds", "A surprise is out of reach", "9", "3"]
     expect reasons(tab) == [
       "The best ordinary strategy does at least this well about 65 times in 100. "
         + "That's a running figure, and only round 20 gives a verdict.",
@@ -111,6 +111,41 @@ test "a correction reaches the challenge that holds its round, though another ha
   ]
   expect reasons(tab)[1].ends_with("about 1 time in 41.")
   expect challenge(tab, 2) == ["0 of 40 rounds", "It will take 35 wins to surprise", "0", "0"]
+}
+
+test "a surprise goes out of reach on Today and the crowd's screen, and a correction brings it back" {
+  (tab, today, crowd) = (open_tab("/"), open_tab("/"), open_tab("/?screen=crowd"))
+  fix_challenge(today, 20)
+  begin(tab, 4)
+  play(tab, lost)
+  for screen in [today, crowd] {
+    expect challenge(screen, 1) == ["1 of 20 rounds", "It will take 19 wins to surprise", "0", "1"]
+  }
+
+  play(tab, lost)
+  for screen in [today, crowd] {
+    expect challenge(screen, 1) == ["2 of 20 rounds", "A surprise is out of reach", "0", "2"]
+    expect reasons(screen)[0].ends_with("a running figure, and only round 20 gives a verdict.")
+  }
+
+  host.correct(tab, 2, "Bob: Red")
+  for screen in [today, crowd] {
+    expect challenge(screen, 1)[1..4] == ["It will take 19 wins to surprise", "1", "1"]
+  }
+}
+
+test "a challenge that's out of reach runs on, until it's full or stopped" {
+  tab = open_tab("/")
+  fix_challenge(tab, 20)
+  play_game(tab, lost.repeat(2) + won.repeat(17))
+  tab.click("Today")
+  expect challenge(tab, 1)[..2] == ["19 of 20 rounds", "A surprise is out of reach"]
+  play_game(tab, won + lost.repeat(3))
+  fix_challenge(tab, 20)
+  expect challenge(tab, 1)[..2] == ["20 of 20 rounds", "Above three in four, but it could be luck"]
+  play_game(tab, lost.repeat(4))
+  stop_challenge(tab)
+  expect challenge(tab, 2)[..2] == ["4 of 20 rounds", "Stopped early, so no verdict"]
 }
 
 test "the host is offered 200 rounds, and told why a bad length is refused" {

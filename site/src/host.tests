@@ -65,6 +65,13 @@ pub fn play(tab: BrowserTab, rounds: Str) {
   }
 }
 
+// Corrects the latest round, which has this number, by pressing one key such as "Bob: Red".
+pub fn correct(tab: BrowserTab, number: Int, key: Str) {
+  tab.click("Correct round {number}")
+  tab.click(css("dialog [aria-label='{key}']"))
+  tab.click(css("dialog button.primary"))
+}
+
 pub fn paste(tab: BrowserTab, text: Str) {
   tab.click("Lab results")
   tab.type("Lab results to read", text)

@@ -2,7 +2,7 @@
 import ./challenge { Challenge, Length }
 import ./day { Day }
 import ./game { Entry, Score }
-import ./verdict { Finding, finding }
+import ./verdict { Finding, finding, wins_to_surprise }
 
 pub data Standing { number: Int, planned: Length, is_stopped: Bool, entries: List<Entry> }
 
@@ -73,6 +73,13 @@ pub fn Standing.verdict(self) -> Finding? {
 
   if not @is_full() { return none }
   finding(@score().wins, @planned)
+}
+
+// The lowest score that would surprise, or none if winning every remaining round would fall short.
+pub fn Standing.target(self) -> Int? {
+  needed = try wins_to_surprise(@planned)
+  if @planned - @score().losses < needed { return none }
+  needed
 }
 
 // This is none unless one of its rounds was corrected.

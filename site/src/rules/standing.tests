@@ -104,3 +104,13 @@ test "the challenges agree with a day that's kept on paper" {
   expect all(day).any(it => it.is_full()) and all(day).any(it => it.is_stopped)
   expect json.try_decode<Day>(json.encode(day)) == day
 }
+
+test "a surprise stays in reach up to the last loss that it can afford, whatever the wins" {
+  (planned, needed, spare) = each((20, 19, 1), (200, 161, 39), (5000, 3801, 1199))
+  (won, lost) = (Entry { round: Round.of(:tails, :tails, :red, :red) }, Entry { round: Round {} })
+  entries = List.filled(each(0, 1, needed - 2), won) + List.filled(spare, lost)
+  var standing = Standing { number: 1, planned, is_stopped: false, entries }
+  expect standing.target() == some(needed)
+  standing.entries.push(lost)
+  expect standing.target() is none and standing.is_running() and standing.verdict() is none
+}

@@ -89,8 +89,7 @@ view Scores(label: Str, score: Score) {
 fn headline(standing: Standing) -> Text {
   if standing.verdict() is some(found) { return outcome.headline(found) }
   if standing.is_stopped { return outcome.stopped_early }
-  needed = verdict.wins_to_surprise(standing.planned)
-    else panic("a perfect score surprises in any challenge")
+  needed = standing.target() else return "A surprise is out of reach"
   "It will take {needed.with_commas()} wins to surprise"
 }
 
