@@ -79,7 +79,8 @@ h1, h2, h3, p, ul, dl, figure { margin: 0; }
 /* The crowd's screen grows to fill the projector, and draws smaller to make room for cautions. */
 html:has(.projector) { --font-size: 1rem; font-size: max(16px, min(100vh / 29, 100vw / 51)); }
 html:has(.projector .caution) { font-size: max(16px, min(100vh / 33, 100vw / 56)); }
-.projector .stage { gap: 0.6rem; align-content: space-evenly; padding: 0.6rem 1.25rem; }
+.projector { line-height: 1.2; }
+.projector .stage { gap: 0.4rem; align-content: space-evenly; padding: 0.4rem 1rem; }
 .challenge .totals { column-gap: 1.5rem; }
 
 /* Charts */

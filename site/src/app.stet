@@ -31,7 +31,11 @@ claim before Day.stop_challenge(_, _) {
 }
 
 view Page() {
-  if nav.is_for_crowd { <Projector showing={crowd.showing(desk.today)}/> } else { <HostScreens/> }
+  if nav.is_for_crowd {
+    <Projector showing={crowd.showing(desk.today)} pair={crowd.latest_pair(desk.today)}/>
+  } else {
+    <HostScreens/>
+  }
 }
 
 view HostScreens() {

@@ -91,7 +91,8 @@ test "it shows the latest challenge as Today does, and how many came before" {
   fix_challenge(tab, 40)
   play_game(tab, "TTrr ".repeat(4))
   expect crowd.is_visible("1 challenge came before this one")
-  expect crowd.texts(css("h2")) == ["Challenge 2"] and host.totals(crowd) == ["4", "0", "100%"]
+  expect crowd.texts(css(".challenge h2")) == ["Challenge 2"]
+    and host.totals(crowd) == ["4", "0", "100%"]
   stop_challenge(tab)
   tab.click(role(:tab, "Game"))
   tab.click("Correct round 4")

@@ -1,7 +1,7 @@
 // All that the crowd's screen is told about the day. Players may glimpse it, so it has nothing of
 // a round in progress.
 import ./day { Day }
-import ./game { Score }
+import ./game { Game, Score }
 import ./round { Tap }
 import ./standing { Standing }
 
@@ -17,6 +17,11 @@ pub fn showing(day: Day) -> Showing {
     some(latest) => :latest(latest)
     none => :totals(Score.of(day.entries()))
   }
+}
+
+// The game that has the day's latest scored round.
+pub fn latest_pair(day: Day) -> Game? {
+  (try day.games.last_where(game => not game.entries.is_empty())).without_open_round()
 }
 
 // No tap changes it, whether that starts a round or goes into the open one.

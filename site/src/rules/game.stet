@@ -101,6 +101,9 @@ pub fn Game.score(self) -> Score {
   Score.of(@entries)
 }
 
+// The game as it stood before its open round was started.
+pub fn Game.without_open_round(self) -> Game { Game { ..self, open: none } }
+
 // The number of wins before the first round, and then after each.
 pub fn Game.running_wins(self) -> List<Int> {
   claim result.size == @entries.size + 1

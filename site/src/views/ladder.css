@@ -14,3 +14,5 @@ small { color: var(--muted-foreground); font-weight: 400; }
 .tone-players .fill { background: var(--win); }
 .tone-light .fill { background: var(--light); }
 .limit { width: 50%; margin: -0.6rem 0 0 50%; text-align: center; }
+
+:global(.projector) ul { gap: 0.3rem; }

@@ -1,8 +1,10 @@
 // The crowd's screen. It has no controls, and hears no keys.
 import ../rules/crowd { Showing }
+import ../rules/game { Game }
+import ./band { Band }
 import ./challenge_card { ChallengeCard, DayCard }
 
-pub view Projector(showing: Showing) {
+pub view Projector(showing: Showing, pair: Game?) {
   <title>"The crowd's screen · Bell Game Scoreboard"</title>
   <main class="projector dark">
     <header class="masthead">
@@ -13,6 +15,7 @@ pub view Projector(showing: Showing) {
       :latest(latest) => <ChallengeCard standing={latest}/>
       :totals(score) => <DayCard score={score}/>
     }
+    <Band pair={pair}/>
   </main>
 }
 

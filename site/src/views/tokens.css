@@ -14,6 +14,7 @@
 }
 .coin-heads { background: linear-gradient(140deg, #ffe594, #dda122); }
 .coin-tails { background: linear-gradient(140deg, #f1f4f8, #9ba6b6); }
+.coin-missing { border: 2px dashed var(--muted-foreground); box-shadow: none; }
 .coin-pair { display: inline-flex; gap: 0.2em; vertical-align: middle; }
 
 .lamp { display: inline-block; flex: none; width: 1.05em; height: 1.05em; vertical-align: -0.15em; }

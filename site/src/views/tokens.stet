@@ -7,6 +7,10 @@ pub view CoinFace(coin: Coin) {
   <span class="coin coin-{coin.name}" role="img" aria-label={coin.name}>{coin.letter}</span>
 }
 
+pub view MissingCoin() {
+  <span class="coin coin-missing" role="img" aria-label="missing"></span>
+}
+
 pub view CoinPair(left: Coin, right: Coin) {
   <span class="coin-pair"><CoinFace coin={left}/><CoinFace coin={right}/></span>
 }

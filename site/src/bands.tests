@@ -1,0 +1,130 @@
+// The band for the latest pair, on the crowd's screen.
+import test_tabs { BrowserTab, css, open_tab, role, wait }
+import ./app
+import ./host { begin, fix_challenge, label, play, play_game, tap_in }
+
+with test_tabs
+
+const won = "TTrr "
+const lost = "TTrb "
+const waiting: List<Text> = ["Waiting for the first pair"]
+
+fn open_both() -> (BrowserTab, BrowserTab) { (open_tab("/"), open_tab("/?screen=crowd")) }
+
+// All that the band says, apart from its rounds.
+fn band(crowd: BrowserTab) -> List<Text> { crowd.texts(css(".band :is(.waiting, h2, .score > *)")) }
+
+// Each is its number, both coins, both answers and its result.
+fn rounds(crowd: BrowserTab) -> List<Text> {
+  List.filled_by(crowd.count(css(".band li")), index => {
+    tile = ".band li:nth-child({index + 1})"
+    tokens = [2, 3, 4, 5].map(n => label(crowd, "{tile} > :nth-child({n})"))
+    (crowd.texts(css("{tile} .round")) + tokens + crowd.texts(css("{tile} strong"))).join(" ")
+  })
+}
+
+fn wins_from(first: Int, last: Int) -> List<Text> {
+  List.filled_by(last - first + 1, i => "Round {first + i} tails tails red red Win")
+}
+
+fn begin_for(tab: BrowserTab, left: Str, right: Str, planned: Int) {
+  tab.type("First player", left)
+  tab.type("Second player", right)
+  begin(tab, planned)
+}
+
+fn press_and_score(tab: BrowserTab, keys: [Str]) {
+  for key in keys { tab.click(key) }
+  tab.click("Score the round")
+}
+
+fn stop_early(tab: BrowserTab) {
+  tab.click("Stop early")
+  tab.click("Stop the game")
+}
+
+test "the band waits for a real pair, and then shows each of their rounds" {
+  (tab, crowd) = open_both()
+  expect band(crowd) == waiting
+  tab.click("Watch the photons")
+  wait(10s)
+  expect tab.count(css(".log .result")) > 0 and band(crowd) == waiting
+  tab.click("Back to setup")
+  begin_for(tab, "Mo", "Jo", 20)
+  expect band(crowd) == waiting and rounds(crowd) == []
+  press_and_score(tab, ["Mo: Heads", "Jo: Tails", "Mo: Red", "Jo: Red"])
+  press_and_score(tab, ["Mo: Heads", "Jo: Heads", "Mo: Red", "Jo: Red"])
+  press_and_score(tab, ["Mo: Tails", "Jo: Tails", "Mo: Blue", "Jo: No answer"])
+  for _ in 0..2 {
+    expect band(crowd) == ["Mo and Jo", "1 win", "3 of 20 rounds"]
+    expect rounds(crowd) == [
+      "Round 1 heads tails red red Win",
+      "Round 2 heads heads red red Loss",
+      "Round 3 tails tails blue missing Loss",
+    ]
+    expect crowd.texts(css(".band .won .round")) == ["Round 1"]
+    crowd.reload()
+  }
+}
+
+test "a pair stays up until the next pair's first round is scored" {
+  (tab, crowd) = open_both()
+  play_game(tab, won.repeat(11))
+  expect band(crowd) == ["Alice and Bob", "11 wins", "11 of 11 rounds"]
+  expect rounds(crowd) == wins_from(7, 11)
+  before = crowd.screen()
+  tab.click("Next pair")
+  expect crowd.screen() == before
+  begin_for(tab, "Ada", "Max", 4)
+  for key in ["Ada: Tails", "Max: Tails", "Ada: Red", "Max: Blue"] {
+    expect crowd.screen() == before
+    tab.click(key)
+  }
+
+  expect crowd.screen() == before and rounds(crowd) == wins_from(7, 11)
+  tab.click("Score the round")
+  expect band(crowd) == ["Ada and Max", "0 wins", "1 of 4 rounds"]
+  expect rounds(crowd) == ["Round 1 tails tails red blue Loss"]
+}
+
+test "a stopped game stays up past a false start, until the day is cleared" {
+  (tab, crowd) = open_both()
+  begin(tab, 10)
+  play(tab, won.repeat(2))
+  stop_early(tab)
+  stopped = band(crowd)
+  expect stopped == ["Alice and Bob", "2 wins", "2 of 10 rounds"]
+  begin(tab, 4)
+  tab.click("Back to setup")
+  expect band(crowd) == stopped and rounds(crowd) == wins_from(1, 2)
+  tab.click("Today")
+  tab.click("Clear the day")
+  tab.click("Clear them")
+  expect band(crowd) == waiting and rounds(crowd) == []
+}
+
+test "a coin or an answer that was never tapped in is shown as missing, in its own place" {
+  (tab, crowd) = open_both()
+  begin(tab, 10)
+  press_and_score(tab, ["Alice: No answer"])
+  press_and_score(tab, ["Bob: Heads", "Alice: No answer", "Bob: Blue"])
+  tap_in(tab, "T")
+  stop_early(tab)
+  expect rounds(crowd) == [
+    "Round 1 missing missing missing missing Loss",
+    "Round 2 missing heads missing blue Loss",
+    "Round 3 tails missing missing missing Loss",
+  ]
+}
+
+test "the band goes on once a challenge is full" {
+  (tab, crowd) = open_both()
+  fix_challenge(tab, 20)
+  expect band(crowd) == waiting
+  play_game(tab, won.repeat(16))
+  play_game(tab, won.repeat(8))
+  expect host.challenge(crowd, 1)[..4]
+    == ["20 of 20 rounds", "Surprising, but not proof", "20", "0"]
+  expect band(crowd) == ["Alice and Bob", "8 wins", "8 of 8 rounds"]
+  expect rounds(crowd) == wins_from(4, 8)
+}
