@@ -77,8 +77,8 @@ h1, h2, h3, p, ul, dl, figure { margin: 0; }
 .flagged { color: var(--gold); font-weight: 600; }
 
 /* The crowd's screen grows to fill the projector, and draws smaller to make room for cautions. */
-html:has(.projector) { --font-size: 1rem; font-size: max(16px, min(100vh / 29, 100vw / 51)); }
-html:has(.projector .caution) { font-size: max(16px, min(100vh / 33, 100vw / 56)); }
+html:has(.projector) { --font-size: 1rem; font-size: max(16px, min(100vh / 30, 100vw / 53)); }
+html:has(.projector :is(.caution, .flagged)) { font-size: max(16px, min(100vh / 34, 100vw / 58)); }
 .projector { line-height: 1.2; }
 .projector .stage { gap: 0.4rem; align-content: space-evenly; padding: 0.4rem 1rem; }
 .challenge .totals { column-gap: 1.5rem; }

@@ -1,5 +1,5 @@
 // The band for the latest pair, on the crowd's screen.
-import test_tabs { BrowserTab, css, open_tab, role, wait }
+import test_tabs { BrowserTab, css, open_tab, wait }
 import ./app
 import ./host { begin, fix_challenge, label, play, play_game, tap_in }
 
@@ -12,7 +12,9 @@ const waiting: List<Text> = ["Waiting for the first pair"]
 fn open_both() -> (BrowserTab, BrowserTab) { (open_tab("/"), open_tab("/?screen=crowd")) }
 
 // All that the band says, apart from its rounds.
-fn band(crowd: BrowserTab) -> List<Text> { crowd.texts(css(".band :is(.waiting, h2, .score > *)")) }
+fn band(crowd: BrowserTab) -> List<Text> {
+  crowd.texts(css(".band :is(.waiting, h2, .score > *, h3, .flagged)"))
+}
 
 // Each is its number, both coins, both answers and its result.
 fn rounds(crowd: BrowserTab) -> List<Text> {
@@ -70,7 +72,7 @@ test "the band waits for a real pair, and then shows each of their rounds" {
 test "a pair stays up until the next pair's first round is scored" {
   (tab, crowd) = open_both()
   play_game(tab, won.repeat(11))
-  expect band(crowd) == ["Alice and Bob", "11 wins", "11 of 11 rounds"]
+  expect band(crowd) == ["Alice and Bob", "11 wins", "11 of 11 rounds", "Surprising, but not proof"]
   expect rounds(crowd) == wins_from(7, 11)
   before = crowd.screen()
   tab.click("Next pair")
@@ -93,7 +95,7 @@ test "a stopped game stays up past a false start, until the day is cleared" {
   play(tab, won.repeat(2))
   stop_early(tab)
   stopped = band(crowd)
-  expect stopped == ["Alice and Bob", "2 wins", "2 of 10 rounds"]
+  expect stopped == ["Alice and Bob", "2 wins", "2 of 10 rounds", "Stopped early, so no verdict"]
   begin(tab, 4)
   tab.click("Back to setup")
   expect band(crowd) == stopped and rounds(crowd) == wins_from(1, 2)
@@ -125,6 +127,42 @@ test "the band goes on once a challenge is full" {
   play_game(tab, won.repeat(8))
   expect host.challenge(crowd, 1)[..4]
     == ["20 of 20 rounds", "Surprising, but not proof", "20", "0"]
-  expect band(crowd) == ["Alice and Bob", "8 wins", "8 of 8 rounds"]
+  expect band(crowd)
+    == ["Alice and Bob", "8 wins", "8 of 8 rounds", "Above three in four, but it could be luck"]
   expect rounds(crowd) == wins_from(4, 8)
+}
+
+test "a correction shows at once, and its mark goes if the round is put back" {
+  (tab, crowd) = open_both()
+  begin(tab, 10)
+  play(tab, won.repeat(3) + "THr-")
+  host.correct(tab, 4, "Bob: Red")
+  expect band(crowd)[1..] == ["4 wins", "4 of 10 rounds", "Corrected, with 3 wins as first entered"]
+  expect rounds(crowd) == wins_from(1, 3) + ["Round 4 tails heads red red Win"]
+  host.correct(tab, 4, "Bob: No answer")
+  expect band(crowd)[1..] == ["3 wins", "4 of 10 rounds"]
+  expect rounds(crowd)[3] == "Round 4 tails heads red missing Loss"
+}
+
+test "a hint is marked only once the game is over" {
+  (tab, crowd) = open_both()
+  begin(tab, 20)
+  play(tab, "TTrr THrr HTrr HHbr ".repeat(4) + "TTrr THrr HTrr")
+  expect band(crowd)[1..] == ["19 wins", "19 of 20 rounds"]
+  play(tab, "HHbr")
+  expect band(crowd)[3..] == ["Surprising, but not proof", "A hint of signaling"]
+}
+
+test "a stopped game gets the board's marks, which wait while it's on" {
+  (tab, crowd) = open_both()
+  begin(tab, 40)
+  play(tab, "TTrr HTr- ".repeat(10))
+  host.correct(tab, 20, "Alice: Blue")
+  corrected = "Corrected, with 10 wins as first entered"
+  expect band(crowd)[3..] == [corrected]
+  stop_early(tab)
+  expect band(crowd)[3..]
+    == ["Stopped early, so no verdict", "A hint of signaling", "The coins look unfair", corrected]
+  tab.click("Today")
+  expect tab.texts(css(".board td:last-child")) == [band(crowd)[3..].join(" ")]
 }

@@ -24,8 +24,9 @@ test "with no challenge, it shows the day's totals and no verdict" {
   (tab, crowd) = (open_tab("/"), open_crowd())
   play_game(tab, "TTrr THrr HTrr HHbr ".repeat(5))
   play_game(tab, "TTrr ".repeat(20))
-  expect crowd.texts(css("h3")) == ["40 wins of 40 rounds"]
-  expect crowd.has_text(css(".reason"), "gets no verdict") and not crowd.screen().contains("proof")
+  expect crowd.texts(css("h3")) == ["40 wins of 40 rounds", "Surprising, but not proof"]
+  expect crowd.has_text(css(".reason"), "gets no verdict")
+  expect not crowd.has_text(css(".challenge"), "proof") and crowd.has_text(css(".band"), "proof")
   begin(tab, 4)
   play(tab, "TTrb")
   expect host.totals(crowd) == ["40", "1", "97.6%"]
@@ -104,6 +105,9 @@ test "it shows the latest challenge as Today does, and how many came before" {
   expect crowd.texts(css(".challenge")) == tab.texts(css(".challenge"))[..1]
 }
 
+// Two names that are the same get a number each, which makes them longer still.
+const widest_names = Names.from_typed("W".repeat(20), "W".repeat(20))
+
 // Seven rounds in nine are won. If they're doubtful, Bob's coin is always tails, his silences
 // follow Alice's, and the last round is corrected.
 fn busy_day(planned: Int?, played: Int, is_doubtful: Bool) -> Day {
@@ -120,7 +124,7 @@ fn busy_day(planned: Int?, played: Int, is_doubtful: Bool) -> Day {
     first = if round / 20 % 2 == 0 { Answer.red } else { Answer.blue }
     is_match = (round % 9 < 2) == must_differ(left, right)
     second = if is_match { first } else if first == :red { Answer.blue } else { Answer.red }
-    _ = day.begin(Names.from_typed("", ""), 500)
+    _ = day.begin(widest_names, 500)
     day.make(:tap(:coin(:left, left)))
     day.make(:tap(:coin(:right, right)))
     day.make(:tap(:answer(:left, first)))
@@ -136,21 +140,38 @@ fn busy_day(planned: Int?, played: Int, is_doubtful: Bool) -> Day {
   day
 }
 
+fn expect_to_fit(crowd: BrowserTab) {
+  for (width, height) in [(1280, 720), (1920, 1080), (1024, 768)] {
+    crowd.resize(width, height)
+    expect crowd.bounding_box(css("body")).height <= F64(height)
+    expect not crowd.overflows_horizontally(css("html, .challenge, .totals, .band, .band *"))
+    parts = crowd.bounding_boxes(css("h1, h2, h3, p, li, .meter, .totals"))
+    for i, part in parts {
+      expect part.y + part.height <= F64(height)
+      expect not parts[..i].any(other => other.overlaps(part))
+    }
+
+    // It mustn't fit by shrinking, so even the smallest words have a line of some height.
+    expect crowd.bounding_boxes(css(".round, .note, .limit"))
+      .all(box => box.height >= F64(width) / 60.0)
+  }
+}
+
 test "whatever it has to say, it fits a projector without scrolling" {
   set_time_limit(120s)
   tab = open_tab("/")
   host.paste(tab, ["T T", "T H", "H T", "H H"].map(coins => "{coins} r r 250000000").join("\n"))
   crowd = open_crowd()
-  days: List<(Int?, Int)> = [(5000, 4999), (5000, 5000), (200, 200), (none, 13_000)]
+  days: List<(Int?, Int)> = [(5000, 4999), (5000, 4500), (5000, 5000), (200, 200), (none, 13_000)]
   for (planned, played) in days {
     for is_doubtful in [false, true] {
       crowd.store(:unsent, "day", json.encode(busy_day(planned, played, is_doubtful)))
       expect crowd.count(css(".caution")) == if is_doubtful and planned is not none { 3 } else { 0 }
-      for (width, height) in [(1280, 720), (1920, 1080), (1024, 768)] {
-        crowd.resize(width, height)
-        expect crowd.bounding_box(css("body")).height <= F64(height)
-        expect not crowd.overflows_horizontally(css("html, .challenge, .totals"))
-      }
+
+      // Each game has 500 rounds, and its hints are marked only once it's over.
+      marks = if not is_doubtful { 0 } else if played % 500 == 0 { 3 } else { 1 }
+      expect crowd.count(css(".band .flagged")) == marks and crowd.count(css(".band li")) == 5
+      expect_to_fit(crowd)
     }
   }
 }

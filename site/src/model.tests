@@ -41,6 +41,17 @@ fn Sheet.remarks(self) -> Text {
   "{@verdict()} Corrected, with {wins.with_noun("win")} as first entered"
 }
 
+// What the band says of the game, and then the number and the result of each round on show.
+fn Sheet.band(self) -> Text {
+  var said = "{@wins().with_noun("win")} {@rounds.size} of {@planned} rounds"
+  said.add(" {@remarks()}".replace(" Still playing", ""))
+  for index, round in @rounds {
+    said.add(" Round {index + 1} {if is_win(round) { "Win" } else { "Loss" }}")
+  }
+
+  said
+}
+
 fn any_round(edit rng: Rng) -> Text {
   coins = ["TT", "TH", "HT", "HH"][rng.below(4)]
   "{coins}{["rr", "bb", "rr", "bb", "rb", "br", "r-", "--"][rng.below(8)]}"
@@ -81,10 +92,11 @@ fn take_turn(tab: BrowserTab, edit sheet: Sheet, edit rng: Rng) {
   }
 }
 
-test "the scoreboard and the day's board agree with a day that's kept on paper" {
+test "the scoreboard, the band and the day's board agree with a day that's kept on paper" {
   set_time_limit(120s)
   var rng = random.new(each(1, 2, 3)), day = List<Sheet>()
   tabs = [open_tab("/"), open_tab("/")]
+  crowd = open_tab("/?screen=crowd")
   for _ in 0..6 {
     var sheet = Sheet { planned: 4 + rng.below(2) }
     begin(tabs[rng.below(2)], sheet.planned)
@@ -94,6 +106,11 @@ test "the scoreboard and the day's board agree with a day that's kept on paper" 
         expect totals(tab)[..2] == ["{sheet.wins()}", "{sheet.rounds.size - sheet.wins()}"]
         expect tab.texts(css(".outcome h2")) == if sheet.is_over() { [sheet.verdict()] } else { [] }
       }
+
+      on_show = (day + [sheet]).last_where(it => not it.rounds.is_empty())
+      expect crowd.texts(css(".band :is(.waiting, .score > *, h3, .flagged, .round, li strong)"))
+          .join(" ")
+        == if on_show is some(it) { it.band() } else { "Waiting for the first pair" }
     }
 
     day.push(sheet)

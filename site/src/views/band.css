@@ -2,11 +2,17 @@
 .waiting { color: var(--muted-foreground); font-size: 1.5rem; text-align: center; }
 
 .summary { display: grid; gap: 0.15rem; }
-h2 { font-size: 1.15rem; line-height: 1.15; overflow-wrap: anywhere; }
+:is(h2, h3) { font-size: 1.15rem; line-height: 1.15; overflow-wrap: anywhere; }
 .score { display: flex; gap: 1rem; align-items: baseline; font-size: 1.15rem; font-variant-numeric: tabular-nums; }
 .score strong { color: var(--win); font-size: 1.5rem; }
+[data-finding="luck"] { color: var(--win); }
+[data-finding$="surprising"] { color: var(--gold); }
 
-ol { display: grid; grid-template-columns: repeat(5, minmax(4.4rem, auto)); gap: 0.25rem; margin: 0; padding: 0; }
+.marks { display: flex; flex-wrap: wrap; grid-column: 1 / -1; order: 1; gap: 0.15rem 1.25rem; }
+.marks:empty { display: none; }
+.marks p { padding-inline-start: 0.5rem; border-inline-start: 3px solid var(--gold); }
+
+ol { display: grid; grid-template-columns: repeat(5, minmax(4.7rem, auto)); gap: 0.25rem; margin: 0; padding: 0; }
 li {
   display: grid;
   grid-template-columns: 1fr 1fr;
@@ -24,5 +30,5 @@ li > :is(.round, strong) { grid-column: 1 / -1; }
 
 @media (max-width: 48rem) {
   .band { grid-template-columns: minmax(0, 1fr); }
-  ol { grid-template-columns: repeat(auto-fill, minmax(4.4rem, 1fr)); }
+  ol { grid-template-columns: repeat(auto-fill, minmax(4.7rem, 1fr)); }
 }

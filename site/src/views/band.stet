@@ -2,7 +2,9 @@
 import ../rules/chance { Share }
 import ../rules/game { Game }
 import ../rules/round { Round }
+import ../rules/verdict { verdict }
 import ../words
+import ./outcome
 import ./tokens { CoinFace, Lamp, MissingCoin }
 
 const rounds_on_show = 5
@@ -11,6 +13,9 @@ pub view Band(pair: Game?) {
   <section class="stage dark band" aria-label="The latest pair">
     if pair is some(game) {
       <Summary game={game}/>
+      <div class="marks">
+        for mark in outcome.marks(game) { <p class="flagged">{mark}</p> }
+      </div>
       <ol aria-label="Their latest rounds">
         for index in max(0, game.entries.size - rounds_on_show)..game.entries.size {
           <Tile number={index + 1} round={game.entries[index].round}/>
@@ -31,6 +36,9 @@ view Summary(game: Game) {
       <strong>{game.score().wins.with_noun("win")}</strong>
       <span>"{words.out_of(@played)} rounds"</span>
     </p>
+    if outcome.ending(game) is some(headline) {
+      <h3 data-finding={verdict(game)?.name}>{headline}</h3>
+    }
   </div>
 }
 

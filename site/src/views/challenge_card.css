@@ -17,10 +17,11 @@ h3 { font-size: clamp(1.6rem, 4vw, 2.4rem); line-height: 1.15; letter-spacing: -
 .cautions:empty { display: none; }
 .caution { color: var(--gold); }
 
-/* The crowd's screen closes up its spaces for the band, and keeps the size of its words. */
+/* The crowd's screen closes up its spaces to make room for the band. */
 :global(.projector) .progress { grid-template-columns: auto 1fr auto; align-items: center; }
 :global(.projector) .meter { grid-area: 1 / 2; }
 :global(.projector) .words { gap: 0.15rem; }
+:global(.projector) .cautions:not(:empty) { display: flex; flex-wrap: wrap; column-gap: 1.25rem; align-items: baseline; }
 
 @media (max-width: 56rem) {
   .scores { grid-template-columns: minmax(0, 1fr); }

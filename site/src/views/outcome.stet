@@ -1,4 +1,5 @@
 // What the page says when a game is over.
+import ../rules/checks
 import ../rules/game { Game }
 import ../rules/tally { Tally }
 import ../rules/verdict { Finding, verdict }
@@ -44,6 +45,26 @@ claim every found: Finding {
   } else {
     not headline(found).contains("proof")
   }
+}
+
+// A game's headline on the board and in the band. It's none until the game is over.
+pub fn ending(game: Game) -> Text? {
+  if verdict(game) is some(found) { return headline(found) }
+  if game.is_stopped { stopped_early } else { none }
+}
+
+// A game's marks on the board and in the band. A challenge pools its games, which can hide one pair
+// that cheats, so each game is checked alone.
+pub fn marks(game: Game) -> List<Text> {
+  var found = List<Text>()
+  if game.is_over() {
+    tally = Tally.of(game.entries)
+    if checks.signaling(tally) is :hint(_) { found.push("A hint of signaling") }
+    if checks.rare_pair(tally) is not none { found.push("The coins look unfair") }
+  }
+
+  if game.corrections() > 0 { found.push(words.corrected(game.wins_as_first_entered())) }
+  found
 }
 
 table moral(found: Finding) -> Str {

@@ -8,10 +8,8 @@ import widgets/toasts
 import ../desk
 import ../nav
 import ../rules/chance { Share }
-import ../rules/checks
 import ../rules/export
 import ../rules/game { Game }
-import ../rules/tally { Tally }
 import ../rules/verdict { rests_on_correction, verdict }
 import ../words
 import ./challenges { EarlierChallenges, LatestChallenge }
@@ -28,8 +26,6 @@ data Line {
   planned: Int,
   rate: F64,
   verdict: Text,
-  // This is none unless the game was corrected.
-  wins_as_first_entered: Int?,
 }
 
 Line is fields.Fields
@@ -164,10 +160,7 @@ view Board(on.open: Int) {
             {line.verdict}
             // The checks are slow, so they're made only for the lines on show.
             if desk.games.get(line.number - 1) is some(game) {
-              for mark in hint_marks(game) { <p class="flagged">{mark}</p> }
-            }
-            if line.wins_as_first_entered is some(wins) {
-              <p class="flagged">{words.corrected(wins)}</p>
+              for mark in outcome.marks(game) { <p class="flagged">{mark}</p> }
             }
           </div>
           else => "{@table.cell_text(line, field)}"
@@ -187,20 +180,6 @@ fn line_for(number: Int, game: Game) -> Line {
     losses: score.losses,
     planned: game.planned,
     rate: Share { hits: score.wins, tries: score.played() }.rate() else 0.0,
-    verdict: match verdict(game) {
-      some(found) => outcome.headline(found)
-      none => if game.is_stopped { outcome.stopped_early } else { "Still playing" }
-    },
-    wins_as_first_entered: if game.corrections() > 0 { game.wins_as_first_entered() } else { none },
+    verdict: outcome.ending(game) else "Still playing",
   }
-}
-
-// A challenge pools its games, which can hide one pair that cheats, so each game is checked alone.
-fn hint_marks(game: Game) -> List<Text> {
-  if not game.is_over() { return [] }
-  tally = Tally.of(game.entries)
-  var marks = List<Text>()
-  if checks.signaling(tally) is :hint(_) { marks.push("A hint of signaling") }
-  if checks.rare_pair(tally) is not none { marks.push("The coins look unfair") }
-  marks
 }
