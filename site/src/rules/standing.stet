@@ -77,6 +77,13 @@ pub fn Standing.verdict(self) -> Finding? {
 
 // The lowest score that would surprise, or none if winning every remaining round would fall short.
 pub fn Standing.target(self) -> Int? {
+  claim if result is some(needed) { wins_to_surprise(@planned) == some(needed) }
+
+  // Nobody is told to give up while a surprise is possible, or to play for one that isn't.
+  spec best = @score().wins + (@planned - @entries.size)
+  claim (result is none) == every wins in 0..=best { not finding(wins, @planned).is_surprise() }
+  claim if result is some(needed) { needed <= best }
+
   needed = try wins_to_surprise(@planned)
   if @planned - @score().losses < needed { return none }
   needed

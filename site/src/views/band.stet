@@ -51,6 +51,8 @@ view Tile(number: Int, round: Round) {
     }
     <Lamp answer={round.left.answer else :missing}/>
     <Lamp answer={round.right.answer else :missing}/>
-    <strong>if round.is_won() { "Win" } else { "Loss" }</strong>
+    <strong>
+      if round.is_won() { "Win" } else { "Loss" }
+    </strong>
   </li>
 }

@@ -49,6 +49,10 @@ claim every found: Finding {
 
 // A game's headline on the board and in the band. It's none until the game is over.
 pub fn ending(game: Game) -> Text? {
+  claim (result is none) == not game.is_over()
+  claim if verdict(game) is some(found) { result == headline(found) }
+  claim if game.is_stopped { result == stopped_early }
+
   if verdict(game) is some(found) { return headline(found) }
   if game.is_stopped { stopped_early } else { none }
 }
