@@ -167,13 +167,20 @@ These are proved for every input. The claims are in site/src/rules, unless anoth
 - A challenge's score counts just the scored rounds that it holds, as corrected, and its wins and
   losses total them. It has a verdict exactly when it's full, by a game's rule, so a stopped one has
   none. It's marked exactly when one of its rounds is, and its wins as first entered are right.
-- The crowd's screen is handed the latest challenge, or the day's totals if there's none, and no tap
-  in a round changes what it's handed. That it draws nothing else but the lab's rate, and takes no
-  taps or keys, is only tested.
+- A surprise is out of reach exactly when no score up to winning every remaining round would be one.
+  Otherwise the wins that it will take can still be reached. Choosing the headline is only tested.
+- The crowd's screen is handed the latest challenge, or the day's totals if there's none. Its band is
+  handed the last game that has a scored round, if there is one, with that game's own names, length,
+  rounds, score and verdict, and without any open round. No tap in a round changes what either is
+  handed. That the screen draws nothing else but the lab's rate, and takes no taps or keys, is only
+  tested.
+- The headline that the board and the band share is given exactly when a game is over, and is its
+  verdict's or says that it stopped early (views/outcome.stet).
 
 Pooling a challenge's rounds for the two checks uses the proved code below, but handing it those
-rounds is only tested. So are the Game screen's news of a challenge, the board's marks for hints, and
-writing each round's challenge in its row of the download.
+rounds is only tested. So are the Game screen's news of a challenge, the marks that the board and the
+band share, picking the band's five rounds, and writing each round's challenge in its row of the
+download.
 
 **What's saved** (app.stet, desk.stet and bench.stet)
 
@@ -235,8 +242,8 @@ Refusing mixed answers or a heading in another order, and knowing the example, a
 - That a save outlasts a reload and reaches a second tab, and what happens when storage is full.
 - Everything on the screen: which move a button or a key makes, the question before a stop, and that
   each figure is drawn in its place. Page tests read back the figures, the words and the charts, and
-  compare random days with a plain record. The crowd's screen is measured at three projectors' sizes.
-  They don't check colors or the fixed explanations.
+  compare random days with a plain record. The crowd's screen is measured at three projectors' sizes,
+  with names of 20 wide letters and every mark. They don't check colors or the fixed explanations.
 
 **Checked as the page runs**
 
@@ -255,4 +262,5 @@ day's games and challenges, the lab's results and a simulation, and site/src/vie
 It uses Stet's look, tabs, dialogs, toasts, shortcuts, icons, data table and pagination. It leaves out
 uploads, since results are pasted and there's no server to send a file to, and tooltips, since a
 host's tablet has no hover. Challenges are cards and not rows of a data table, since each has its own
-chart of rates. The charts are plain SVG and CSS, as this toolchain has no part for them.
+chart of rates. The band's five rounds are tiles, since five rows wouldn't fit it and nobody sorts or
+pages them. The charts are plain SVG and CSS, as this toolchain has no part for them.
