@@ -138,100 +138,104 @@ The five rules hold for a challenge too, and no challenge changes a game's score
 
 ## What's proved, and what's only tested
 
-These are proved for every input. The claims are in site/src/rules, unless another file is named.
+The rules in these lists are proved for every input. Their claims are in site/src/rules, unless
+another file is named. Two gaps apply to all of them:
+
+- **The screen is only tested.** The proofs cover the scores and findings, and not how they're drawn,
+  or which button or key does what.
+- **The odds are only tested.** The proofs take each chance as it's computed, in floating point, and
+  cover what's concluded from it. So a hint's chance of exactly 1 in 20 could fall on either side.
 
 **Rounds and games**
 
 - A round with both coins and both answers is won just as the rule says. Any other round is lost.
 - No fixed plan wins on more than three of the four pairs of coins, even one that stays silent.
-- While a game is on, a tap sets the one coin or answer that it names, scoring records the open
-  round as it stands, and stopping does that too and ends the game. A game that's stopped before its
-  first tap is dropped. Once a game is over, none of these changes it.
-- A correction is accepted just for the latest round of the latest game, if no other round has
-  started, the game wasn't stopped, and it's still as the host saw it. It changes only that round,
-  and keeps what was first entered.
-- No change to a game alters its names or its planned length, lowers its count of started rounds, or
-  touches a round once the next has started. Short of clearing the day, no game with a started round
-  is dropped, and the day can't be cleared during a game.
+- During a game, a tap sets one coin or answer, and scoring records the open round as it stands.
+  Stopping records it too, and ends the game. None of these changes a game that's over.
+- Only the latest round of the latest game can be corrected. The correction is accepted exactly when
+  no other round has started, the game wasn't stopped, and it's still as the host saw it. It changes
+  only that round, and keeps what was first entered.
+- A game's names and length never change. No started round is taken back, or changed once the next
+  has started.
+- A game that's stopped before its first tap is dropped. Any other stays until the day is cleared,
+  which can't be done during a game.
 - A game's wins and losses total its scored rounds. Once it's over, that's every started round.
 
-**Challenges and the crowd's screen**
+**Challenges**
 
-- A challenge is fixed exactly when no game is in progress and none is running, and begins with the
-  next round to start. It's stopped exactly when it's running, no game is in progress and the day is
-  as the host saw it. It then keeps the rounds so far, or is dropped if it has none. Neither changes
-  any game.
-- The open round, or else the next, belongs to the running challenge, and to none if none is running.
-  No round is in two. Short of clearing the day, no started round joins or leaves a challenge, no
-  challenge's length changes, and none that has a round is dropped.
-- A challenge's score counts just the scored rounds that it holds, as corrected, and its wins and
-  losses total them. It has a verdict exactly when it's full, by a game's rule, so a stopped one has
-  none. It's marked exactly when one of its rounds is, and its wins as first entered are right.
-- A surprise is out of reach exactly when no score up to winning every remaining round would be one.
-  Otherwise the wins that it will take can still be reached. Choosing the headline is only tested.
-- The crowd's screen is handed the latest challenge, or the day's totals if there's none. Its band is
-  handed the last game that has a scored round, if there is one, with that game's own names, length,
-  rounds, score and verdict, and without any open round. No tap in a round changes what either is
-  handed. That the screen draws nothing else but the lab's rate, and takes no taps or keys, is only
-  tested.
-- The headline that the board and the band share is given exactly when a game is over, and is its
-  verdict's or says that it stopped early (views/outcome.stet).
+- A challenge can be fixed exactly when no game is in progress and no challenge is running. It begins
+  with the next round to start, and its length never changes.
+- It can be stopped exactly when it's running, no game is in progress and the day is as the host saw
+  it. It keeps its rounds, or is dropped if it has none. Fixing or stopping one changes no game.
+- A round belongs to the challenge that was running when it started, if any, and to no other. That
+  holds until the day is cleared, and a challenge that has a round stays until then too.
+- A challenge's wins and losses are those of its scored rounds, as corrected. It has a verdict exactly
+  when it's full, by a game's rule, so a stopped one has none.
+- It counts as corrected exactly when one of its rounds does, and its wins as first entered are right.
+- A surprise is out of reach exactly when even winning every remaining round wouldn't give one.
 
-Pooling a challenge's rounds for the two checks uses the proved code below, but handing it those
-rounds is only tested. So are the Game screen's news of a challenge, the marks that the board and the
-band share, picking the band's five rounds, and writing each round's challenge in its row of the
-download.
+That the checks for signaling and unfair coins are given a challenge's own rounds is only tested. So
+are the Game screen's news of a challenge, and the challenge's number in the download.
+
+**The crowd's screen**
+
+- It's given the latest challenge, if there is one. The day's totals, which it shows otherwise, are
+  only tested.
+- The band is given the latest game that has a scored round, with that game's own names, length,
+  scored rounds, score and verdict.
+- No tap in a round changes what the screen or its band is given.
+- A game has a headline for the board and the band exactly when it's over. That's its verdict's
+  headline, or "Stopped early, so no verdict" (views/outcome.stet).
+
+The marks on the board and the band, and picking the band's five rounds, are only tested. So is the
+rule that this screen takes no taps or keys.
 
 **What's saved** (app.stet, desk.stet and bench.stet)
 
-- On every screen, only five functions write to the browser's storage. `desk.record` hands its
-  change to `Day.apply`, which keeps the rules above. `desk.clear` calls `Day.clear`.
-  `bench.paste`, `bench.remove` and `bench.undo` call the rules for the lab's results, below.
+- The page saves in only five places: a change to the day, clearing it, a paste, removing the lab's
+  results, and Undo. Each calls the proved rules. That it then saves their result, in the right
+  place, is only tested.
 - The day is cleared only after the host has said yes to "Clear all of today's games?", and a
   challenge is stopped only after a yes to "Stop this challenge early?".
-- Clearing is told which games and challenges the host saw, erases no others, and is refused while a
-  challenge runs. That a clearing or a stop is given the day as it stood when the question was asked
-  is only tested.
+- Clearing erases only the games and challenges that the host saw, and is refused while a challenge
+  runs.
 
-The proof stops at the one line in each of those five that calls the storage library. That they
-save just what they should, under the right key, is only tested. Claims about a page also assume
-that it runs as Stet's experimental model says.
+For a correction, a clearing or stopping a challenge, remembering what the host saw as the dialog
+opened is only tested. These proofs also assume that Stet's experimental pages run as documented.
 
 **The verdict and the cards**
 
 - There's a verdict exactly when all the planned rounds are scored. A score above three in four is a
-  surprise exactly when its computed chance is at most 1 in 20, and very surprising exactly when
-  that's at most 1 in 1,000. The score that it "will take" is the lowest that surprises.
-- A surprise is said to rest on a correction exactly when its wins as first entered wouldn't have
-  surprised. Counting those, and marking the board's lines, are only tested.
+  surprise exactly when its chance is at most 1 in 20, and very surprising exactly when that's at
+  most 1 in 1,000. The score that it "will take" is the lowest that surprises.
+- A surprise rests on a correction exactly when its wins as first entered wouldn't have surprised.
+  The count of those in "The day so far" is only tested.
 - The headline for either kind of surprise ends in "but not proof" (views/outcome.stet).
-- The shares behind the strategy and signaling cards count the game's own rounds: the wins on each
-  pair of coins, and each player's reds, blues and silences by their own coin and the far one.
-- A habit is named by the rule above, and is "always" only if the player never gave the other color
-  and was never silent. The count of their silences is right.
-- Just the comparisons above are made, and each allows for their number. A hint of signaling is given
-  exactly when one has a computed chance of at most 1 in 20. A hint about colors names the strongest
-  of those. Choosing between colors and silences, or among silences, is only tested.
-- The coins are called unfair exactly when the rarest pair's computed chance is at most 1 in 20. That
-  pair is the one named, and its count is right.
-
-These take the computed chances as they come. The chances are in floating point, and only tested. So
-a hint's chance of exactly 1 in 20 can fall on either side, and of two hints about colors that are
-both below about 1 in 10³²³, the first is named.
+- A game's counts for the strategy and signaling cards are right: the wins on each pair of coins, and
+  each player's reds, blues and silences by their own coin and the far one.
+- A habit needs three colors on each face of the coin, and one color at least four times in five.
+  It's "always" only if the player was never silent and never broke it. For colors, this covers just
+  the rounds in which their coin was tapped in: one that's given without a coin is overlooked.
+- The check for signaling makes just the comparisons that "The rules it keeps" lists, and allows for
+  their number. It gives a hint exactly when one has a chance of at most 1 in 20. A hint about colors
+  names the strongest of those, unless their chances are too small to tell apart. Choosing between
+  colors and silences, or among silences, is only tested.
+- The coins are called unfair exactly when the rarest pair's chance is at most 1 in 20. That pair is
+  the one named, and its count is right. Rounds without both coins are left out.
 
 **A paste**
 
 - If a paste is accepted, each line is blank, a note, a trial, or a first line that names the
-  columns. The trials and wins are exactly those of its lines, there are at most a billion, and all
-  four pairs of coins appear.
+  columns. It has at most a billion trials, and all four pairs of coins.
+- Its totals of trials and wins are exactly those of its lines, read as coin A, coin B, answer A,
+  answer B and count. **That the lab meant its columns that way isn't proved.** Refusing a heading
+  that says otherwise is only tested, and misses some (see REVIEWS.md).
 - Replacing or removing results gives an Undo that holds just those results, and a first paste gives
-  none. Undo brings them back exactly when there are no results, or those of the paste that it
-  undoes. Otherwise it changes nothing. That each paste gets its own id, and that Undo is shown, are
-  only tested.
+  none. Undo brings them back if there are now no results, or just the paste that replaced them.
+  Otherwise it changes nothing. Telling apart two pastes with the same counts is only tested.
 
-That a good paste is accepted is only tested. So are splitting a line into cells, and which words
-mean a coin, an answer, a note or a column's name, since the claims share those with the code.
-Refusing mixed answers or a heading in another order, and knowing the example, are only tested too.
+The rest of a paste is only tested: that a good one is accepted, how its cells and words are read,
+the counts on the lab's strategy and signaling cards, refusing mixed answers, and knowing the example.
 
 **Only tested**
 
