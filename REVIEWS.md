@@ -65,3 +65,66 @@ I saw each of these. They may be deliberate, but could mislead someone or lose t
   paste, every round came back, but the paste was gone, with no word of it.
 - **Should the crowd's screen say when it's behind?** With storage full, the host is warned, but the
   band stayed at "1 of 8 rounds" after three, with no sign that it was stale.
+
+## 2027-01-09, of 9e4cc00
+
+This second review looked where the first didn't, in the built site in Chromium. The code is the
+same, so the first's four bugs are still open. These went right:
+
+- **The odds, as the browser computes them.** The wins that it "will take" matched exact arithmetic
+  for every length of a game and of a challenge. So did the score and both hints of 400 random pastes.
+- **Saving.** I killed the browser after clearing the day, and twice in a game. I also tried Back, a
+  frozen crowd's tab, storage turned off, storage full with three tabs, and plain HTTP by a host name.
+- **Pastes.** I tried some 45 odd ones, a billion trials, and 500,000 lines, which take about ten
+  seconds to show in the box and one to read.
+- **The rest.** I tried Caps Lock and Ctrl, names with formulas, quotes or Hebrew in the download,
+  sorting and paging 130 games, and all four simulations during a challenge. The fullest crowd's
+  screen that I made fit 14 of 15 sizes, and scrolled only at 800 by 600.
+
+I found no wrong score or verdict for a game or a challenge. Scoring in two tabs in the same instant
+lost rounds, as README.md warns.
+
+### Bugs, worst first
+
+**5. A hint of signaling can name the wrong station.** Paste these 10,000 trials:
+
+    T,T,red,red,2500
+    T,H,red,red,2500
+    H,T,red,red,2500
+    H,H,red,blue,1500
+    H,H,blue,blue,1000
+
+It should name Station B, since README.md says that "the strongest is named". On heads, B's answer
+follows A's coin every time, with 0 reds of 2,500 against 2,500 of 2,500. A's gap is only 1,500
+against 2,500. But the summary and the card both say that "Station A's answers follow Station B's
+coin", so the lab is pointed at its weaker leak. With a tenth of each count, they rightly name B.
+README.md's part on proofs leaves this case out, but its rule makes no exception.
+
+**6. A refused paste is given a false reason.** The line `"H", "H", "r", "b"` is refused with "its
+quotation marks don't pair up", though they do. It should be read, as `"H","H","r","b"` and
+`H, H, r, b` are, or else be refused for the spaces.
+
+### For the owner to decide
+
+I saw each of these too.
+
+- **Should the paste box be emptied once it's used?** Under "Paste other results", it still holds the
+  last ones, so a new paste can join them. Use 100 trials that end in a line break, click in the box,
+  and paste them again. The page has 200, and says that the earlier results "were replaced". Add
+  100 real trials at 75% under the example, and the crowd sees "The lab's light" at 83% of 10,100,
+  with no word that 10,000 are made up.
+- **Should the download say how long a challenge was meant to be?** Win a 20-round game in a challenge
+  of 20, which is "Surprising, but not proof". Do the same in a challenge of 200 and stop it, which
+  gets no verdict. The two downloads are identical, and they're all that's left once the day is
+  cleared. They also write "missing" both for a silence and for an answer that was never tapped in.
+- **Should a challenge still say "It will take 161 wins to surprise" when it has 170?** It does until
+  it's full, on the crowd's screen too, where that can read as 161 more.
+- **Should a correction be able to take back a tap?** Score tails, tails and Alice's "No answer",
+  with Bob's answer left alone. Correct it by tapping his Red. That round can now never be "put back
+  as first entered". The nearest is his "No answer", which keeps the mark and gives him a silence.
+- **Should the keys work after a change to "Rows per page"?** While that list has the focus, a whole
+  round of keys is ignored without a word. They're ignored on a Russian keyboard layout too.
+- **Should the answers show in high-contrast mode?** With forced colors, the band's red and blue
+  lamps vanish, and so do the bars. Only a missing answer is drawn.
+- **Should a chance of exactly 1 in 20 always be a hint?** README.md names this gap. The paste
+  `T,T,r,r,5`, `T,H,r,r,5`, `H,T,r,r,159`, `H,H,b,r,1` has that chance, and gets no hint.
