@@ -142,3 +142,31 @@ test "the signaling card names both stations in full on a phone" {
   expect not tab.overflows_horizontally(css(".comparison .who > span:last-child"))
   expect not tab.overflows_horizontally(css("html"))
 }
+
+fn under_fifth_name(name: Str) -> Text {
+  """
+    coin A,coin B,answer A,answer B,{name}
+    T,T,red,red,1001
+    T,H,blue,blue,1002
+    H,T,red,red,1003
+    H,H,red,blue,1004
+    T,T,red,blue,1005
+    """
+}
+
+test "a fifth column that isn't a count is refused, and the text and the earlier results stay" {
+  name = each("coincidence time", "event counter", "discount")
+  tab = open_tab("/")
+  paste(tab, run)
+  paste(tab, under_fifth_name(name))
+  expect tab.texts(role(:alert))
+    == ["Line 1: the fifth column has to be headed “count”, and not “{name}”."]
+  expect tab.value("Lab results to read") == under_fifth_name(name)
+  expect tab.has_text(css(".summary"), "It won 160 of 200 trials.")
+}
+
+test "a fifth column is read under other names for a count" {
+  tab = open_tab("/")
+  paste(tab, under_fifth_name(each("Counts", "N", "Coincidences")))
+  expect tab.has_text(css(".summary"), "It won 4,010 of 5,015 trials.")
+}
