@@ -7,6 +7,11 @@ const other_words: List<Text> = ["detector", "alice", "bob", "station", "player"
 
 pub const heading_words: List<Text> = coin_words + answer_words + other_words
 
+// These are whole names, since a "coincidence time" or an "event counter" is no count.
+pub const count_names: List<Text> = [
+  "count", "counts", "n", "trials", "coincidences", "coincidence count", "coincidence counts",
+]
+
 // Whether the first four names could be coin A, coin B, answer A and answer B, in that order.
 pub fn is_in_order(names: [Text]) -> Bool {
   not names[..2].any(name => is_answer(name))

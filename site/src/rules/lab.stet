@@ -1,7 +1,7 @@
 // Reads a laboratory's pasted results. Each line has two coins, two answers and perhaps a count.
 // A line that can't be read refuses the whole paste, since dropping trials would bias the score.
 import csv
-import ./heading { heading_words }
+import ./heading { count_names, heading_words }
 import ./round { Answer, Coin, Round, coin_pairs }
 import ./tally { Tally, all_rounds, all_wins, counted }
 
@@ -49,9 +49,11 @@ spec fn wins_on(line: Str) -> Int {
   if trials_on(line) is some(trials) and trials.round.is_won() { rounds_on(line) } else { 0 }
 }
 
+// A fifth column is read as a count, so a heading has to call it one.
 spec fn names_columns(line: Str) -> Bool {
   cells = split_cells(line) catch _ { return false }
-  cells.size >= 4 and every i in 0..4 { is_column_name(cells[i]) }
+  (cells.size == 4 or (cells.size == 5 and count_names.has(cells[4])))
+    and every i in 0..4 { is_column_name(cells[i]) }
 }
 
 // Whether a line is blank, a note, a trial, or a heading that comes before every trial.

@@ -140,6 +140,28 @@ test "of all the orders of a heading's columns, only the one that's read is acce
   }
 }
 
+test "a count's name is read in any letter case, but not as a part of another name" {
+  name = each(
+    "count",
+    "counts",
+    "n",
+    "trials",
+    "coincidences",
+    "coincidence count",
+    "coincidence counts",
+  )
+  trials = four_pairs.replace("\n", " 7\n")
+  for written in ["{name}", name.upper_ascii(), " {name} ", "\"{name}\""] {
+    expect read("x,y,a,b,{written}\n{trials}").rounds() == 28
+  }
+
+  for more in ["x", "2", "_", "rate", "dark", "(ms)", name] {
+    for other in ["{name}{more}", "{name} {more}", "{more}{name}", "{more} {name}"] {
+      expect read("x,y,a,b,{other}\n{trials}") fails Problem.on_line(1, :heading_count(_))
+    }
+  }
+}
+
 test "a spreadsheet's error isn't taken for a note" {
   expect read("{four_pairs}#N/A,H,r,r") fails Problem.on_line(5, :coin("#n/a"))
   expect read("#VALUE!\tT\tr\tb\n{four_pairs}") fails Problem.on_line(1, :coin("#value!"))
