@@ -92,6 +92,8 @@ Beyond the brief:
   a first line that names all four columns, by words such as coin, setting, answer and outcome, or
   as `x, y, a, b`. A heading that shows the columns in another order is refused. So is `a, b, x, y`,
   since labs differ on which of those are the coins.
+- A fifth heading is accepted only if the whole of it is `count`, `counts`, `n`, `trials`,
+  `coincidences`, `coincidence count` or `coincidence counts`, in any letter case.
 
 ### Challenges
 
@@ -226,7 +228,8 @@ opened is only tested. These proofs also assume that Stet's experimental pages r
 **A paste**
 
 - If a paste is accepted, each line is blank, a note, a trial, or a first line that names the
-  columns. It has at most a billion trials, and all four pairs of coins.
+  columns, with one of the seven names for a count over any fifth. It has at most a billion trials,
+  and all four pairs of coins.
 - Its totals of trials and wins are exactly those of its lines, read as coin A, coin B, answer A,
   answer B and count. **That the lab meant its columns that way isn't proved.** Refusing a heading
   that says otherwise is only tested, and misses some (see REVIEWS.md).

@@ -174,8 +174,7 @@ fn is_column_name(cell: Str) -> Bool {
 fn check_heading(names: [Text]) fails Mistake {
   if not heading.is_in_order(names) { fail Mistake.heading_order }
   last = names.get(4) else return
-  is_count = last is "n" | "trials" or last.contains("count") or last.contains("coincidence")
-  if not is_count { fail Mistake.heading_count(last) }
+  if not count_names.has(last) { fail Mistake.heading_count(last) }
 }
 
 table as_coin(cell: Str) -> Coin? {
