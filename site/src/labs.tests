@@ -170,3 +170,36 @@ test "a fifth column is read under other names for a count" {
   paste(tab, under_fifth_name(each("Counts", "N", "Coincidences")))
   expect tab.has_text(css(".summary"), "It won 4,010 of 5,015 trials.")
 }
+
+// The example's trials in ones and zeros, with the answers in front of the coins.
+fn moved_example() -> List<Text> {
+  lab.example.lines()[2..].map(line => {
+    cells = line.split(',').list().map(cell => "{cell.trim()}")
+    bits = [2, 3, 0, 1].map(column => if cells[column] is "H" | "red" { "1" } else { "0" })
+    "{bits.join(",")},{cells[4]}"
+  })
+}
+
+test "results with the answers first are refused, even if their heading hides that" {
+  heading = each(
+    "Alice click,Bob click,Alice polarizer,Bob polarizer,count",
+    "alice_a,bob_b,alice_x,bob_y,count",
+    "Alice,Bob,Alice,Bob,count",
+  )
+  expect moved_example()[0] == "1,1,0,0,1041"
+  tab = open_tab("/")
+  paste(tab, "{heading}\n{moved_example().join("\n")}")
+  expect tab.texts(css(".summary h2")) == []
+  expect tab.has_text(role(:alert), "Line 1: the columns have to be coin A, coin B, answer A")
+}
+
+test "a heading is accepted if it shows where the coins or the answers are" {
+  heading = each(
+    "Alice polarizer,Bob polarizer,Alice click,Bob click,count",
+    "x,y,a,b,n",
+    "Station A setting,Station B setting,Station A,Station B,count",
+  )
+  tab = open_tab("/")
+  paste(tab, "{heading}\n{lab.example.lines()[2..].join("\n")}")
+  expect tab.has_text(css(".summary"), "It won 8,306 of 10,000 trials.")
+}
