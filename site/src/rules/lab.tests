@@ -140,6 +140,47 @@ test "of all the orders of a heading's columns, only the one that's read is acce
   }
 }
 
+type Shows = coin | answer | nothing
+
+// Names for a column, in which * stands for its station, and what each tells a reader.
+const column_names: List<(Text, Shows)> = [
+  ("coin *", :coin), ("setting_*", :coin), ("basis *", :coin), ("angle *", :coin),
+  ("input*", :coin), ("question *", :coin), ("choice *", :coin), ("Polarizer *", :coin),
+  ("detector * polarizer", :coin),
+  ("answer *", :answer), ("outcome_*", :answer), ("result*", :answer), ("output *", :answer),
+  ("color *", :answer), ("colour *", :answer), ("Click *", :answer), ("detector *", :answer),
+  ("*", :nothing), ("Station *", :nothing), ("player_*", :nothing), ("station * bit", :nothing),
+]
+
+test "a heading is accepted just when it shows that the coins come before the answers" (seed: u16) {
+  var rng = random.new(seed)
+  for code in 0..81 {
+    shown = List.filled_by(4, place => Shows.all[code / 3.pow(place) % 3])
+    names = List.filled_by(4, place => {
+      choices = column_names.filter(((_, shows)) => shows == shown[place])
+      choices[rng.below(choices.size)].0.replace("*", ["A", "B"][place % 2])
+    })
+
+    text = "{names.join(",")}\n{four_pairs}"
+    is_misplaced = shown[..2].has(:answer) or shown[2..].has(:coin)
+    is_unclear = shown[..2].has(:nothing) and shown[2..].has(:nothing)
+    if is_misplaced or is_unclear {
+      expect read(text) fails Problem.on_line(1, :heading_order)
+    } else {
+      expect read(text) == read(four_pairs)
+    }
+  }
+}
+
+test "the coin in coincidence and the angle in entangled show nothing" {
+  name = each("coincidence", "entangled photon")
+  expect read("{name} A,{name} B,Alice,Bob\n{four_pairs}") fails Problem.on_line(1, :heading_order)
+}
+
+test "a heading inside a note is never read" {
+  expect read("# answer A,answer B,coin A,coin B,time\n{four_pairs}") == read(four_pairs)
+}
+
 test "a count's name is read in any letter case, but not as a part of another name" {
   name = each(
     "count",
