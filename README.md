@@ -89,9 +89,17 @@ Beyond the brief:
 - A paste writes its answers one way: as colors, `+ -`, `+1 -1` or `1 0`. A mix is refused, since a
   stray dash or zero may mean no click.
 - Only three kinds of line are passed over: a blank one, a note that starts with `#` and a space, and
-  a first line that names all four columns, by words such as coin, setting, answer and outcome, or
-  as `x, y, a, b`. A heading that shows the columns in another order is refused. So is `a, b, x, y`,
-  since labs differ on which of those are the coins.
+  a first line that names all four columns, by the words below. **A heading inside a note is never
+  read,** so the columns under it are taken by position, whatever it says.
+- A heading must show its order: its first two names are both known as coins, or its next two are
+  both known as answers. It's also refused if any name shows another order, of coins and answers or
+  of the stations. So `x, y, a, b` is accepted, and `a, b, x, y` and `a, b, A, B` aren't.
+  - A coin's name is `x` or `y`, or has coin, setting, basis, angle, input, question, choice or
+    polarizer in it. The "coin" in "coincidence" and the "angle" in "entangled" aren't enough.
+  - An answer's name has answer, outcome, result, output, color, colour or click in it, or else
+    detector with no word for a coin.
+  - A name that says only whose column it is shows nothing. That's `a`, `b`, or any other name with
+    Alice, Bob, station or player in it, such as `alice_x`.
 - A fifth heading is accepted only if the whole of it is `count`, `counts`, `n`, `trials`,
   `coincidences`, `coincidence count` or `coincidence counts`, in any letter case.
 
@@ -232,7 +240,7 @@ opened is only tested. These proofs also assume that Stet's experimental pages r
   and all four pairs of coins.
 - Its totals of trials and wins are exactly those of its lines, read as coin A, coin B, answer A,
   answer B and count. **That the lab meant its columns that way isn't proved.** Refusing a heading
-  that says otherwise is only tested, and misses some (see REVIEWS.md).
+  that doesn't show that order is only tested.
 - Replacing or removing results gives an Undo that holds just those results, and a first paste gives
   none. Undo brings them back if there are now no results, or just the paste that replaced them.
   Otherwise it changes nothing. Telling apart two pastes with the same counts is only tested.

@@ -1,8 +1,12 @@
 // What the heading of a paste says about its columns. The names are in lower case.
 import ./round { Seat }
 
-const coin_words: List<Text> = ["coin", "setting", "basis", "angle", "input", "question", "choice"]
-const answer_words: List<Text> = ["answer", "outcome", "result", "output", "color", "colour"]
+const coin_words: List<Text> = [
+  "coin", "setting", "basis", "angle", "input", "question", "choice", "polarizer",
+]
+const answer_words: List<Text> = [
+  "answer", "outcome", "result", "output", "color", "colour", "click",
+]
 const other_words: List<Text> = ["detector", "alice", "bob", "station", "player"]
 
 pub const heading_words: List<Text> = coin_words + answer_words + other_words
@@ -12,9 +16,11 @@ pub const count_names: List<Text> = [
   "count", "counts", "n", "trials", "coincidences", "coincidence count", "coincidence counts",
 ]
 
-// Whether the first four names could be coin A, coin B, answer A and answer B, in that order.
+// Whether the first four names show that they're coin A, coin B, answer A and answer B, in that
+// order, and none of them says otherwise.
 pub fn is_in_order(names: [Text]) -> Bool {
-  not names[..2].any(name => is_answer(name))
+  (names[..2].all(name => is_surely_coin(name)) or names[2..4].all(name => is_answer(name)))
+    and not names[..2].any(name => is_answer(name))
     and not names[2..4].any(name => is_coin(name))
     and are_in_players_order(names[0], names[1])
     and are_in_players_order(names[2], names[3])
@@ -22,6 +28,11 @@ pub fn is_in_order(names: [Text]) -> Bool {
 
 fn is_coin(name: Str) -> Bool {
   name is "x" | "y" or coin_words.any(word => name.contains(word))
+}
+
+// The "coin" in "coincidence" and the "angle" in "entangled" are no reason to accept a heading.
+fn is_surely_coin(name: Str) -> Bool {
+  is_coin(name.replace("coincidence", " ").replace("entangle", " "))
 }
 
 // The detector that clicks is an answer, but a detector's setting is a coin.

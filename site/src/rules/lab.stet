@@ -170,7 +170,7 @@ fn is_column_name(cell: Str) -> Bool {
   cell is "x" | "y" | "a" | "b" or heading_words.any(word => cell.contains(word))
 }
 
-// Columns are read by position, so a heading that shows another layout is refused.
+// Columns are read by position, so a heading that doesn't show that layout is refused.
 fn check_heading(names: [Text]) fails Mistake {
   if not heading.is_in_order(names) { fail Mistake.heading_order }
   last = names.get(4) else return

@@ -96,7 +96,6 @@ test "a first trial that can't be read isn't taken for a heading" {
 test "a heading that names its columns is passed over" {
   heading = each(
     "x y a b",
-    "a b A B",
     "coin coin answer answer",
     "Alice's coin, Bob's coin, Alice's answer, Bob's answer",
     "setting_a;setting_b;outcome_a;outcome_b",
@@ -214,6 +213,7 @@ test "a paste that would be misread is refused" {
   expect read("T;T;Red;Red\nT;H;+;+") fails Problem.on_line(2, :mixed_answers("red", "+"))
   expect read("x,a,y,b\n0,0,1,1") fails Problem.on_line(1, :heading_order)
   expect read("a,b,x,y\n0,0,1,1") fails Problem.on_line(1, :heading_order)
+  expect read("a b A B\n{four_pairs}") fails Problem.on_line(1, :heading_order)
   expect read("x,y,a,b,time\n0,0,1,1,1500") fails Problem.on_line(1, :heading_count("time"))
   expect read("T T r r\nT H r r\nH T r r") fails Problem.no_such_pair(:heads, :heads)
   expect read("# Nothing yet") fails Problem.no_trials
