@@ -6,6 +6,7 @@ import ./host { even_silences, paste, telling_silences }
 
 with test_tabs
 
+const box = "Lab results to read"
 const others_stay = "Other results have been pasted since, so those stay."
 
 fn shows(tab: BrowserTab, won: Int) -> Bool {
@@ -62,6 +63,24 @@ test "pressing the button twice is one paste, with one Undo" {
   tab.click("Use these results")
   tab.click("Undo")
   expect shows(tab, 300) and tab.count(role(:button, "Undo")) == 0
+}
+
+test "results that are pasted after the example hold none of its trials" {
+  tab = open_tab("/")
+  tab.click("Lab results")
+  tab.click("Fill in an example")
+  tab.click("Use these results")
+  tab.click(box)
+  tab.paste(box, "\nT,T,red,red,25\nT,H,red,red,25\nH,T,red,red,25\nH,H,red,red,25")
+  for _ in 0..2 {
+    tab.click("Use these results")
+    expect tab.has_text(css(".summary"), "It won 75 of 100 trials.")
+    expect tab.value(box) == "" and tab.count(role(:alert)) == 0
+  }
+
+  tab.click("Undo")
+  expect tab.texts(css(".summary h2")) == ["Made-up lab example: 83.1%"]
+  expect tab.count(role(:button, "Undo")) == 0
 }
 
 test "Undo leaves another tab's paste, even one with the same counts" {
