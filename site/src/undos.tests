@@ -83,6 +83,24 @@ test "results that are pasted after the example hold none of its trials" {
   expect tab.count(role(:button, "Undo")) == 0
 }
 
+type Afterward = removes | undoes | pastes_elsewhere | types_and_deletes | reloads
+
+test "an empty box is refused, and changes nothing, unless the press repeats the one before" {
+  tab = example_over_a_measurement()
+  match Afterward.all[each(0..Afterward.all.size)] {
+    :removes => tab.click("Remove these results")
+    :undoes => tab.click("Undo")
+    :pastes_elsewhere => paste(open_tab("/"), even_silences)
+    :types_and_deletes => for text in ["T", ""] { tab.type(box, text) }
+    :reloads => reload(tab)
+  }
+
+  saved = tab.stored(:local, "lab")
+  tab.click("Use these results")
+  expect tab.texts(role(:alert)) == ["There are no trials here yet."]
+  expect saved is not none and tab.stored(:local, "lab") == saved
+}
+
 test "Undo leaves another tab's paste, even one with the same counts" {
   tab = open_tab("/")
   paste(tab, telling_silences)
@@ -177,7 +195,11 @@ test "in two tabs, whatever is removed or pasted over can be undone, and Undo er
     } else {
       // With so few scores, the same counts are often pasted again.
       added = Pasted { step, wins: 10 + rng.below(3) }
-      paste(tab, "T T r r {added.wins}\nT H r b 1\nH T r b 1\nH H r r {98 - added.wins}")
+
+      // As a host's paste does, this adds to whatever is in the box.
+      tab.paste(box, "T T r r {added.wins}\nT H r b 1\nH T r b 1\nH H r r {98 - added.wins}\n")
+      for _ in 0..=step % 2 { tab.click("Use these results") }
+      expect tab.count(css("form [role='alert']")) == 0
       if shown != latest[which] or shown?.wins != some(added.wins) {
         if shown is some(lost) { offers[which].insert(0, Offer { lost, added }) }
         (shown, latest[which]) = (some(added), some(added))
@@ -189,6 +211,7 @@ test "in two tabs, whatever is removed or pasted over can be undone, and Undo er
         == shown.map(it => "The lab's light: {it.wins}%")
       expect either.texts(css("[data-kind]")).map(toast => "{toast.cut_text(" Undo").0}")
         == offers[i].map(offer => offer.notice())
+      expect either.value(box) == ""
     }
   }
 }
