@@ -69,6 +69,9 @@ Beyond the brief:
   removing them does. A first paste or a refused one offers none. If other results have been pasted
   since, in any tab, Undo leaves those and says so, even if their counts are the same. Using the same
   results twice running in one tab is one paste.
+- The box is emptied once its results are used, and a refused paste stays there to be mended. A
+  second press of "Use these results" is the same paste, and shows no refusal. Once the box or the
+  results have changed, an empty box is refused.
 - A silence is a tapped "No answer", or a paste's mark for no click. An answer that was never tapped
   in isn't one, though it's a loss too.
 - A hint of signaling means that one player's colors or silences, on one face of their own coin,

@@ -14,6 +14,9 @@ pub live results: Tally? = @saved.value.results
 pub live is_example = @results is some(tally) and lab.is_example(tally)
 pub live label: Text = if @is_example { "Made-up lab example" } else { "The lab's light" }
 
+// The results, so long as they're still those of this tab's latest paste.
+pub live own_results: Tally? = if @saved.value.paste_id == @paste_id { @results } else { none }
+
 pub fn paste(tally: Tally) -> Undo? {
   claim Bench.paste(_, tally, _) called
 

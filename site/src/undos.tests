@@ -83,6 +83,22 @@ test "results that are pasted after the example hold none of its trials" {
   expect tab.count(role(:button, "Undo")) == 0
 }
 
+test "a double click's second press does no harm, though the page has moved under it" {
+  set_time_limit(120s)
+  for (width, height) in [(1280, 720), (360, 740)] {
+    tab = open_tab("/", browser: "{width} wide")
+    tab.resize(width, height)
+    tab.click("Lab results")
+    for undos, (text, won) in [(telling_silences, 300), (even_silences[..], 240)] {
+      tab.type(box, text)
+      expect tab.bounding_box("Use these results").width > 0.0  // This needs a real layout.
+      tab.double_click("Use these results")
+      expect shows(tab, won) and tab.value(box) == ""
+      expect tab.count(role(:alert)) == 0 and tab.count(role(:button, "Undo")) == undos
+    }
+  }
+}
+
 type Afterward = removes | undoes | pastes_elsewhere | types_and_deletes | reloads
 
 test "an empty box is refused, and changes nothing, unless the press repeats the one before" {

@@ -15,8 +15,9 @@ import ./strategy { StrategyCard }
 
 const stations = Names { left: "Station A", right: "Station B" }
 
-// This is outside the view, so that a paste outlasts a look at another screen.
+// These are outside the view, so that a paste outlasts a look at another screen.
 var pasted = ""
+var is_emptied_by_use = false
 
 pub view Laboratory() {
   if bench.results is some(tally) { <Summary tally={tally}/> }
@@ -92,18 +93,27 @@ fn cautions(tally: Tally) -> List<Text> {
   found
 }
 
+// A second press finds the box empty. It repeats the paste, which saves it if the first couldn't.
+fn results_to_use() -> Tally fails Problem {
+  if @is_emptied_by_use and bench.own_results is some(tally) { return tally }
+  lab.read(@pasted)
+}
+
 view PasteForm() {
   var problem: Problem? = none
 
   fn use_results() {
-    tally = lab.read(@pasted) catch found {
+    tally = results_to_use() catch found {
       @problem = found
       return
     }
 
     if bench.paste(tally) is some(undo) { offer_undo(replaced(undo), undo) }
+    (@pasted, @is_emptied_by_use, @problem) = ("", true, none)
     nav.scroll_to_top()
   }
+
+  fn fill_in_example() { (@pasted, @is_emptied_by_use, @problem) = (lab.example, false, none) }
 
   <form class="panel" on.submit={use_results()}>
     <h2>
@@ -114,7 +124,7 @@ view PasteForm() {
       placeholder="H, T, red, red, 1047\nH, H, red, blue, 1035\n…"
       spellcheck="false"
       value={edit @pasted}
-      on.input={@problem = none}
+      on.input={(@is_emptied_by_use, @problem) = (false, none)}
     ></textarea>
     if @problem is some(problem) {
       <p class="alert danger" role="alert">{explain(problem)}</p>
@@ -122,7 +132,7 @@ view PasteForm() {
     <div class="row">
       <button class="primary">"Use these results"</button>
       if @pasted.is_blank() {
-        <button type="button" on.click={(@pasted, @problem) = (lab.example, none)}>
+        <button type="button" on.click={fill_in_example()}>
           "Fill in an example"
         </button>
       }
