@@ -1,4 +1,5 @@
 // Correcting a game's last round once the host has called the next pair.
+import random
 import test_tabs { BrowserTab, css, open_tab, role }
 import ./app
 import ./host { play, start_game }
@@ -55,4 +56,80 @@ test "a game that was stopped early isn't offered for correction" {
   expect offers(tab) == ["Correct round 1"]
   for button in ["Stop early", "Stop the game", "Next pair"] { tab.click(button) }
   expect tab.is_visible("Who's playing?") and offers(tab) == []
+}
+
+// A game of four rounds, as it's kept on paper.
+data Sheet { player: Text, scored: Int = 0, is_open: Bool = false, is_stopped: Bool = false }
+
+fn is_playing(day: [Sheet]) -> Bool {
+  day.last() is some(sheet) and sheet.scored < 4 and not sheet.is_stopped
+}
+
+fn step_in_game(tab: BrowserTab, edit day: List<Sheet>, wants_to_stop: Bool) {
+  var sheet = day.pop() else panic("a game is on")
+  if sheet.is_open {
+    for key in "p a k g".words() { tab.press(key) }
+    (sheet.scored, sheet.is_open) = (sheet.scored + 1, false)
+  } else if not wants_to_stop {
+    tab.press("w")
+    sheet.is_open = true
+  } else if sheet.scored == 0 {
+    return tab.click("Back to setup")
+  } else {
+    for button in ["Stop early", "Stop the game"] { tab.click(button) }
+    sheet.is_stopped = true
+  }
+
+  day.push(sheet)
+}
+
+fn step_between_games(tab: BrowserTab, edit day: List<Sheet>, choice: Int) {
+  for button in ["Next pair", "Back to setup"] {
+    if tab.is_visible(button) { return tab.click(button) }
+  }
+
+  match choice {
+    0 | 1 => tab.click("Watch the guessers")
+    2 if not day.is_empty() => {
+      for button in ["Today", "Clear the day", "Clear them", "Game"] { tab.click(button) }
+      day.clear()
+    }
+    else => {
+      player = "Player {day.size + 1}"
+      tab.type("First player", player)
+      host.begin(tab, 4)
+      if choice == 3 { tab.click("Back to setup") } else { day.push(Sheet { player }) }
+    }
+  }
+}
+
+fn shows_a_game(tab: BrowserTab) -> Bool { tab.count(css("[aria-label='Scoreboard']")) == 1 }
+
+test "whatever the Game screen shows, it offers a correction just when the rules allow one" {
+  set_time_limit(120s)
+  var rng = random.new(each(1, 2, 3)), day = List<Sheet>()
+  tabs = [open_tab("/"), open_tab("/")]
+  for _ in 0..100 {
+    tab = tabs[rng.below(2)]
+    match rng.below(12) {
+      0 => tab.reload()
+      1 | 2 if offers(tab).first() is some(offered) => {
+        before = tabs.map(shows_a_game)
+        tab.click(offered)
+        tab.click(css("dialog [aria-label='Bob: {["Red", "Blue", "No answer"][rng.below(3)]}']"))
+        tab.click(css("dialog button.primary"))
+        expect tabs.map(shows_a_game) == before and tab.count(css("[data-kind='warning']")) == 0
+      }
+      _ if is_playing(day) => step_in_game(tab, edit day, rng.chance(0.1))
+      else => step_between_games(tab, edit day, rng.below(7))
+    }
+
+    latest = day.last() else Sheet { player: "" }
+    is_allowed = latest.scored > 0 and not latest.is_open and not latest.is_stopped
+    for either in tabs {
+      whose = if shows_a_game(either) { "" } else { " of {latest.player} and Bob's game" }
+      expect offers(either)
+        == if is_allowed { ["Correct round {latest.scored}{whose}"] } else { [] }
+    }
+  }
 }
