@@ -55,6 +55,8 @@ Beyond the brief:
 - The host can correct the latest round until another round or game starts, unless the game was
   stopped. The corrected score decides the verdict. What was first entered is kept, and the verdict
   gives that score too. A round that's put back as first entered no longer counts as corrected.
+- The Game screen offers a correction whenever it's allowed, and at no other time. At setup, and
+  during a simulation, the offer says whose game it is. Taking it keeps what's typed for the next pair.
 - Every corrected game's line on the board is marked, with its wins as first entered, even if it's
   unfinished or its score is the same. If any surprises wouldn't have been surprises as first entered,
   "The day so far" says how many.

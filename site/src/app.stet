@@ -9,6 +9,7 @@ import ./nav { Screen }
 import ./rules/crowd
 import ./rules/day { Day }
 import ./views/challenges { ChallengeNews }
+import ./views/correction { CorrectionDialog }
 import ./views/explainer { Explainer }
 import ./views/laboratory { Laboratory }
 import ./views/projector { Projector }
@@ -93,4 +94,5 @@ view GameScreen() {
     <ChallengeNews/>
     <DemoChoices/>
   }
+  <CorrectionDialog/>
 }

@@ -58,6 +58,32 @@ test "a game that was stopped early isn't offered for correction" {
   expect tab.is_visible("Who's playing?") and offers(tab) == []
 }
 
+test "a correction from setup is refused once another tab has started a game" {
+  tab = between_pairs()
+  tab.click(offer)
+  tab.click(css("dialog [aria-label='Ben: Blue']"))
+  host.begin(open_tab("/"), 4)
+  saved = tab.stored(:unsent, "day")
+  tab.click("Save as a win")
+  expect tab.is_visible("Play has moved on, so that round can't be corrected now.")
+  expect tab.stored(:unsent, "day") == saved
+}
+
+test "the offer fits a phone with long names, at setup and beside a simulation" {
+  set_time_limit(120s)
+  tab = open_tab("/")
+  tab.resize(360, 740)
+  for field in ["First player", "Second player"] { tab.type(field, "W".repeat(20)) }
+  host.begin(tab, 4)
+  for key in "x g x g x g x g".words() { tab.press(key) }
+  for button in ["Next pair", "Watch the guessers"] {
+    tab.click(button)
+    box = tab.bounding_box(css(".offer"))
+    expect box.x >= 0.0 and box.x + box.width <= 360.0
+    expect not tab.overflows_horizontally(css("html, .stage, .offer"))
+  }
+}
+
 // A game of four rounds, as it's kept on paper.
 data Sheet { player: Text, scored: Int = 0, is_open: Bool = false, is_stopped: Bool = false }
 

@@ -11,8 +11,10 @@ import ./rules/standing
 // page gives its own warning of a failed save, since the usual one stays away once it's dismissed.
 live saved = storage.slot("day", Day(), area: :unsent, shows_notice: false)
 
-// The game that the host last put away to set up another.
+// The game that the host last put away to set up another. It's kept as first entered, so that a
+// correction doesn't bring it back.
 var put_away: Game? = none
+live latest_as_first_entered = @games.last().map(game => game.as_first_entered())
 
 pub live today = @saved.value
 pub live games = @saved.value.games
@@ -28,13 +30,13 @@ task guard_unsaved_rounds {
 }
 
 // The game on the scoreboard. A finished one stays up until the host calls the next pair.
-pub live current: Game? = if @is_playing or @games.last() != @put_away {
+pub live current: Game? = if @is_playing or @latest_as_first_entered != @put_away {
   @games.last()
 } else {
   none
 }
 
-pub fn leave_game() { @put_away = @games.last() }
+pub fn leave_game() { @put_away = @latest_as_first_entered }
 
 pub fn begin(names: Names, planned: Planned) {
   @put_away = none

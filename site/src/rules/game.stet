@@ -104,6 +104,11 @@ pub fn Game.score(self) -> Score {
 // The game as it stood before its open round was started.
 pub fn Game.without_open_round(self) -> Game { Game { ..self, open: none } }
 
+// The game as it would stand with no corrections.
+pub fn Game.as_first_entered(self) -> Game {
+  Game { ..self, entries: @entries.map(entry => Entry { round: entry.first_entered() }) }
+}
+
 // The number of wins before the first round, and then after each.
 pub fn Game.running_wins(self) -> List<Int> {
   claim result.size == @entries.size + 1

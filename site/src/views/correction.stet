@@ -9,18 +9,25 @@ import ./pad { Pad }
 // This is fixed as the dialog opens, so that play in another tab can't change which round it's for.
 data Target { game: Int, seen: Game, index: Int }
 
-pub view CorrectButton(game: Game) {
-  var target: Target? = none
+var correcting: Target? = none
 
-  if game.correctable() is some(index) {
+// This is always for the day's latest game, and says whose that is once it's been put away.
+pub view CorrectButton() {
+  if desk.games.last() is some(game) and game.correctable() is some(index) {
     <button
-      class="ghost"
-      on.click={@target = Target { game: desk.games.size - 1, seen: game, index }}
+      class="offer"
+      class.ghost={desk.current is not none}
+      on.click={@correcting = Target { game: desk.games.size - 1, seen: game, index }}
     >
       "Correct round {index + 1}"
+      if desk.current is none { " of {game.names.both()}'s game" }
     </button>
   }
-  if @target is some(target) { <Correction target={target} on.close={@target = none}/> }
+}
+
+// This is drawn apart from the button, so that it stays open if another tab starts a game.
+pub view CorrectionDialog() {
+  if @correcting is some(target) { <Correction target={target} on.close={@correcting = none}/> }
 }
 
 view Correction(target: Target, on.close) {
@@ -34,7 +41,7 @@ view Correction(target: Target, on.close) {
     on.close()
   }
 
-  <dialog.Dialog aria-label="Correct a round" on.close={on.close()}>
+  <dialog.Dialog class="dark" aria-label="Correct a round" on.close={on.close()}>
     <form class="stack" on.submit={save()}>
       <h2>"Correct round {target.index + 1}"</h2>
       <p class="muted">

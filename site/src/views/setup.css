@@ -4,6 +4,8 @@
   align-items: center;
   padding: clamp(1.25rem, 4vw, 3rem);
 }
+footer { grid-column: 1 / -1; margin-top: -1.5rem; }
+.stage > footer:empty { display: none; }
 .pitch { display: grid; gap: 1.4rem; }
 .pitch h2 { font-size: clamp(1.6rem, 3.3vw, 2.5rem); line-height: 1.15; letter-spacing: -0.025em; }
 .pitch em { color: var(--win); font-style: normal; }
@@ -41,4 +43,5 @@ form > button { width: 100%; min-height: 3rem; font-size: 1.05rem; }
 
 @media (max-width: 56rem) {
   .stage.welcome { grid-template-columns: minmax(0, 1fr); gap: 1.5rem; }
+  footer { margin-top: 0; }
 }

@@ -6,6 +6,7 @@ import ../rules/game { Names, Planned }
 import ../rules/round { coin_pairs, must_differ }
 import ../rules/verdict
 import ../words
+import ./correction { CorrectButton }
 import ./tokens { CoinPair, Lamp }
 
 const usual_lengths: List<Planned> = [20, 40, 60, 100]
@@ -31,6 +32,7 @@ pub view Setup() {
       <RuleCards/>
     </div>
     <NewGameForm/>
+    <footer><CorrectButton/></footer>
   </section>
 }
 

@@ -3,6 +3,7 @@ import icons { Icon }
 import ../demo { Demo }
 import ../rules/robots { Robots }
 import ../rules/round { Round, Seat }
+import ./correction { CorrectButton }
 import ./outcome { Outcome }
 import ./score { Strip, Totals }
 import ./tokens { CoinFace, Lamp }
@@ -56,6 +57,7 @@ pub view DemoStage(shown: Demo) {
     <Strip game={@game}/>
     <footer>
       <p><span class="badge">"Simulation"</span> " This game isn't real, and isn't saved."</p>
+      <CorrectButton/>
       <button on.click={demo.watch(shown.robots)}>"Run it again"</button>
       <button class="primary" on.click={demo.close()}>"Back to setup"</button>
     </footer>

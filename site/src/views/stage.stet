@@ -48,7 +48,7 @@ pub view LiveStage(game: Game) {
       if not game.is_over() {
         <p>"Keep this screen out of the players' sight until both have answered."</p>
       }
-      <CorrectButton game={game}/>
+      <CorrectButton/>
       if game.is_over() {
         <button class="primary" on.click={setup.call_next_pair()}>"Next pair"</button>
       } else {
