@@ -203,3 +203,16 @@ test "a heading is accepted if it shows where the coins or the answers are" {
   paste(tab, "{heading}\n{lab.example.lines()[2..].join("\n")}")
   expect tab.has_text(css(".summary"), "It won 8,306 of 10,000 trials.")
 }
+
+test "the station with the stronger leak is named, however many trials there are" {
+  unit = each(50, 500, 50_000, 50_000_000)
+  (answers, listener, sender) = each(("red,blue", "B", "A"), ("blue,red", "A", "B"))
+  lines = ["T,T", "T,H", "H,T"].map(coins => "{coins},red,red,{5 * unit}\n").join("")
+  tab = open_tab("/")
+  paste(tab, "{lines}H,H,{answers},{3 * unit}\nH,H,blue,blue,{2 * unit}")
+  won = "It won {(18 * unit).with_commas()} of {(20 * unit).with_commas()} trials."
+  expect tab.has_text(css(".summary"), won)
+  for place in [".summary", ".signals .lead"] {
+    expect tab.has_text(css(place), "Station {listener}'s answers follow Station {sender}'s coin.")
+  }
+}
