@@ -105,9 +105,11 @@ pub fn signaling(tally: Tally) -> Signaling {
   // Nobody is suspected except on their own rounds, and at odds of 1 in 20 or longer.
   claim if result is :hint(found) { is_drawn_from(tally, found) and found.by_luck <= 0.05 }
 
-  // A hint about colors names the strongest of those, however many silences there are.
-  claim if result is :hint(found) and found.subject == :colors {
-    every it in comparisons(tally) { not (it.subject == :colors and it.by_luck < found.by_luck) }
+  // Nobody is named while there's a stronger hint of the same kind, whether colors or silences.
+  claim if result is :hint(found) {
+    every it in comparisons(tally) {
+      not (it.is_hint() and it.subject == found.subject and it.strength() > found.strength())
+    }
   }
 
   // Nobody is cleared while a comparison points at them, or before there's enough to go on.

@@ -122,6 +122,31 @@ test "the strongest hint is named, even among chances that are too small for flo
     == if silent > answered { (:silences, :left, :tails) } else { (subject, :right, :heads) }
 }
 
+test "of four leaks, the widest is named, whoever's it is and at any size" (seed: u16) {
+  var rng = random.new(seed)
+  for each_pair in [100, 10_000, 1_000_000, 250_000_000] {
+    // Everyone says red, except in a face's leaking rounds, all of which have a far coin of heads.
+    widest = each_pair / 2 + rng.below(each_pair / 2)
+    var widths = [widest, widest - 1, rng.below(widest), rng.below(widest)]
+    rng.shuffle(edit widths)
+    leaks = Map.of([0, 1, 2, 3], i => (every_face[i], (widths[i], Answer.all[1 + rng.below(2)])))
+    var tally = Tally()
+    for (a, b) in coin_pairs {
+      (left, left_answer) = if b == :heads { leaks[(:left, a)] } else { (0, Answer.red) }
+      (right, right_answer) = if a == :heads { leaks[(:right, b)] } else { (0, Answer.red) }
+      both = min(left, right)
+      tally.add(Round.of(a, b, left_answer, right_answer), both)
+      tally.add(Round.of(a, b, left_answer, :red), left - both)
+      tally.add(Round.of(a, b, :red, right_answer), right - both)
+      tally.add(Round.of(a, b, :red, :red), each_pair - max(left, right))
+    }
+
+    :hint(found) = signaling(tally) else panic("there should be a hint")
+    answer = if found.subject == :colors { Answer.blue } else { Answer.missing }
+    expect leaks[(found.seat, found.own)] == (widest, answer)
+  }
+}
+
 // What follows works out README.md's rule for a hint from a plain list of rounds, in whole numbers.
 
 // One comparison, whose chance before any allowance is `ways` in `all_ways`.
