@@ -80,8 +80,8 @@ Beyond the brief:
   depend on the other's coin (Fisher's exact test). Colors are compared for both players and both
   faces. Silences are compared with colors in the rounds that have both coins, and only for a player
   and a face with at least one there. Every comparison allows for the number made, from four to
-  eight, and speaks up at 1 in 20. The strongest is named, and a color wins a tie. The card shows
-  the counts of each.
+  eight, and speaks up at 1 in 20. The strongest is named, however small the chances are, and a color
+  wins a tie. The card shows the counts of each.
 - With no hint, it's "too few rounds to tell" until each comparison of colors has five on each side.
 - The page also checks that no pair of coins came up too seldom. That allows for the four pairs, and
   speaks up at 1 in 20. Neither check allows for looking after every round, so until a game is
@@ -232,9 +232,9 @@ opened is only tested. These proofs also assume that Stet's experimental pages r
   It's "always" only if the player was never silent and never broke it. For colors, this covers just
   the rounds in which their coin was tapped in: one that's given without a coin is overlooked.
 - The check for signaling makes just the comparisons that "The rules it keeps" lists, and allows for
-  their number. It gives a hint exactly when one has a chance of at most 1 in 20. A hint about colors
-  names the strongest of those, unless their chances are too small to tell apart. Choosing between
-  colors and silences, or among silences, is only tested.
+  their number. It gives a hint exactly when one has a chance of at most 1 in 20. It names the
+  strongest hint about colors, or the strongest about silences, by the logarithms of their chances.
+  Choosing between those two is only tested.
 - The coins are called unfair exactly when the rarest pair's chance is at most 1 in 20. That pair is
   the one named, and its count is right. Rounds without both coins are left out.
 

@@ -135,7 +135,7 @@ pub fn signaling(tally: Tally) -> Signaling {
     return :hint(silence)
   }
 
-  if colors.min_by(it => it.by_luck) is some(color) { return :hint(color) }
+  if colors.max_by(it => it.strength()) is some(color) { return :hint(color) }
 
   has_enough = compared.all(it => {
     it.subject != :colors or min(it.partner_heads.tries, it.partner_tails.tries) >= fewest_answers
