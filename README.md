@@ -122,6 +122,8 @@ The five rules hold for a challenge too, and no challenge changes a game's score
   long as the game that filled it is on show.
 - Once winning every remaining round wouldn't be enough, it says "A surprise is out of reach" in
   place of the wins that it would take. It runs on, and a correction can bring it back in reach.
+- Once it has the wins that would surprise, and while it still runs, it says "Enough wins, if it runs
+  to the end" instead. That's no verdict, and a correction can take it back.
 - Its rate stands beside three in four and the lab's, or perfect light's until there's a paste.
 - A correction reaches the challenge that holds the round, even one that has ended. That challenge is
   marked, with its wins as first entered, even if its score is the same.
