@@ -190,6 +190,8 @@ another file is named. Two gaps apply to all of them:
   when it's full, by a game's rule, so a stopped one has none.
 - It counts as corrected exactly when one of its rounds does, and its wins as first entered are right.
 - A surprise is out of reach exactly when even winning every remaining round wouldn't give one.
+- A challenge has enough wins exactly when it has reached the lowest score that would surprise at its
+  full length. That every higher score surprises too is only tested.
 
 That the checks for signaling and unfair coins are given a challenge's own rounds is only tested. So
 are the Game screen's news of a challenge, and the challenge's number in the download.

@@ -11,6 +11,7 @@ const lost = "TTrb "
 // Rounds that are all on two tails look like unfair coins, once there are 16.
 const unfair = "The coins look unfair: tails–heads came up too seldom."
 
+const enough = "Enough wins, if it runs to the end"
 const filled = "Challenge 1 is full: this game has filled it. Its verdict is on Today."
 
 fn news(tab: BrowserTab) -> List<Text> { tab.texts(css(".filled, .progress")) }
@@ -22,6 +23,10 @@ fn last_column(tab: BrowserTab) -> Text {
 }
 
 fn reasons(tab: BrowserTab) -> List<Text> { tab.texts(css(".challenge .reason")) }
+
+fn expect_headline(screens: [BrowserTab], headline: Str) {
+  for screen in screens { expect challenge(screen, 1)[1] == headline }
+}
 
 test "a challenge takes the next rounds from every game, and gets its verdict when it's full" {
   tab = open_tab("/")
@@ -146,6 +151,36 @@ test "a challenge that's out of reach runs on, until it's full or stopped" {
   play_game(tab, lost.repeat(4))
   stop_challenge(tab)
   expect challenge(tab, 2)[..2] == ["4 of 20 rounds", "Stopped early, so no verdict"]
+}
+
+test "a running challenge says when it has enough wins, and a correction can take that back" {
+  (tab, today, crowd) = (open_tab("/"), open_tab("/"), open_tab("/?screen=crowd"))
+  fix_challenge(today, 20)
+  begin(tab, 20)
+  play(tab, won.repeat(18))
+  expect_headline([today, crowd], "It will take 19 wins to surprise")
+  play(tab, won)
+  expect_headline([today, crowd], enough)
+  for screen in [today, crowd] {
+    expect reasons(screen)[0].ends_with("a running figure, and only round 20 gives a verdict.")
+  }
+
+  host.correct(tab, 19, "Bob: Blue")
+  expect_headline([today, crowd], "It will take 19 wins to surprise")
+  host.correct(tab, 19, "Bob: Red")
+  expect_headline([today, crowd], enough)
+  play(tab, lost)
+  expect_headline([today, crowd], "Surprising, but not proof")
+}
+
+test "a challenge that's stopped with enough wins gets no verdict" {
+  tab = open_tab("/")
+  fix_challenge(tab, 20)
+  play_game(tab, won.repeat(19))
+  tab.click("Today")
+  expect_headline([tab], enough)
+  stop_challenge(tab)
+  expect_headline([tab], "Stopped early, so no verdict")
 }
 
 test "the host is offered 200 rounds, and told why a bad length is refused" {

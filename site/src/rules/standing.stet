@@ -89,6 +89,18 @@ pub fn Standing.target(self) -> Int? {
   needed
 }
 
+// Whether it has reached the lowest score that would surprise once it's full.
+pub fn Standing.has_enough_wins(self) -> Bool {
+  claim result == any wins in 0..=@planned {
+    wins <= @score().wins and finding(wins, @planned).is_surprise()
+  }
+
+  // Nobody is told that they have enough while losing the rest would leave them within the limit.
+  claim if result { 4 * @score().wins > 3 * @planned }
+
+  wins_to_surprise(@planned) is some(needed) and @score().wins >= needed
+}
+
 // This is none unless one of its rounds was corrected.
 pub fn Standing.wins_as_first_entered(self) -> Int? {
   claim (result is not none) == any entry in @entries { entry.original is not none }

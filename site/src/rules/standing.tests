@@ -114,3 +114,13 @@ test "a surprise stays in reach up to the last loss that it can afford, whatever
   standing.entries.push(lost)
   expect standing.target() is none and standing.is_running() and standing.verdict() is none
 }
+
+test "it has enough wins just when losing every remaining round would still surprise" {
+  (planned, needed) = each((20, 19), (200, 161), (5000, 3801))
+  (won, lost) = (Entry { round: Round.of(:tails, :tails, :red, :red) }, Entry { round: Round {} })
+  wins = each(0, needed - 1, needed, planned - 1)
+  var standing = Standing { number: 1, planned, is_stopped: false, entries: List.filled(wins, won) }
+  expect standing.has_enough_wins() == (wins >= needed) and standing.verdict() is none
+  standing.entries.grow_by(planned - wins, lost)
+  expect standing.verdict()?.is_surprise() == some(wins >= needed)
+}

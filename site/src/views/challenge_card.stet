@@ -89,6 +89,7 @@ view Scores(label: Str, score: Score) {
 fn headline(standing: Standing) -> Text {
   if standing.verdict() is some(found) { return outcome.headline(found) }
   if standing.is_stopped { return outcome.stopped_early }
+  if standing.has_enough_wins() { return "Enough wins, if it runs to the end" }
   needed = standing.target() else return "A surprise is out of reach"
   "It will take {needed.with_commas()} wins to surprise"
 }
