@@ -153,6 +153,21 @@ The five rules hold for a challenge too, and no challenge changes a game's score
   at once. The headline and any marks for hints come when the game is over.
 - With the band, all of the screen still fits 1280 by 720 without scrolling.
 
+## Limits
+
+- A color that's given without its coin is overlooked, so a player who said blue can "always" say red.
+- "No answer" is enough to score a round. Without its coins, a signal can pass for unfair coins.
+- A correction can't take back a tap, so once it fills in a blank, that round stays marked.
+- The keys do nothing while "Rows per page" has the focus, or on a layout such as Russian.
+- A paste with a space before a quoted cell is refused, as if its quotation marks didn't pair up.
+- S comes from the win rate, so with uneven coins it isn't the sum of the four correlations.
+- A browser that's killed soon after a paste can lose the lab's results, with no word of it.
+- Doubts about the lab's results are only on Lab results. The crowd sees their rate with no mark.
+- The crowd's screen gives no sign when it has fallen behind.
+- The download doesn't say how long a challenge was meant to be, or whether it was stopped.
+- The download has "missing" both for a silence and for an answer that was never tapped in.
+- With forced colors, as in high-contrast mode, the red and blue lamps and the bars vanish.
+
 ## What's proved, and what's only tested
 
 The rules in these lists are proved for every input. Their claims are in site/src/rules, unless
@@ -255,7 +270,8 @@ opened is only tested. These proofs also assume that Stet's experimental pages r
   Otherwise it changes nothing. Telling apart two pastes with the same counts is only tested.
 
 The rest of a paste is only tested: that a good one is accepted, how its cells and words are read,
-the counts on the lab's strategy and signaling cards, refusing mixed answers, and knowing the example.
+the counts on the lab's strategy and signaling cards, refusing mixed answers, knowing the example,
+and emptying the box.
 
 **Only tested**
 
@@ -264,6 +280,7 @@ the counts on the lab's strategy and signaling cards, refusing mixed answers, an
   For every length of a challenge, so are the scores on each side of 1 in 20 and 1 in 1,000.
 - The day's totals, the download and the simulated pairs.
 - That a save outlasts a reload and reaches a second tab, and what happens when storage is full.
+- That the Game screen offers a correction just when it's allowed.
 - Everything on the screen: which move a button or a key makes, the question before a stop, and that
   each figure is drawn in its place. Page tests read back the figures, the words and the charts, and
   compare random days with a plain record. The crowd's screen is measured at three projectors' sizes,
