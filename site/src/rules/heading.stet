@@ -4,9 +4,11 @@ import ./round { Seat }
 const coin_words: List<Text> = [
   "coin", "setting", "basis", "angle", "input", "question", "choice", "polarizer",
 ]
+
 const answer_words: List<Text> = [
   "answer", "outcome", "result", "output", "color", "colour", "click",
 ]
+
 const other_words: List<Text> = ["detector", "alice", "bob", "station", "player"]
 
 pub const heading_words: List<Text> = coin_words + answer_words + other_words

@@ -27,7 +27,9 @@ pub view CorrectButton() {
 
 // This is drawn apart from the button, so that it stays open if another tab starts a game.
 pub view CorrectionDialog() {
-  if @correcting is some(target) { <Correction target={target} on.close={@correcting = none}/> }
+  if @correcting is some(target) {
+    <Correction target={target} on.close={@correcting = none}/>
+  }
 }
 
 view Correction(target: Target, on.close) {

@@ -113,7 +113,9 @@ view PasteForm() {
     nav.scroll_to_top()
   }
 
-  fn fill_in_example() { (@pasted, @is_emptied_by_use, @problem) = (lab.example, false, none) }
+  fn fill_in_example() {
+    (@pasted, @is_emptied_by_use, @problem) = (lab.example, false, none)
+  }
 
   <form class="panel" on.submit={use_results()}>
     <h2>
@@ -132,9 +134,7 @@ view PasteForm() {
     <div class="row">
       <button class="primary">"Use these results"</button>
       if @pasted.is_blank() {
-        <button type="button" on.click={fill_in_example()}>
-          "Fill in an example"
-        </button>
+        <button type="button" on.click={fill_in_example()}>"Fill in an example"</button>
       }
     </div>
     if bench.results is not none {
