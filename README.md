@@ -167,6 +167,9 @@ The five rules hold for a challenge too, and no challenge changes a game's score
 - The download doesn't say how long a challenge was meant to be, or whether it was stopped.
 - The download has "missing" both for a silence and for an answer that was never tapped in.
 - With forced colors, as in high-contrast mode, the red and blue lamps and the bars vanish.
+- A heading that the page doesn't know is refused, with the advice to start it with `#` and a space.
+  Following that advice leaves the heading unchecked.
+- A rate is rounded to one decimal, so 4,499 of 4,500 shows as 100%.
 
 ## What's proved, and what's only tested
 
