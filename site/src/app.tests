@@ -1,5 +1,5 @@
 import test_tabs { css, open_tab, role }
-import ./host { label, play, start_game, tap_in, totals }
+import ./host { begin, label, open_game, play, stop_game, tap_in, totals }
 
 with test_tabs
 
@@ -21,7 +21,7 @@ test "setup says what the chosen length can show, and refuses a bad one" {
 }
 
 test "rounds are scored by the rule, and a missing answer is a loss" {
-  tab = start_game(8)
+  tab = open_game(8)
   expect totals(tab) == ["0", "0", "–"]
   play(tab, "TTrr HHrb HHbb HTbb TT--")
   expect totals(tab) == ["3", "2", "60%"]
@@ -32,7 +32,7 @@ test "rounds are scored by the rule, and a missing answer is a loss" {
 }
 
 test "a round can't be scored half entered, and a wrong tap can be changed" {
-  tab = start_game(4)
+  tab = open_game(4)
   tap_in(tab, "HHr")
   expect tab.is_visible("Two heads: they must differ.") and tab.is_disabled("Score the round")
   tab.click("Bob: Red")
@@ -44,7 +44,7 @@ test "a round can't be scored half entered, and a wrong tap can be changed" {
 }
 
 test "a started round outlasts a reload, and is a loss if the game is stopped" {
-  tab = start_game(20)
+  tab = open_game(20)
   play(tab, "TTrr")
   tap_in(tab, "H")
   tab.reload()
@@ -53,13 +53,12 @@ test "a started round outlasts a reload, and is a loss if the game is stopped" {
   expect tab.has_text(css("dialog"), "Round 2 has started, and will count as a loss.")
   tab.click("Keep playing")
   expect totals(tab) == ["1", "0", "100%"]
-  tab.click("Stop early")
-  tab.click("Stop the game")
+  stop_game(tab)
   expect totals(tab) == ["1", "1", "50%"]
 }
 
 test "the host can go back to setup until the first tap" {
-  tab = start_game(4)
+  tab = open_game(4)
   play(tab, "TTrr TTrr TTrr TTrr")
   tab.click("Next pair")
   tab.type("First player", "Mo")
@@ -70,7 +69,7 @@ test "the host can go back to setup until the first tap" {
 }
 
 test "two tabs share one game, and a stale question doesn't stop it" {
-  tab = start_game(8)
+  tab = open_game(8)
   other = open_tab("/")
   tab.click("Alice: Tails")
   other.click("Bob: Heads")
@@ -112,7 +111,7 @@ test "the plan builder shows what each player says to each pair of coins" {
 }
 
 test "the keyboard plays as the buttons do, and only on the game's screen" {
-  tab = start_game(8)
+  tab = open_game(8)
   for key in "q o a g l g g w p s l g x g w o s k g m g".words() { tab.press(key) }
   expect totals(tab) == ["2", "3", "40%"]
   tab.click("Today")
@@ -125,20 +124,19 @@ test "the keyboard plays as the buttons do, and only on the game's screen" {
 }
 
 test "a tab that was left at setup still shows the verdict of a game played in another" {
-  tab = start_game(4)
+  tab = open_game(4)
   play(tab, "HHrr ".repeat(4))
   tab.click("Next pair")
   other = open_tab("/")
   other.click("Next pair")
-  other.type("Rounds", "4")
-  other.click("Fix the rounds and start")
+  begin(other, 4)
   play(other, "TTrr ".repeat(4))
   expect totals(tab) == ["4", "0", "100%"]
 }
 
 test "whatever is pressed, nothing panics" {
   set_time_limit(120s)
-  tab = start_game(4)
+  tab = open_game(4)
   play(tab, "TTrr HHrb")
   tab.run_random_steps(200)
 }
@@ -172,7 +170,7 @@ test "the first screen gives the rule" {
 
 test "stopping with a round tapped in scores it as the question said it would" {
   (round, outcome, wins) = each(("HHrr", "loss", "0"), ("HHrb", "win", "1"))
-  tab = start_game(4)
+  tab = open_game(4)
   tap_in(tab, round)
   expect tab.attribute(css(".strip span:first-child"), "data-state") == "open"
   tab.click("Stop early")

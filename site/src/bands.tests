@@ -1,12 +1,11 @@
 // The band for the latest pair, on the crowd's screen.
 import test_tabs { BrowserTab, css, open_tab, wait }
 import ./app
-import ./host { begin, fix_challenge, label, play, play_game, tap_in }
+import ./host { begin, fix_challenge, label, play, play_game, stop_game, tap_in }
 
 with test_tabs
 
 const won = "TTrr "
-const lost = "TTrb "
 const waiting: List<Text> = ["Waiting for the first pair"]
 
 fn open_both() -> (BrowserTab, BrowserTab) { (open_tab("/"), open_tab("/?screen=crowd")) }
@@ -29,20 +28,9 @@ fn wins_from(first: Int, last: Int) -> List<Text> {
   List.filled_by(last - first + 1, i => "Round {first + i} tails tails red red Win")
 }
 
-fn begin_for(tab: BrowserTab, left: Str, right: Str, planned: Int) {
-  tab.type("First player", left)
-  tab.type("Second player", right)
-  begin(tab, planned)
-}
-
 fn press_and_score(tab: BrowserTab, keys: [Str]) {
   for key in keys { tab.click(key) }
   tab.click("Score the round")
-}
-
-fn stop_early(tab: BrowserTab) {
-  tab.click("Stop early")
-  tab.click("Stop the game")
 }
 
 test "the band waits for a real pair, and then shows each of their rounds" {
@@ -52,7 +40,7 @@ test "the band waits for a real pair, and then shows each of their rounds" {
   wait(10s)
   expect tab.count(css(".log .result")) > 0 and band(crowd) == waiting
   tab.click("Back to setup")
-  begin_for(tab, "Mo", "Jo", 20)
+  begin(tab, 20, left: "Mo", right: "Jo")
   expect band(crowd) == waiting and rounds(crowd) == []
   press_and_score(tab, ["Mo: Heads", "Jo: Tails", "Mo: Red", "Jo: Red"])
   press_and_score(tab, ["Mo: Heads", "Jo: Heads", "Mo: Red", "Jo: Red"])
@@ -77,7 +65,7 @@ test "a pair stays up until the next pair's first round is scored" {
   before = crowd.screen()
   tab.click("Next pair")
   expect crowd.screen() == before
-  begin_for(tab, "Ada", "Max", 4)
+  begin(tab, 4, left: "Ada", right: "Max")
   for key in ["Ada: Tails", "Max: Tails", "Ada: Red", "Max: Blue"] {
     expect crowd.screen() == before
     tab.click(key)
@@ -93,7 +81,7 @@ test "a stopped game stays up past a false start, until the day is cleared" {
   (tab, crowd) = open_both()
   begin(tab, 10)
   play(tab, won.repeat(2))
-  stop_early(tab)
+  stop_game(tab)
   stopped = band(crowd)
   expect stopped == ["Alice and Bob", "2 wins", "2 of 10 rounds", "Stopped early, so no verdict"]
   begin(tab, 4)
@@ -111,7 +99,7 @@ test "a coin or an answer that was never tapped in is shown as missing, in its o
   press_and_score(tab, ["Alice: No answer"])
   press_and_score(tab, ["Bob: Heads", "Alice: No answer", "Bob: Blue"])
   tap_in(tab, "T")
-  stop_early(tab)
+  stop_game(tab)
   expect rounds(crowd) == [
     "Round 1 missing missing missing missing Loss",
     "Round 2 missing heads missing blue Loss",
@@ -160,7 +148,7 @@ test "a stopped game gets the board's marks, which wait while it's on" {
   host.correct(tab, 20, "Alice: Blue")
   corrected = "Corrected, with 10 wins as first entered"
   expect band(crowd)[3..] == [corrected]
-  stop_early(tab)
+  stop_game(tab)
   expect band(crowd)[3..]
     == ["Stopped early, so no verdict", "A hint of signaling", "The coins look unfair", corrected]
   tab.click("Today")

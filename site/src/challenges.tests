@@ -1,7 +1,7 @@
 // Challenges, as the host sees them.
 import test_tabs { BrowserTab, css, open_tab, role, wait }
 import ./app
-import ./host { begin, challenge, fix_challenge, play, play_game, stop_challenge, tap_in }
+import ./host { begin, challenge, fix_challenge, play, play_game, stop_challenge, stop_game, tap_in }
 
 with test_tabs
 
@@ -38,8 +38,7 @@ test "a challenge takes the next rounds from every game, and gets its verdict wh
   begin(tab, 10)
   play(tab, won.repeat(3))
   tap_in(tab, "T")
-  tab.click("Stop early")
-  tab.click("Stop the game")
+  stop_game(tab)
   tab.click("Next pair")
   tab.click("Watch the photons")
   wait(1m)
@@ -302,8 +301,7 @@ test "the Game screen follows a challenge, and says so for just the game that fi
   play(tab, won.repeat(19))
   tap_in(tab, "T")
   expect news(tab) == ["Challenge 1 19 of 20 rounds"]
-  tab.click("Stop early")
-  tab.click("Stop the game")
+  stop_game(tab)
   expect news(tab) == [filled]
   fix_challenge(tab, 40)
   expect challenge(tab, 1)[..2] == ["20 of 20 rounds", "Surprising, but not proof"]

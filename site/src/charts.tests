@@ -1,7 +1,7 @@
 // Reads back the two drawings.
 import test_tabs { BrowserTab, css }
 import ./app
-import ./host { play, start_game }
+import ./host { open_game, play, stop_game }
 
 with test_tabs
 
@@ -11,7 +11,7 @@ fn number(tab: BrowserTab, selector: Str, name: Str) -> F64 {
 
 // With 12 rounds, each is 35 units wide. A win is 36 units high, and level is at 136.
 test "the race follows the wins, and marks a surprise only at the finish" {
-  tab = start_game(12)
+  tab = open_game(12)
   play(tab, "TTrr TTrr HHrr")
   expect tab.attribute(css(".race polyline"), "points") == "12,136 47,127 82,118 117,145"
   expect tab.is_visible("After 3 rounds, they're 0.25 wins behind a pace of three in four.")
@@ -25,17 +25,17 @@ test "the race follows the wins, and marks a surprise only at the finish" {
 }
 
 test "the gate opens at 35 of 40, which is halfway from level to perfect" {
-  expect number(start_game(40), ".race line.gate", "y2") == 82.0
+  expect number(open_game(40), ".race line.gate", "y2") == 82.0
 }
 
 test "the race makes room for a pair that loses everything" {
-  tab = start_game(4)
+  tab = open_game(4)
   play(tab, "HHrr ".repeat(4))
   expect number(tab, ".race circle", "cy") == 244.0
 }
 
 test "the bars are the chances of each score, and those as good as the pair's are marked" {
-  tab = start_game(8)
+  tab = open_game(8)
   play(tab, "TTrr TTrr HHrr TTrr")
 
   // One to four wins come up 12, 54, 108 and 81 times in 256.
@@ -47,14 +47,13 @@ test "the bars are the chances of each score, and those as good as the pair's ar
   expect tab.texts(css(".luck .lead")) == [
     "The best ordinary plan does at least this well about 74 times in 100. That's a running figure, and only round 8 gives a verdict.",
   ]
-  tab.click("Stop early")
-  tab.click("Stop the game")
+  stop_game(tab)
   expect tab.is_visible("A game that stops early gets no odds.")
   expect tab.count(css(".luck rect.as-good")) == 0
 }
 
 test "a finished game is set against guessing too" {
-  tab = start_game(4)
+  tab = open_game(4)
   play(tab, "TTrr ".repeat(4))
   expect tab.has_text(css(".luck .lead"), "Pure guessing does so about 1 time in 16.")
 }
@@ -65,7 +64,7 @@ fn curve_heights(tab: BrowserTab, name: Str) -> List<F64> {
 }
 
 test "the curves are guessing and light, on the same scale as the bars" {
-  tab = start_game(8)
+  tab = open_game(8)
   play(tab, "TTrr HHrr")
 
   // Light wins both rounds 72.9% of the time, which is the chart's full height of 210.
@@ -79,7 +78,7 @@ fn ends(tab: BrowserTab, line: Str) -> List<F64> {
 }
 
 test "before the first round, both charts are laid out for the planned length" {
-  tab = start_game(40)
+  tab = open_game(40)
   expect tab.texts(css(".race text[y='262']")).join(" ") == "0 5 10 15 20 25 30 35 40"
   expect ends(tab, "ordinary") == [12.0, 432.0]
   expect ends(tab, "finish") == [432.0, 432.0] and ends(tab, "gate") == [432.0, 432.0]

@@ -2,7 +2,7 @@
 import random
 import test_tabs { BrowserTab, css, open_tab, role }
 import ./app
-import ./host { play, start_game }
+import ./host { begin, open_game, play, stop_game }
 
 with test_tabs
 
@@ -15,9 +15,7 @@ fn offers(tab: BrowserTab) -> List<Text> {
 // Ann and Ben say red on each pair of coins, and so lose round 4. Cy is next.
 fn between_pairs() -> BrowserTab {
   tab = open_tab("/")
-  tab.type("First player", "Ann")
-  tab.type("Second player", "Ben")
-  host.begin(tab, 4)
+  begin(tab, 4, left: "Ann", right: "Ben")
   for key in "w p a k g w o a k g q p a k g q o a k g".words() { tab.press(key) }
   tab.click("Next pair")
   tab.type("First player", "Cy")
@@ -51,10 +49,11 @@ test "the last round can be corrected while the next game is being set up" {
 }
 
 test "a game that was stopped early isn't offered for correction" {
-  tab = start_game(4)
+  tab = open_game(4)
   play(tab, "TTrr")
   expect offers(tab) == ["Correct round 1"]
-  for button in ["Stop early", "Stop the game", "Next pair"] { tab.click(button) }
+  stop_game(tab)
+  tab.click("Next pair")
   expect tab.is_visible("Who's playing?") and offers(tab) == []
 }
 
@@ -62,7 +61,7 @@ test "a correction from setup is refused once another tab has started a game" {
   tab = between_pairs()
   tab.click(offer)
   tab.click(css("dialog [aria-label='Ben: Blue']"))
-  host.begin(open_tab("/"), 4)
+  begin(open_tab("/"), 4)
   saved = tab.stored(:unsent, "day")
   tab.click("Save as a win")
   expect tab.is_visible("Play has moved on, so that round can't be corrected now.")
@@ -73,8 +72,7 @@ test "the offer fits a phone with long names, at setup and beside a simulation" 
   set_time_limit(120s)
   tab = open_tab("/")
   tab.resize(360, 740)
-  for field in ["First player", "Second player"] { tab.type(field, "W".repeat(20)) }
-  host.begin(tab, 4)
+  begin(tab, 4, left: "W".repeat(20), right: "W".repeat(20))
   for key in "x g x g x g x g".words() { tab.press(key) }
   for button in ["Next pair", "Watch the guessers"] {
     tab.click(button)
@@ -102,7 +100,7 @@ fn step_in_game(tab: BrowserTab, edit day: List<Sheet>, wants_to_stop: Bool) {
   } else if sheet.scored == 0 {
     return tab.click("Back to setup")
   } else {
-    for button in ["Stop early", "Stop the game"] { tab.click(button) }
+    stop_game(tab)
     sheet.is_stopped = true
   }
 
@@ -122,8 +120,7 @@ fn step_between_games(tab: BrowserTab, edit day: List<Sheet>, choice: Int) {
     }
     else => {
       player = "Player {day.size + 1}"
-      tab.type("First player", player)
-      host.begin(tab, 4)
+      begin(tab, 4, left: player)
       if choice == 3 { tab.click("Back to setup") } else { day.push(Sheet { player }) }
     }
   }

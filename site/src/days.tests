@@ -1,23 +1,17 @@
 // The log of rounds, and the board of the day's games.
 import json
 import random
-import test_tabs { BrowserTab, css, open_tab }
+import test_tabs { css, open_tab }
 import ./app
-import ./host { play, start_game, tap_in }
+import ./host { begin, open_game, play, stop_game, tap_in }
 import ./rules/day { Day }
 import ./rules/game { Names }
 import ./rules/round { Answer, Round, Seat }
 
 with test_tabs
 
-fn next_game(tab: BrowserTab, rounds: Int) {
-  tab.click("Next pair")
-  tab.type("Rounds", "{rounds}")
-  tab.click("Fix the rounds and start")
-}
-
 test "the log lists the latest rounds first" {
-  tab = start_game(8)
+  tab = open_game(8)
   expect tab.is_visible("No rounds have been scored yet.")
   play(tab, "TTrr HHrr TTr- HTbr")
   expect tab.texts(css(".log td:last-child")) == ["Loss", "Loss, incomplete", "Loss", "Win"]
@@ -29,14 +23,13 @@ test "the log lists the latest rounds first" {
 }
 
 test "the board counts finished, stopped and running games, and only judges the first" {
-  tab = start_game(4)
+  tab = open_game(4)
   play(tab, "TTrr ".repeat(4))
-  next_game(tab, 5)
+  begin(tab, 5)
   play(tab, "TTrr HHrr")
   tap_in(tab, "H")
-  tab.click("Stop early")
-  tab.click("Stop the game")
-  next_game(tab, 6)
+  stop_game(tab)
+  begin(tab, 6)
   play(tab, "TTrr")
   tab.click("Today")
   expect tab.texts(css(".overview dd")) == ["8", "6", "2"]
@@ -72,7 +65,7 @@ test "the board counts finished, stopped and running games, and only judges the 
 }
 
 test "the download has every started round" {
-  tab = start_game(4)
+  tab = open_game(4)
   play(tab, "HTrb HHr-")
   tab.click("Correct round 2")
   tab.click(css("dialog [aria-label='Bob: Blue']"))
@@ -90,13 +83,10 @@ test "the download has every started round" {
 
 test "a stopped game keeps its names and its rounds, and an open round isn't yet in the totals" {
   tab = open_tab("/")
-  tab.type("First player", "Mo")
-  tab.type("Second player", "Jo")
-  tab.click("Fix the rounds and start")
+  begin(tab, 40, left: "Mo", right: "Jo")
   for key in "w p a k g q".words() { tab.press(key) }
-  tab.click("Stop early")
-  tab.click("Stop the game")
-  next_game(tab, 4)
+  stop_game(tab)
+  begin(tab, 4)
   play(tab, "TTrr TTrr")
   tap_in(tab, "H")
   tab.click("Today")
@@ -114,9 +104,7 @@ test "a stopped game keeps its names and its rounds, and an open round isn't yet
 
 test "the download keeps each pair's names in their columns, and lets none run as a formula" {
   tab = open_tab("/")
-  tab.type("First player", "=1+1")
-  tab.type("Second player", "Zoë, \"Z\"")
-  tab.click("Fix the rounds and start")
+  begin(tab, 40, left: "=1+1", right: "Zoë, \"Z\"")
   for key in "q p a k g".words() { tab.press(key) }
   tab.click("Today")
   tab.click("Download every round")
@@ -129,13 +117,12 @@ test "the download keeps each pair's names in their columns, and lets none run a
 }
 
 test "the board sorts by win rate, and a sorted row opens its own game" {
-  tab = start_game(4)
+  tab = open_game(4)
   play(tab, "TTrr TTrr TTrr HHrr")
   for (planned, rounds) in [(8, "TTrr TTrr"), (4, "TTrr HHrr")] {
-    next_game(tab, planned)
+    begin(tab, planned)
     play(tab, rounds)
-    tab.click("Stop early")
-    tab.click("Stop the game")
+    stop_game(tab)
   }
 
   tab.click("Today")
@@ -146,7 +133,7 @@ test "the board sorts by win rate, and a sorted row opens its own game" {
 }
 
 test "clearing the day asks first" {
-  tab = start_game(4)
+  tab = open_game(4)
   play(tab, "TTrr ".repeat(4))
   tab.click("Today")
   tab.click("Clear the day")
@@ -160,12 +147,12 @@ test "clearing the day asks first" {
 }
 
 test "a yes to clearing the day doesn't take a game that another tab has begun since" {
-  tab = start_game(4)
+  tab = open_game(4)
   play(tab, "TTrr ".repeat(4))
   tab.click("Today")
   tab.click("Clear the day")
   other = open_tab("/")
-  next_game(other, 4)
+  begin(other, 4)
   play(other, "HHrr")
   tab.click("Clear them")
   tab.reload()
@@ -174,13 +161,13 @@ test "a yes to clearing the day doesn't take a game that another tab has begun s
 }
 
 test "a yes to clearing the day doesn't take a game that another tab has finished since" {
-  tab = start_game(4)
+  tab = open_game(4)
   play(tab, "TTrr ".repeat(4))
   tab.click("Today")
   tab.click("Download every round")
   tab.click("Clear the day")
   other = open_tab("/")
-  next_game(other, 4)
+  begin(other, 4)
   play(other, "HHrr ".repeat(4))
   tab.click("Clear them")
   expect tab.texts(css(".overview dd")) == ["8", "4", "4"]
@@ -191,7 +178,7 @@ test "a yes to clearing the day doesn't take a game that another tab has finishe
 }
 
 test "a game that's on show doesn't make way for one that's still being played" {
-  tab = start_game(4)
+  tab = open_game(4)
   play(tab, "TTrr ".repeat(4))
   tab.click("Today")
   tab.click("Alice and Bob")
@@ -240,10 +227,10 @@ test "a save whose challenge doesn't fit its rounds is treated as damaged" {
 }
 
 test "the board tells a surprise from a game that only beat three in four" {
-  tab = start_game(11)
+  tab = open_game(11)
   play(tab, "TTrr ".repeat(11))
   for rounds in ["TTrr TTrr TTrr TTrr", "TTrr TTrr TTrr HHrr"] {
-    next_game(tab, 4)
+    begin(tab, 4)
     play(tab, rounds)
   }
 
@@ -253,7 +240,7 @@ test "the board tells a surprise from a game that only beat three in four" {
 }
 
 test "a surprise that rests on a correction is marked on the board, and counted" {
-  tab = start_game(11)
+  tab = open_game(11)
   play(tab, "TTrr ".repeat(10) + "THr-")
   tab.click("Correct round 11")
   tab.click(css("dialog [aria-label='Bob: Red']"))
@@ -272,7 +259,7 @@ test "a surprise that rests on a correction is marked on the board, and counted"
 }
 
 test "a correction that makes no surprise is marked on the board alone" {
-  tab = start_game(4)
+  tab = open_game(4)
   play(tab, "TTrr ".repeat(4))
   tab.click("Correct round 4")
   tab.click(css("dialog [aria-label='Bob: Blue']"))
@@ -285,9 +272,9 @@ test "a correction that makes no surprise is marked on the board alone" {
 }
 
 test "the board marks a game for signaling, and another for unfair coins" {
-  tab = start_game(20)
+  tab = open_game(20)
   play(tab, "TTrr THrr HTrr HHbr ".repeat(5))
-  next_game(tab, 20)
+  begin(tab, 20)
   play(tab, "TTrr ".repeat(20))
   tab.click("Today")
   expect tab.texts(css(".board td:last-child")) == [
@@ -297,13 +284,12 @@ test "the board marks a game for signaling, and another for unfair coins" {
 }
 
 test "the board marks a game's hints only once it's over, even if it was stopped" {
-  tab = start_game(40)
+  tab = open_game(40)
   play(tab, "HTrr HHbr ".repeat(10))
   tab.click("Today")
   expect tab.texts(css(".board td:last-child")) == ["Still playing"]
   tab.click("Alice and Bob")
-  tab.click("Stop early")
-  tab.click("Stop the game")
+  stop_game(tab)
   tab.click("Today")
   expect tab.texts(css(".board td:last-child"))
     == ["Stopped early, so no verdict A hint of signaling The coins look unfair"]

@@ -2,24 +2,32 @@
 // answers, so "HTrb" is heads and tails, with red and blue. A dash is a missing answer.
 import test_tabs { BrowserTab, css, open_tab, role }
 
-pub fn start_game(rounds: Int) -> BrowserTab {
-  tab = open_tab("/")
-  tab.type("Rounds", "{rounds}")
-  tab.click("Fix the rounds and start")
-  tab
-}
-
-// Starts a game from any screen, so long as none is in progress.
-pub fn begin(tab: BrowserTab, rounds: Int) {
+// Starts a game from any screen, so long as none is in progress. A name that isn't given is left as
+// the form has it.
+pub fn begin(tab: BrowserTab, rounds: Int, left: Str = "", right: Str = "") {
   tab.click(role(:tab, "Game"))
   if tab.count(role(:button, "Next pair")) > 0 { tab.click("Next pair") }
+  if left != "" { tab.type("First player", left) }
+  if right != "" { tab.type("Second player", right) }
   tab.type("Rounds", "{rounds}")
   tab.click("Fix the rounds and start")
+}
+
+// A new tab, in which Alice and Bob are about to play their first round.
+pub fn open_game(rounds: Int) -> BrowserTab {
+  tab = open_tab("/")
+  begin(tab, rounds)
+  tab
 }
 
 pub fn play_game(tab: BrowserTab, rounds: Str) {
   begin(tab, rounds.words().list().size)
   play(tab, rounds)
+}
+
+pub fn stop_game(tab: BrowserTab) {
+  tab.click("Stop early")
+  tab.click("Stop the game")
 }
 
 pub fn fix_challenge(tab: BrowserTab, rounds: Int) {

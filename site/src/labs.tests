@@ -1,7 +1,7 @@
 // Pasting the lab's results.
 import test_tabs { css, open_tab, role }
 import ./app
-import ./host { paste, play, start_game }
+import ./host { begin, open_game, paste, play }
 import ./rules/lab
 
 with test_tabs
@@ -10,7 +10,7 @@ with test_tabs
 const run = "T T r r 40\nT H b b 40\nH T r r 40\nH H r b 40\nH H r r 30\nT T ? r 10"
 
 test "pasted results are scored, saved and set beside the players" {
-  tab = start_game(12)
+  tab = open_game(12)
   play(tab, "TTrr HHrr")
   paste(tab, run)
   expect tab.texts(css(".summary h2")) == ["The lab's light: 80%"]
@@ -70,7 +70,7 @@ test "a first trial that can't be read refuses the paste" {
 }
 
 test "the example is called made up wherever it shows" {
-  tab = start_game(4)
+  tab = open_game(4)
   tab.click("Add the lab's results")
   tab.click("Fill in an example")
   tab.click("Use these results")
@@ -90,8 +90,7 @@ test "results that are too good or too poor are questioned" {
   expect tab.has_text(css(".summary .flagged"), "This doesn't beat three in four.")
 
   // The race makes room for a lab that does worse than guessing.
-  tab.click("Game")
-  tab.click("Fix the rounds and start")
+  begin(tab, 40)
   expect tab.attribute(css(".race line.entangled"), "y2") == "244"
 }
 

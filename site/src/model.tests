@@ -3,7 +3,7 @@
 import random { Rng }
 import test_tabs { BrowserTab, css, open_tab }
 import ./app
-import ./host { begin, play, tap_in, totals }
+import ./host { begin, play, stop_game, tap_in, totals }
 
 with test_tabs
 
@@ -73,8 +73,7 @@ fn take_turn(tab: BrowserTab, edit sheet: Sheet, edit rng: Rng) {
       part = round.first_bytes(1 + rng.below(4))
       tap_in(tab, part)
       if rng.chance(0.5) { tab.reload() }
-      tab.click("Stop early")
-      tab.click("Stop the game")
+      stop_game(tab)
       sheet.rounds.push(part)
       sheet.first_entered.push(part)
       sheet.is_stopped = sheet.rounds.size < sheet.planned

@@ -1,12 +1,12 @@
 // Reads back the cards under the scoreboard.
 import test_tabs { css, open_tab }
 import ./app
-import ./host { paste, play, start_game }
+import ./host { open_game, paste, play, stop_game }
 
 with test_tabs
 
 test "the cards have something to say before the first round" {
-  tab = start_game(20)
+  tab = open_game(20)
   expect tab.texts(css(".ladder strong")) == ["–", "50%", "75%", "85.4%"]
   expect tab.texts(css(".ladder .label")) == [
     "Alice and Bob 0 of 0 won",
@@ -20,7 +20,7 @@ test "the cards have something to say before the first round" {
 }
 
 test "a fixed plan is read from the answers, and a silence counts against it" {
-  tab = start_game(20)
+  tab = open_game(20)
   play(tab, "TTbb TTbb TTbb THbb THbb HTrb HHrb HHrb HHrb HHr-")
   expect tab.texts(css(".ladder .measured strong")) == ["80%"]
   expect tab.attribute(css(".ladder .measured .fill"), "style") == "width: 80%;"
@@ -33,13 +33,13 @@ test "a fixed plan is read from the answers, and a silence counts against it" {
 }
 
 test "a poor plan is called one in four" {
-  tab = start_game(20)
+  tab = open_game(20)
   play(tab, "TTrb HHrb ".repeat(3))
   expect tab.texts(css(".strategy .lead")) == ["This looks like a fixed plan that wins 1 in 4."]
 }
 
 test "the signaling card marks the answers that follow the far coin" {
-  tab = start_game(40)
+  tab = open_game(40)
   play(tab, "TTrr THrr HTrr HHbr ".repeat(5) + "HTrr")
   expect tab.texts(css(".hint .split-bar")) == ["0 red, 5 blue", "6 red, 0 blue"]
   expect tab.attribute(css(".hint .split-bar:last-child .reds"), "style") == "width: 100%;"
@@ -51,7 +51,7 @@ test "the signaling card marks the answers that follow the far coin" {
 }
 
 test "a hint of signaling during a game is called a running figure" {
-  tab = start_game(40)
+  tab = open_game(40)
   play(tab, "TTrr THrr HTrr HHbr ".repeat(5))
   expect tab.has_text(css(".signals"), "about 1 time in 31")
   expect tab.has_text(css(".signals"), "running figure")
@@ -60,12 +60,9 @@ test "a hint of signaling during a game is called a running figure" {
 test "every card that gives odds calls them running, unless all the planned rounds were played" {
   rounds = each("TTrr THrr HTrr HHrr ", "TTrr THrr HTrr HHbr ", "TTrr THrr HTrr TTrr ")
   (planned, is_stopped) = each((20, false), (40, false), (40, true))
-  tab = start_game(planned)
+  tab = open_game(planned)
   play(tab, rounds.repeat(5))
-  if is_stopped {
-    tab.click("Stop early")
-    tab.click("Stop the game")
-  }
+  if is_stopped { stop_game(tab) }
 
   cards = tab.texts(css(".panel"))
   expect cards.size >= 6
@@ -76,21 +73,21 @@ test "every card that gives odds calls them running, unless all the planned roun
 }
 
 test "honest play shows no hint" {
-  tab = start_game(20)
+  tab = open_game(20)
   play(tab, "TTrr THrr HTrr HHrr ".repeat(5))
   expect tab.has_text(css(".signals .lead"), "No hint") and tab.count(css(".hint")) == 0
   expect tab.is_visible("No pair of coins has come up suspiciously seldom.")
 }
 
 test "one slip makes a habit \"mostly\", and two make it a mix" {
-  tab = start_game(20)
+  tab = open_game(20)
   play(tab, "HHrr HHrr HHrr HHrb HHbb TTrr TTrr TTrr")
   expect tab.texts(css(".habit")) == ["Alice mostly says red.", "Bob mixes red and blue."]
   expect tab.has_text(css(".strategy .lead"), "One seems to have a plan")
 }
 
 test "the odds on a pair of coins that never comes up" {
-  tab = start_game(20)
+  tab = open_game(20)
   play(tab, "TTrr THrr HTrr ".repeat(6))
 
   // (4/3)¹⁸ is 177, and there are four pairs that could have been the rare one.
@@ -105,7 +102,7 @@ test "the longest odds on unfair coins say \"less\" only once" {
 }
 
 test "every count on the strategy and signaling cards stands beside its own player and coins" {
-  tab = start_game(20)
+  tab = open_game(20)
   play(tab, "TTrr THrb THrb HTbr HTbr HTrr HHbb HHbb HHbb HHbr")
   expect tab.texts(css(".strategy .answers"))
     == ["H 1 red, 6 blue", "T 3 red, 0 blue", "H 1 red, 5 blue", "T 4 red, 0 blue"]
@@ -143,7 +140,7 @@ test "the strategy's summary takes both players into account" {
       "One seems to have a plan, and the other doesn't stick to one.",
     ),
   )
-  tab = start_game(8)
+  tab = open_game(8)
   play(tab, rounds)
   expect tab.texts(css(".strategy .lead")) == [summary]
 }

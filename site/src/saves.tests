@@ -1,7 +1,7 @@
 // What outlasts a reload, and what happens when the browser's storage is full.
 import test_tabs { BrowserTab, css, open_tab, role, wait }
 import ./app
-import ./host { play, start_game, tap_in, totals }
+import ./host { open_game, play, tap_in, totals }
 
 with test_tabs
 
@@ -10,7 +10,7 @@ fn is_warning(tab: BrowserTab) -> Bool {
 }
 
 test "with storage full the page warns, and a reload loses just the rounds played since" {
-  tab = start_game(8)
+  tab = open_game(8)
   play(tab, "TTrr")
   expect not is_warning(tab)
   tab.set_storage_full(true)
@@ -23,7 +23,7 @@ test "with storage full the page warns, and a reload loses just the rounds playe
 }
 
 test "the browser asks before leaving, just while there are rounds to lose" {
-  tab = start_game(8)
+  tab = open_game(8)
   tab.set_storage_full(true)
   play(tab, "TTrr")
   tab.set_storage_full(false)
@@ -38,7 +38,7 @@ test "the browser asks before leaving, just while there are rounds to lose" {
 }
 
 test "a tab with unsaved rounds doesn't erase another's save, and says why it still can't save" {
-  tab = start_game(8)
+  tab = open_game(8)
   other = open_tab("/")
   tab.set_storage_full(true)
   play(tab, "HHrr")
@@ -51,7 +51,7 @@ test "a tab with unsaved rounds doesn't erase another's save, and says why it st
 }
 
 test "the warning can't be put away, and shows on every screen" {
-  tab = start_game(8)
+  tab = open_game(8)
   tab.set_storage_full(true)
   tab.click("Alice: Heads")
   expect tab.count(role(:button, "Dismiss")) == 0
@@ -63,7 +63,7 @@ test "the warning can't be put away, and shows on every screen" {
 }
 
 test "rounds that couldn't be saved are still in the download" {
-  tab = start_game(8)
+  tab = open_game(8)
   tab.set_storage_full(true)
   play(tab, "HTrb")
   tab.click("Today")
@@ -72,7 +72,7 @@ test "rounds that couldn't be saved are still in the download" {
 }
 
 test "once there's room again, the next tap saves all that was missed" {
-  tab = start_game(8)
+  tab = open_game(8)
   tab.set_storage_full(true)
   play(tab, "HHrr TTrr")
   tab.set_storage_full(false)
@@ -96,7 +96,7 @@ test "lab results that can't be saved are warned of, and last until a reload" {
 }
 
 test "the day and the lab's results are saved apart" {
-  tab = start_game(4)
+  tab = open_game(4)
   play(tab, "TTrr ".repeat(4))
   day = tab.stored(:unsent, "day")
   tab.click("Lab results")

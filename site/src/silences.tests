@@ -1,7 +1,7 @@
 // What the strategy and signaling cards make of a player who gives no answer.
 import test_tabs { css, open_tab }
 import ./app
-import ./host { even_silences, paste, play, start_game, tap_in, telling_silences }
+import ./host { even_silences, open_game, paste, play, stop_game, tap_in, telling_silences }
 
 with test_tabs
 
@@ -18,7 +18,7 @@ test "a station with silences mostly says red, and they're counted under its hab
 }
 
 test "a silence with no coins counts, and an answer that was never tapped in doesn't" {
-  tab = start_game(20)
+  tab = open_game(20)
   tab.click("Bob: No answer")
   tab.click("Score the round")
   play(tab, "HHr-")
@@ -30,8 +30,7 @@ test "a silence with no coins counts, and an answer that was never tapped in doe
   play(tab, "HHrr TTrr ".repeat(3))
   tap_in(tab, "HH")
   expect tab.texts(css(".player .note")) == ["No answer in 2 of 8 rounds."]
-  tab.click("Stop early")
-  tab.click("Stop the game")
+  stop_game(tab)
   expect tab.texts(css(".player p"))
     == ["Alice always says red.", "Bob mostly says red.", "No answer in 2 of 9 rounds."]
 }
@@ -105,7 +104,7 @@ test "silences that ignore the far coin are no hint" {
 }
 
 test "a visitor's silences are named beside the verdict, which they don't change" {
-  tab = start_game(20)
+  tab = open_game(20)
   play(tab, "TTrr THrr HTr- HHrr ".repeat(5))
   expect tab.texts(css(".outcome h2")) == ["Within the ordinary limit"]
   expect host.totals(tab) == ["10", "10", "50%"]

@@ -1,7 +1,7 @@
 // What the host is shown and told while tapping in a round.
 import test_tabs { BrowserTab, css }
 import ./app
-import ./host { label, play, start_game, tap_in, totals }
+import ./host { label, open_game, play, stop_game, tap_in, totals }
 
 with test_tabs
 
@@ -15,7 +15,7 @@ fn pressed(tab: BrowserTab, within: Str) -> List<Text> {
 }
 
 test "each pad shows its own player's taps, and its own keys" {
-  tab = start_game(4)
+  tab = open_game(4)
   expect pressed(tab, ".court") == ["", ""]
   tap_in(tab, "HTrb")
   expect pressed(tab, ".court") == ["Heads Red", "Tails Blue"]
@@ -35,19 +35,19 @@ test "the prompt says where the round stands" {
     ("HHbr", "They differed on two heads: a win."),
     ("HH-", "A missing answer is a loss."),
   )
-  tab = start_game(4)
+  tab = open_game(4)
   tap_in(tab, round)
   expect prompt(tab) == said
 }
 
 test "either coin alone starts a round" {
-  tab = start_game(4)
+  tab = open_game(4)
   tab.click(each("Alice: Heads", "Bob: Heads"))
   expect prompt(tab) == "Started. This round counts."
 }
 
 test "between rounds, the prompt and the strip give the score so far" {
-  tab = start_game(5)
+  tab = open_game(5)
   play(tab, "TTrr TTrr")
   expect prompt(tab) == "Round 2 was a win. Flip again!"
   play(tab, "TTrb")
@@ -55,8 +55,7 @@ test "between rounds, the prompt and the strip give the score so far" {
   expect tab.texts(css(".totals > div")) == ["Wins 2", "Losses 1", "Win rate 66.7%"]
   expect label(tab, ".strip") == "2 won and 1 lost, of 5 planned rounds"
   expect tab.has_text(css(".strip + footer"), "Keep this screen out of the players' sight")
-  tab.click("Stop early")
-  tab.click("Stop the game")
+  stop_game(tab)
   expect not tab.has_text(css(".strip + footer"), "Keep this screen out of the players' sight")
 }
 
@@ -79,7 +78,7 @@ test "the question before a stop says whether there will be a verdict" {
       "Within the ordinary limit",
     ),
   )
-  tab = start_game(4)
+  tab = open_game(4)
   play(tab, "TTrr ".repeat(played))
   tap_in(tab, open)
   tab.click("Stop early")
@@ -89,7 +88,7 @@ test "the question before a stop says whether there will be a verdict" {
 }
 
 test "a correction starts from the round as it was, and can turn an answer into a silence" {
-  tab = start_game(4)
+  tab = open_game(4)
   play(tab, "TTrr HTbb")
   tab.click("Correct round 2")
   expect tab.texts(css("dialog h2")) == ["Correct round 2"]

@@ -1,14 +1,14 @@
 // The end of a game, and corrections.
 import test_tabs { BrowserTab, css, open_tab }
 import ./app
-import ./host { play, start_game, totals }
+import ./host { open_game, play, stop_game, totals }
 
 with test_tabs
 
 fn headline(tab: BrowserTab) -> List<Text> { tab.texts(css(".outcome h2")) }
 
 test "the verdict waits for the last round, and exactly three in four is within the limit" {
-  tab = start_game(4)
+  tab = open_game(4)
   play(tab, "TTrr THrr HTrr")
   expect headline(tab) == []
   play(tab, "HHrr")
@@ -23,7 +23,7 @@ test "the verdict waits for the last round, and exactly three in four is within 
 }
 
 test "a perfect short game is put down to luck" {
-  tab = start_game(4)
+  tab = open_game(4)
   play(tab, "TTrr THrr HTrr HHrb")
   expect headline(tab) == ["Above three in four, but it could be luck"]
   expect tab.has_text(css(".reason"), "about 32 times in 100")
@@ -31,7 +31,7 @@ test "a perfect short game is put down to luck" {
 }
 
 test "whisperers surprise, aren't said to prove anything, and are noticed" {
-  tab = start_game(20)
+  tab = open_game(20)
   play(tab, "TTrr THrr HTrr HHrb ".repeat(5))
   expect headline(tab) == ["Surprising, but not proof"]
 
@@ -43,7 +43,7 @@ test "whisperers surprise, aren't said to prove anything, and are noticed" {
 }
 
 test "a pair that dodges two heads is noticed" {
-  tab = start_game(27)
+  tab = open_game(27)
   play(tab, "TTrr THrr HTrr ".repeat(9))
   expect headline(tab) == ["Very surprising, but not proof"]
   expect tab.has_text(css(".reason"), "Rule out a signal, unfair coins and slips in the record")
@@ -51,23 +51,22 @@ test "a pair that dodges two heads is noticed" {
 }
 
 test "the pair of coins that was dodged is named in the players' order" {
-  tab = start_game(16)
+  tab = open_game(16)
   play(tab, "TTrr THrr HHrr ".repeat(5) + "TTrr")
   expect tab.texts(css(".caution")) == ["The coins look unfair: heads–tails came up too seldom."]
   expect tab.has_text(css(".signals .coins"), "heads–tails came up in 0 of 16 rounds.")
 }
 
 test "quitting while ahead earns no verdict" {
-  tab = start_game(20)
+  tab = open_game(20)
   play(tab, "TTrr THrr HTrr HHrb ".repeat(3))
-  tab.click("Stop early")
-  tab.click("Stop the game")
+  stop_game(tab)
   expect headline(tab) == ["Stopped early, so no verdict"]
   expect tab.has_text(css(".reason"), "They played 12 of the 20 rounds")
 }
 
 test "a correction changes the score and not the count, and the verdict owns up to it" {
-  tab = start_game(4)
+  tab = open_game(4)
   play(tab, "TTrr TTrb")
   tab.click("Correct round 2")
   tab.click(css("dialog [aria-label='Bob: Red']"))
@@ -84,7 +83,7 @@ test "a correction changes the score and not the count, and the verdict owns up 
 }
 
 test "a correction is refused once another tab has played on" {
-  tab = start_game(4)
+  tab = open_game(4)
   play(tab, "TTrb")
   tab.click("Correct round 1")
   tab.click(css("dialog [aria-label='Bob: Red']"))
@@ -95,7 +94,7 @@ test "a correction is refused once another tab has played on" {
 }
 
 test "a correction isn't made to another pair's game that has taken the same place" {
-  tab = start_game(4)
+  tab = open_game(4)
   play(tab, "TTrr")
   tab.click("Correct round 1")
 

@@ -1,5 +1,6 @@
-// Plays random days, and keeps each on paper too. The paper follows the ticket's words: it writes a
-// challenge's number beside a round as that round starts, and knows nothing of places.
+// Plays random days, and keeps each on paper too. The paper follows README.md's rules for
+// challenges: it writes a challenge's number beside a round as that round starts, and knows nothing
+// of places.
 import json
 import random { Rng }
 import ./game { Names }
