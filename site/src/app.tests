@@ -1,5 +1,5 @@
 import test_tabs { css, open_tab, role }
-import ./host { begin, label, open_game, play, stop_game, tap_in, totals }
+import ./host { begin, label, open_correction, open_game, play, stop_game, tap_in, totals }
 
 with test_tabs
 
@@ -117,7 +117,7 @@ test "the keyboard plays as the buttons do, and only on the game's screen" {
   tab.click("Today")
   tab.press("q")
   tab.click(role(:tab, "Game"))
-  tab.click("Correct round 5")
+  open_correction(tab, 5, [])
   tab.press("q")
   tab.click("Cancel")
   expect tab.is_visible("Round 5 was a loss. Flip again!")

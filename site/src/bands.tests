@@ -1,7 +1,7 @@
 // The band for the latest pair, on the crowd's screen.
 import test_tabs { BrowserTab, css, open_tab, wait }
 import ./app
-import ./host { begin, fix_challenge, label, play, play_game, stop_game, tap_in }
+import ./host { begin, correct, fix_challenge, label, play, play_game, stop_game, tap_in }
 
 with test_tabs
 
@@ -124,10 +124,10 @@ test "a correction shows at once, and its mark goes if the round is put back" {
   (tab, crowd) = open_both()
   begin(tab, 10)
   play(tab, won.repeat(3) + "THr-")
-  host.correct(tab, 4, "Bob: Red")
+  correct(tab, 4, ["Bob: Red"], :win)
   expect band(crowd)[1..] == ["4 wins", "4 of 10 rounds", "Corrected, with 3 wins as first entered"]
   expect rounds(crowd) == wins_from(1, 3) + ["Round 4 tails heads red red Win"]
-  host.correct(tab, 4, "Bob: No answer")
+  correct(tab, 4, ["Bob: No answer"], :loss)
   expect band(crowd)[1..] == ["3 wins", "4 of 10 rounds"]
   expect rounds(crowd)[3] == "Round 4 tails heads red missing Loss"
 }
@@ -145,7 +145,7 @@ test "a stopped game gets the board's marks, which wait while it's on" {
   (tab, crowd) = open_both()
   begin(tab, 40)
   play(tab, "TTrr HTr- ".repeat(10))
-  host.correct(tab, 20, "Alice: Blue")
+  correct(tab, 20, ["Alice: Blue"], :loss)
   corrected = "Corrected, with 10 wins as first entered"
   expect band(crowd)[3..] == [corrected]
   stop_game(tab)

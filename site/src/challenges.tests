@@ -1,7 +1,9 @@
 // Challenges, as the host sees them.
 import test_tabs { BrowserTab, css, open_tab, role, wait }
 import ./app
-import ./host { begin, challenge, fix_challenge, play, play_game, stop_challenge, stop_game, tap_in }
+import ./host {
+  begin, challenge, correct, fix_challenge, play, play_game, stop_challenge, stop_game, tap_in,
+}
 
 with test_tabs
 
@@ -101,9 +103,7 @@ test "a correction reaches the challenge that holds its round, though another ha
   expect challenge(tab, 1)[..4]
     == ["20 of 20 rounds", "Above three in four, but it could be luck", "18", "2"]
   tab.click(role(:tab, "Game"))
-  tab.click("Correct round 10")
-  tab.click(css("dialog [aria-label='Bob: Red']"))
-  tab.click("Save as a win")
+  correct(tab, 10, ["Bob: Red"], :win)
   tab.click("Today")
   expect challenge(tab, 1) == [
     "20 of 20 rounds",
@@ -132,7 +132,7 @@ test "a surprise goes out of reach on Today and the crowd's screen, and a correc
     expect reasons(screen)[0].ends_with("a running figure, and only round 20 gives a verdict.")
   }
 
-  host.correct(tab, 2, "Bob: Red")
+  correct(tab, 2, ["Bob: Red"], :win)
   for screen in [today, crowd] {
     expect challenge(screen, 1)[1..4] == ["It will take 19 wins to surprise", "1", "1"]
   }
@@ -164,9 +164,9 @@ test "a running challenge says when it has enough wins, and a correction can tak
     expect reasons(screen)[0].ends_with("a running figure, and only round 20 gives a verdict.")
   }
 
-  host.correct(tab, 19, "Bob: Blue")
+  correct(tab, 19, ["Bob: Blue"], :loss)
   expect_headline([today, crowd], "It will take 19 wins to surprise")
-  host.correct(tab, 19, "Bob: Red")
+  correct(tab, 19, ["Bob: Red"], :win)
   expect_headline([today, crowd], enough)
   play(tab, lost)
   expect_headline([today, crowd], "Surprising, but not proof")
@@ -337,11 +337,7 @@ fn meddle(other: BrowserTab, meddling: Meddling) {
   match meddling {
     :begins => begin(other, 4)
     :plays => play_game(other, lost.repeat(4))
-    :corrects => {
-      other.click("Correct round 4")
-      other.click(css("dialog [aria-label='Bob: Blue']"))
-      other.click("Save as a loss")
-    }
+    :corrects => correct(other, 4, ["Bob: Blue"], :loss)
     :stops => stop_challenge(other)
     :fixes => fix_challenge(other, 30)
   }

@@ -2,7 +2,7 @@
 import random
 import test_tabs { BrowserTab, css, open_tab, role }
 import ./app
-import ./host { begin, open_game, play, stop_game }
+import ./host { begin, correct, open_correction, open_game, play, stop_game }
 
 with test_tabs
 
@@ -22,17 +22,11 @@ fn between_pairs() -> BrowserTab {
   tab
 }
 
-fn correct(tab: BrowserTab, key: Str) {
-  tab.click(offer)
-  tab.click(css("dialog [aria-label='{key}']"))
-  tab.click(css("dialog button.primary"))
-}
-
 test "the last round can be corrected while the next game is being set up" {
   (tab, crowd) = (between_pairs(), open_tab("/?screen=crowd"))
   tab.type("Rounds", "12")
   expect offers(tab) == [offer]
-  correct(tab, "Ben: Blue")
+  correct(tab, 4, ["Ben: Blue"], :win, whose: "Ann and Ben")
   expect tab.value("First player") == "Cy" and tab.value("Rounds") == "12"
   mark = "Corrected, with 3 wins as first entered"
   expect crowd.texts(css(".band :is(.score > *, .flagged)")) == ["4 wins", "4 of 4 rounds", mark]
@@ -43,7 +37,7 @@ test "the last round can be corrected while the next game is being set up" {
   expect offers(tab) == []
   tab.click("Back to setup")
   expect offers(tab) == [offer]
-  correct(tab, "Ben: Red")
+  correct(tab, 4, ["Ben: Red"], :loss, whose: "Ann and Ben")
   expect crowd.texts(css(".band :is(.score > *, .flagged)")) == ["3 wins", "4 of 4 rounds"]
   expect tab.value("First player") == "Cy"
 }
@@ -59,8 +53,7 @@ test "a game that was stopped early isn't offered for correction" {
 
 test "a correction from setup is refused once another tab has started a game" {
   tab = between_pairs()
-  tab.click(offer)
-  tab.click(css("dialog [aria-label='Ben: Blue']"))
+  open_correction(tab, 4, ["Ben: Blue"], whose: "Ann and Ben")
   begin(open_tab("/"), 4)
   saved = tab.stored(:unsent, "day")
   tab.click("Save as a win")
@@ -136,11 +129,17 @@ test "whatever the Game screen shows, it offers a correction just when the rules
     tab = tabs[rng.below(2)]
     match rng.below(12) {
       0 => tab.reload()
-      1 | 2 if offers(tab).first() is some(offered) => {
+      1 | 2 if not offers(tab).is_empty() and day.last() is some(sheet) => {
         before = tabs.map(shows_a_game)
-        tab.click(offered)
-        tab.click(css("dialog [aria-label='Bob: {["Red", "Blue", "No answer"][rng.below(3)]}']"))
-        tab.click(css("dialog button.primary"))
+        key: Text = "Bob: {["Red", "Blue", "No answer"][rng.below(3)]}"
+        whose = if shows_a_game(tab) { "" } else { "{sheet.player} and Bob" }
+        correct(
+          tab,
+          sheet.scored,
+          [key],
+          if key == "Bob: Red" { :win } else { :loss },
+          whose: whose,
+        )
         expect tabs.map(shows_a_game) == before and tab.count(css("[data-kind='warning']")) == 0
       }
       _ if is_playing(day) => step_in_game(tab, edit day, rng.chance(0.1))

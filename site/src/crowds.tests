@@ -2,7 +2,7 @@
 import json
 import test_tabs { BrowserTab, css, open_tab, role }
 import ./app
-import ./host { begin, challenge, fix_challenge, play, play_game, stop_challenge, tap_in }
+import ./host { begin, challenge, correct, fix_challenge, play, play_game, stop_challenge, tap_in }
 import ./rules/day { Day }
 import ./rules/game { Names }
 import ./rules/round { Answer, Coin, Round, coin_pairs, must_differ }
@@ -96,9 +96,7 @@ test "it shows the latest challenge as Today does, and how many came before" {
     and host.totals(crowd) == ["4", "0", "100%"]
   stop_challenge(tab)
   tab.click(role(:tab, "Game"))
-  tab.click("Correct round 4")
-  tab.click(css("dialog [aria-label='Bob: Blue']"))
-  tab.click("Save as a loss")
+  correct(tab, 4, ["Bob: Blue"], :loss)
   expect challenge(crowd, 2)[1..]
     == ["Stopped early, so no verdict", "3", "1", "Corrected, with 4 wins as first entered"]
   tab.click("Today")

@@ -3,7 +3,7 @@ import json
 import random
 import test_tabs { css, open_tab }
 import ./app
-import ./host { begin, open_game, play, stop_game, tap_in }
+import ./host { begin, correct, open_game, play, stop_game, tap_in }
 import ./rules/day { Day }
 import ./rules/game { Names }
 import ./rules/round { Answer, Round, Seat }
@@ -67,9 +67,7 @@ test "the board counts finished, stopped and running games, and only judges the 
 test "the download has every started round" {
   tab = open_game(4)
   play(tab, "HTrb HHr-")
-  tab.click("Correct round 2")
-  tab.click(css("dialog [aria-label='Bob: Blue']"))
-  tab.click("Save as a win")
+  correct(tab, 2, ["Bob: Blue"], :win)
   expect tab.is_visible("Win (corrected)")
   tap_in(tab, "T")
   tab.click("Today")
@@ -242,9 +240,7 @@ test "the board tells a surprise from a game that only beat three in four" {
 test "a surprise that rests on a correction is marked on the board, and counted" {
   tab = open_game(11)
   play(tab, "TTrr ".repeat(10) + "THr-")
-  tab.click("Correct round 11")
-  tab.click(css("dialog [aria-label='Bob: Red']"))
-  tab.click("Save as a win")
+  correct(tab, 11, ["Bob: Red"], :win)
   for _ in 0..2 {
     tab.click("Today")
     expect tab.texts(css(".board td:nth-child(3)")) == ["11"]
@@ -261,9 +257,7 @@ test "a surprise that rests on a correction is marked on the board, and counted"
 test "a correction that makes no surprise is marked on the board alone" {
   tab = open_game(4)
   play(tab, "TTrr ".repeat(4))
-  tab.click("Correct round 4")
-  tab.click(css("dialog [aria-label='Bob: Blue']"))
-  tab.click("Save as a loss")
+  correct(tab, 4, ["Bob: Blue"], :loss)
   tab.click("Today")
   expect tab.texts(css(".board td:nth-child(3)")) == ["3"]
   expect tab.texts(css(".board td:last-child"))

@@ -57,13 +57,13 @@ table key_label(letter: u8) -> Str {
   else => "No answer"
 }
 
-// The button for the letter at this place in a round.
-pub fn key_name(place: Int, letter: u8) -> Text {
-  "{if place % 2 == 0 { "Alice" } else { "Bob" }}: {key_label(letter)}"
+// The button for each of a round's letters.
+pub fn keys_for(round: Str) -> List<Text> {
+  List.filled_by(round.size, place => "{["Alice", "Bob"][place % 2]}: {key_label(round[place])}")
 }
 
 pub fn tap_in(tab: BrowserTab, round: Str) {
-  for place, letter in round.bytes { tab.click(key_name(place, letter)) }
+  for key in keys_for(round) { tab.click(key) }
 }
 
 pub fn play(tab: BrowserTab, rounds: Str) {
@@ -73,11 +73,19 @@ pub fn play(tab: BrowserTab, rounds: Str) {
   }
 }
 
-// Corrects the latest round, which has this number, by pressing one key such as "Bob: Red".
-pub fn correct(tab: BrowserTab, number: Int, key: Str) {
-  tab.click("Correct round {number}")
-  tab.click(css("dialog [aria-label='{key}']"))
-  tab.click(css("dialog button.primary"))
+// Opens the correction of the latest round, which has this number, and presses keys such as
+// "Bob: Red". The offer says `whose` game it is, unless that game is on show.
+pub fn open_correction(tab: BrowserTab, number: Int, keys: [Text], whose: Str = "") {
+  tab.click("Correct round {number}{if whose == "" { "" } else { " of {whose}'s game" }}")
+  for key in keys { tab.click(css("dialog [aria-label='{key}']")) }
+}
+
+pub type SavedAs = win | loss
+
+// This fails unless the dialog offers to save the round as `saved_as`.
+pub fn correct(tab: BrowserTab, number: Int, keys: [Text], saved_as: SavedAs, whose: Str = "") {
+  open_correction(tab, number, keys, whose: whose)
+  tab.click("Save as a {saved_as.name}")
 }
 
 pub fn paste(tab: BrowserTab, text: Str) {

@@ -3,7 +3,7 @@
 import random { Rng }
 import test_tabs { BrowserTab, css, open_tab }
 import ./app
-import ./host { begin, play, stop_game, tap_in, totals }
+import ./host { begin, correct, keys_for, play, stop_game, tap_in, totals }
 
 with test_tabs
 
@@ -57,15 +57,6 @@ fn any_round(edit rng: Rng) -> Text {
   "{coins}{["rr", "bb", "rr", "bb", "rb", "br", "r-", "--"][rng.below(8)]}"
 }
 
-fn correct(tab: BrowserTab, number: Int, round: Str) {
-  tab.click("Correct round {number}")
-  for i, letter in round.bytes {
-    tab.click(css("dialog [aria-label='{host.key_name(i, letter)}']"))
-  }
-
-  tab.click(if is_win(round) { "Save as a win" } else { "Save as a loss" })
-}
-
 fn take_turn(tab: BrowserTab, edit sheet: Sheet, edit rng: Rng) {
   round = any_round(edit rng)
   match rng.below(10) {
@@ -79,7 +70,7 @@ fn take_turn(tab: BrowserTab, edit sheet: Sheet, edit rng: Rng) {
       sheet.is_stopped = sheet.rounds.size < sheet.planned
     }
     1 | 2 if not sheet.rounds.is_empty() => {
-      correct(tab, sheet.rounds.size, round)
+      correct(tab, sheet.rounds.size, keys_for(round), if is_win(round) { :win } else { :loss })
       sheet.rounds[sheet.rounds.size - 1] = round
     }
     3 => tab.reload()

@@ -1,7 +1,7 @@
 // What the host is shown and told while tapping in a round.
 import test_tabs { BrowserTab, css }
 import ./app
-import ./host { label, open_game, play, stop_game, tap_in, totals }
+import ./host { label, open_correction, open_game, play, stop_game, tap_in, totals }
 
 with test_tabs
 
@@ -90,7 +90,7 @@ test "the question before a stop says whether there will be a verdict" {
 test "a correction starts from the round as it was, and can turn an answer into a silence" {
   tab = open_game(4)
   play(tab, "TTrr HTbb")
-  tab.click("Correct round 2")
+  open_correction(tab, 2, [])
   expect tab.texts(css("dialog h2")) == ["Correct round 2"]
   expect pressed(tab, "dialog") == ["Heads Blue", "Tails Blue"]
   tab.click(css("dialog [aria-label='Bob: No answer']"))

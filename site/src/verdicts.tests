@@ -1,7 +1,7 @@
 // The end of a game, and corrections.
 import test_tabs { BrowserTab, css, open_tab }
 import ./app
-import ./host { open_game, play, stop_game, totals }
+import ./host { open_correction, open_game, play, stop_game, totals }
 
 with test_tabs
 
@@ -68,11 +68,10 @@ test "quitting while ahead earns no verdict" {
 test "a correction changes the score and not the count, and the verdict owns up to it" {
   tab = open_game(4)
   play(tab, "TTrr TTrb")
-  tab.click("Correct round 2")
-  tab.click(css("dialog [aria-label='Bob: Red']"))
+  open_correction(tab, 2, ["Bob: Red"])
   tab.click("Cancel")
   expect totals(tab) == ["1", "1", "50%"]
-  tab.click("Correct round 2")
+  open_correction(tab, 2, [])
   expect tab.is_visible("Save as a loss")
   tab.click(css("dialog [aria-label='Bob: Red']"))
   tab.click("Save as a win")
@@ -85,8 +84,7 @@ test "a correction changes the score and not the count, and the verdict owns up 
 test "a correction is refused once another tab has played on" {
   tab = open_game(4)
   play(tab, "TTrb")
-  tab.click("Correct round 1")
-  tab.click(css("dialog [aria-label='Bob: Red']"))
+  open_correction(tab, 1, ["Bob: Red"])
   play(open_tab("/"), "HHrr")
   tab.click("Save as a win")
   expect totals(tab) == ["0", "2", "0%"]
@@ -96,7 +94,7 @@ test "a correction is refused once another tab has played on" {
 test "a correction isn't made to another pair's game that has taken the same place" {
   tab = open_game(4)
   play(tab, "TTrr")
-  tab.click("Correct round 1")
+  open_correction(tab, 1, [])
 
   // A tab that slept while another cleared the day and played on sees all that as one change.
   day = tab.stored(:unsent, "day") else panic("the day is saved")
