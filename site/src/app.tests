@@ -1,5 +1,7 @@
 import test_tabs { css, open_tab, role }
-import ./host { begin, label, open_correction, open_game, play, stop_game, tap_in, totals }
+import ./host {
+  begin, label, open_correction, open_game, play, press_keys, stop_game, tap_in, totals,
+}
 
 with test_tabs
 
@@ -112,7 +114,7 @@ test "the plan builder shows what each player says to each pair of coins" {
 
 test "the keyboard plays as the buttons do, and only on the game's screen" {
   tab = open_game(8)
-  for key in "q o a g l g g w p s l g x g w o s k g m g".words() { tab.press(key) }
+  press_keys(tab, "q o a g l g g w p s l g x g w o s k g m g")
   expect totals(tab) == ["2", "3", "40%"]
   tab.click("Today")
   tab.press("q")
@@ -149,7 +151,7 @@ test "every screen fits a phone, even with long names" {
   tab.type("Second player", "M".repeat(20))
   expect not tab.overflows_horizontally(css("html"))
   tab.click("Fix the rounds and start")
-  for key in "q o a l g".words() { tab.press(key) }
+  press_keys(tab, "q o a l g")
   for screen in ["Today", "Lab results", "Why 3 in 4?", "Game"] {
     tab.click(role(:tab, screen))
     expect not tab.overflows_horizontally(css("html"))

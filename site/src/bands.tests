@@ -1,14 +1,16 @@
 // The band for the latest pair, on the crowd's screen.
 import test_tabs { BrowserTab, css, open_tab, wait }
 import ./app
-import ./host { begin, correct, fix_challenge, label, play, play_game, stop_game, tap_in }
+import ./host {
+  begin, challenge, clear_day, correct, fix_challenge, label, open_crowd, play, play_game,
+  stop_game, tap_in, won,
+}
 
 with test_tabs
 
-const won = "TTrr "
 const waiting: List<Text> = ["Waiting for the first pair"]
 
-fn open_both() -> (BrowserTab, BrowserTab) { (open_tab("/"), open_tab("/?screen=crowd")) }
+fn open_both() -> (BrowserTab, BrowserTab) { (open_tab("/"), open_crowd()) }
 
 // All that the band says, apart from its rounds.
 fn band(crowd: BrowserTab) -> List<Text> {
@@ -87,9 +89,7 @@ test "a stopped game stays up past a false start, until the day is cleared" {
   begin(tab, 4)
   tab.click("Back to setup")
   expect band(crowd) == stopped and rounds(crowd) == wins_from(1, 2)
-  tab.click("Today")
-  tab.click("Clear the day")
-  tab.click("Clear them")
+  clear_day(tab)
   expect band(crowd) == waiting and rounds(crowd) == []
 }
 
@@ -113,8 +113,7 @@ test "the band goes on once a challenge is full" {
   expect band(crowd) == waiting
   play_game(tab, won.repeat(16))
   play_game(tab, won.repeat(8))
-  expect host.challenge(crowd, 1)[..4]
-    == ["20 of 20 rounds", "Surprising, but not proof", "20", "0"]
+  expect challenge(crowd, 1)[..4] == ["20 of 20 rounds", "Surprising, but not proof", "20", "0"]
   expect band(crowd)
     == ["Alice and Bob", "8 wins", "8 of 8 rounds", "Above three in four, but it could be luck"]
   expect rounds(crowd) == wins_from(4, 8)

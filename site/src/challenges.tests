@@ -2,13 +2,11 @@
 import test_tabs { BrowserTab, css, open_tab, role, wait }
 import ./app
 import ./host {
-  begin, challenge, correct, fix_challenge, play, play_game, stop_challenge, stop_game, tap_in,
+  begin, challenge, correct, download, even_silences, fix_challenge, lost, open_crowd, paste, play,
+  play_game, stop_challenge, stop_game, tap_in, won,
 }
 
 with test_tabs
-
-const won = "TTrr "
-const lost = "TTrb "
 
 // Rounds that are all on two tails look like unfair coins, once there are 16.
 const unfair = "The coins look unfair: tails–heads came up too seldom."
@@ -20,8 +18,7 @@ fn news(tab: BrowserTab) -> List<Text> { tab.texts(css(".filled, .progress")) }
 
 // Each cell is followed by a comma.
 fn last_column(tab: BrowserTab) -> Text {
-  tab.click("Download every round")
-  tab.downloads()[0].text().lines()[1..].map(row => "{row.cut_last(',').1 else "?"},").join("")
+  download(tab)[1..].map(row => "{row.cut_last(',').1 else "?"},").join("")
 }
 
 fn reasons(tab: BrowserTab) -> List<Text> { tab.texts(css(".challenge .reason")) }
@@ -88,7 +85,7 @@ test "a challenge's rate stands beside three in four and the lab's, whose trials
     "Best ordinary plan on average",
   ]
   expect tab.texts(css(".challenge strong")) == ["80%", "85.4%", "75%"]
-  host.paste(tab, host.even_silences)
+  paste(tab, even_silences)
   tab.click("Today")
   expect tab.texts(css(".challenge .label"))[1] == "The lab's light 240 of 400 won"
   expect tab.texts(css(".challenge strong")) == ["80%", "60%", "75%"]
@@ -118,7 +115,7 @@ test "a correction reaches the challenge that holds its round, though another ha
 }
 
 test "a surprise goes out of reach on Today and the crowd's screen, and a correction brings it back" {
-  (tab, today, crowd) = (open_tab("/"), open_tab("/"), open_tab("/?screen=crowd"))
+  (tab, today, crowd) = (open_tab("/"), open_tab("/"), open_crowd())
   fix_challenge(today, 20)
   begin(tab, 4)
   play(tab, lost)
@@ -153,7 +150,7 @@ test "a challenge that's out of reach runs on, until it's full or stopped" {
 }
 
 test "a running challenge says when it has enough wins, and a correction can take that back" {
-  (tab, today, crowd) = (open_tab("/"), open_tab("/"), open_tab("/?screen=crowd"))
+  (tab, today, crowd) = (open_tab("/"), open_tab("/"), open_crowd())
   fix_challenge(today, 20)
   begin(tab, 20)
   play(tab, won.repeat(18))

@@ -2,7 +2,9 @@
 import random
 import test_tabs { BrowserTab, css, open_tab, role }
 import ./app
-import ./host { begin, correct, open_correction, open_game, play, stop_game }
+import ./host {
+  begin, clear_day, correct, open_correction, open_crowd, open_game, play, press_keys, stop_game,
+}
 
 with test_tabs
 
@@ -16,14 +18,14 @@ fn offers(tab: BrowserTab) -> List<Text> {
 fn between_pairs() -> BrowserTab {
   tab = open_tab("/")
   begin(tab, 4, left: "Ann", right: "Ben")
-  for key in "w p a k g w o a k g q p a k g q o a k g".words() { tab.press(key) }
+  press_keys(tab, "w p a k g w o a k g q p a k g q o a k g")
   tab.click("Next pair")
   tab.type("First player", "Cy")
   tab
 }
 
 test "the last round can be corrected while the next game is being set up" {
-  (tab, crowd) = (between_pairs(), open_tab("/?screen=crowd"))
+  (tab, crowd) = (between_pairs(), open_crowd())
   tab.type("Rounds", "12")
   expect offers(tab) == [offer]
   correct(tab, 4, ["Ben: Blue"], :win, whose: "Ann and Ben")
@@ -66,7 +68,7 @@ test "the offer fits a phone with long names, at setup and beside a simulation" 
   tab = open_tab("/")
   tab.resize(360, 740)
   begin(tab, 4, left: "W".repeat(20), right: "W".repeat(20))
-  for key in "x g x g x g x g".words() { tab.press(key) }
+  press_keys(tab, "x g x g x g x g")
   for button in ["Next pair", "Watch the guessers"] {
     tab.click(button)
     box = tab.bounding_box(css(".offer"))
@@ -85,7 +87,7 @@ fn is_playing(day: [Sheet]) -> Bool {
 fn step_in_game(tab: BrowserTab, edit day: List<Sheet>, wants_to_stop: Bool) {
   var sheet = day.pop() else panic("a game is on")
   if sheet.is_open {
-    for key in "p a k g".words() { tab.press(key) }
+    press_keys(tab, "p a k g")
     (sheet.scored, sheet.is_open) = (sheet.scored + 1, false)
   } else if not wants_to_stop {
     tab.press("w")
@@ -108,7 +110,8 @@ fn step_between_games(tab: BrowserTab, edit day: List<Sheet>, choice: Int) {
   match choice {
     0 | 1 => tab.click("Watch the guessers")
     2 if not day.is_empty() => {
-      for button in ["Today", "Clear the day", "Clear them", "Game"] { tab.click(button) }
+      clear_day(tab)
+      tab.click("Game")
       day.clear()
     }
     else => {

@@ -2,14 +2,15 @@
 import json
 import test_tabs { BrowserTab, css, open_tab, role }
 import ./app
-import ./host { begin, challenge, correct, fix_challenge, play, play_game, stop_challenge, tap_in }
+import ./host {
+  begin, challenge, correct, fix_challenge, open_crowd, paste, play, play_game, press_keys,
+  stop_challenge, tap_in, totals, use_example,
+}
 import ./rules/day { Day }
 import ./rules/game { Names }
 import ./rules/round { Answer, Coin, Round, coin_pairs, must_differ }
 
 with test_tabs
-
-fn open_crowd() -> BrowserTab { open_tab("/?screen=crowd") }
 
 test "Today links to the crowd's screen, even before any game" {
   tab = open_tab("/")
@@ -29,15 +30,13 @@ test "with no challenge, it shows the day's totals and no verdict" {
   expect not crowd.has_text(css(".challenge"), "proof") and crowd.has_text(css(".band"), "proof")
   begin(tab, 4)
   play(tab, "TTrb")
-  expect host.totals(crowd) == ["40", "1", "97.6%"]
+  expect totals(crowd) == ["40", "1", "97.6%"]
   expect crowd.texts(css(".rates strong")) == ["97.6%", "85.4%", "75%"]
 }
 
 test "it follows the scored rounds, gives nothing away before, and takes no keys" {
   tab = open_tab("/")
-  tab.click("Lab results")
-  tab.click("Fill in an example")
-  tab.click("Use these results")
+  use_example(tab)
   fix_challenge(tab, 20)
   begin(tab, 4)
   crowd = open_crowd()
@@ -49,7 +48,7 @@ test "it follows the scored rounds, gives nothing away before, and takes no keys
   }
 
   saved = tab.stored(:unsent, "day")
-  for key in "l g q w a s x o p k m g enter".words() { crowd.press(key) }
+  press_keys(crowd, "l g q w a s x o p k m g enter")
   crowd.click(css(".challenge"))
   expect crowd.count(css("button, a, input, [tabindex]")) == 0
   expect tab.stored(:unsent, "day") == saved and tab.is_visible("They matched: a win.")
@@ -93,7 +92,7 @@ test "it shows the latest challenge as Today does, and how many came before" {
   play_game(tab, "TTrr ".repeat(4))
   expect crowd.is_visible("1 challenge came before this one")
   expect crowd.texts(css(".challenge h2")) == ["Challenge 2"]
-    and host.totals(crowd) == ["4", "0", "100%"]
+    and totals(crowd) == ["4", "0", "100%"]
   stop_challenge(tab)
   tab.click(role(:tab, "Game"))
   correct(tab, 4, ["Bob: Blue"], :loss)
@@ -158,7 +157,7 @@ fn expect_to_fit(crowd: BrowserTab) {
 test "whatever it has to say, it fits a projector without scrolling" {
   set_time_limit(120s)
   tab = open_tab("/")
-  host.paste(tab, ["T T", "T H", "H T", "H H"].map(coins => "{coins} r r 250000000").join("\n"))
+  paste(tab, ["T T", "T H", "H T", "H H"].map(coins => "{coins} r r 250000000").join("\n"))
   crowd = open_crowd()
   days: List<(Int?, Int)> = [(5000, 4999), (5000, 4500), (5000, 5000), (200, 200), (none, 13_000)]
   for (planned, played) in days {

@@ -3,7 +3,9 @@ import json
 import random
 import test_tabs { css, open_tab }
 import ./app
-import ./host { begin, correct, open_game, play, stop_game, tap_in }
+import ./host {
+  begin, clear_day, correct, download, open_game, play, press_keys, stop_game, tap_in, totals,
+}
 import ./rules/day { Day }
 import ./rules/game { Names }
 import ./rules/round { Answer, Round, Seat }
@@ -58,7 +60,7 @@ test "the board counts finished, stopped and running games, and only judges the 
   ]
   expect tab.is_disabled("Clear the day")
   tab.click(css(".board tbody tr:nth-child(2) button"))
-  expect host.totals(tab) == ["1", "2", "33.3%"]
+  expect totals(tab) == ["1", "2", "33.3%"]
   tab.click("← All of today's games")
   tab.click(css(".board tbody tr:first-child button"))
   expect tab.is_visible("Round 2 of 6")
@@ -70,9 +72,7 @@ test "the download has every started round" {
   correct(tab, 2, ["Bob: Blue"], :win)
   expect tab.is_visible("Win (corrected)")
   tap_in(tab, "T")
-  tab.click("Today")
-  tab.click("Download every round")
-  expect tab.downloads()[0].text().lines()[1..] == [
+  expect download(tab)[1..] == [
     "1,Alice,Bob,4,1,heads,tails,red,blue,loss,,",
     "1,Alice,Bob,4,2,heads,heads,red,blue,win,heads heads red missing,",
     "1,Alice,Bob,4,3,tails,missing,missing,missing,in progress,,",
@@ -82,7 +82,7 @@ test "the download has every started round" {
 test "a stopped game keeps its names and its rounds, and an open round isn't yet in the totals" {
   tab = open_tab("/")
   begin(tab, 40, left: "Mo", right: "Jo")
-  for key in "w p a k g q".words() { tab.press(key) }
+  press_keys(tab, "w p a k g q")
   stop_game(tab)
   begin(tab, 4)
   play(tab, "TTrr TTrr")
@@ -90,8 +90,7 @@ test "a stopped game keeps its names and its rounds, and an open round isn't yet
   tab.click("Today")
   expect tab.texts(css(".board td:first-child")) == ["Alice and Bob", "Mo and Jo"]
   expect tab.texts(css(".stats > div")) == ["Rounds 4", "Wins 3", "Losses 1"]
-  tab.click("Download every round")
-  expect tab.downloads()[0].text().lines()[1..] == [
+  expect download(tab)[1..] == [
     "1,Mo,Jo,40,1,tails,tails,red,red,win,,",
     "1,Mo,Jo,40,2,heads,missing,missing,missing,loss,,",
     "2,Alice,Bob,4,1,tails,tails,red,red,win,,",
@@ -103,7 +102,7 @@ test "a stopped game keeps its names and its rounds, and an open round isn't yet
 test "the download keeps each pair's names in their columns, and lets none run as a formula" {
   tab = open_tab("/")
   begin(tab, 40, left: "=1+1", right: "Zoë, \"Z\"")
-  for key in "q p a k g".words() { tab.press(key) }
+  press_keys(tab, "q p a k g")
   tab.click("Today")
   tab.click("Download every round")
   expect tab.downloads()[0].body.starts_with("\u{feff}game,")
@@ -127,7 +126,7 @@ test "the board sorts by win rate, and a sorted row opens its own game" {
   tab.click(css(".board th button", showing: "Win rate"))
   expect tab.texts(css(".board td:nth-child(6)")) == ["50%", "75%", "100%"]
   tab.click(css(".board tbody tr:nth-child(2) button"))
-  expect host.totals(tab) == ["3", "1", "75%"]
+  expect totals(tab) == ["3", "1", "75%"]
 }
 
 test "clearing the day asks first" {
@@ -137,8 +136,7 @@ test "clearing the day asks first" {
   tab.click("Clear the day")
   tab.click("Cancel")
   expect tab.is_visible("Today's games")
-  tab.click("Clear the day")
-  tab.click("Clear them")
+  clear_day(tab)
   expect tab.is_visible("Nobody has played yet")
   tab.click("Set up a game")
   expect tab.is_visible("Who's playing?")
@@ -170,8 +168,7 @@ test "a yes to clearing the day doesn't take a game that another tab has finishe
   tab.click("Clear them")
   expect tab.texts(css(".overview dd")) == ["8", "4", "4"]
   expect tab.is_visible("Play has moved on in another tab, so nothing was cleared.")
-  tab.click("Clear the day")
-  tab.click("Clear them")
+  clear_day(tab)
   expect tab.is_visible("Nobody has played yet")
 }
 
@@ -182,9 +179,7 @@ test "a game that's on show doesn't make way for one that's still being played" 
   tab.click("Alice and Bob")
   expect tab.texts(css(".outcome h2")) == ["Above three in four, but it could be luck"]
   other = open_tab("/")
-  other.click("Today")
-  other.click("Clear the day")
-  other.click("Clear them")
+  clear_day(other)
   other.click("Set up a game")
   other.click("Fix the rounds and start")
   expect tab.texts(css(".outcome h2")) == []

@@ -2,6 +2,11 @@
 // answers, so "HTrb" is heads and tails, with red and blue. A dash is a missing answer.
 import test_tabs { BrowserTab, css, open_tab, role }
 
+pub const won = "TTrr "
+pub const lost = "TTrb "
+
+pub fn open_crowd() -> BrowserTab { open_tab("/?screen=crowd") }
+
 // Starts a game from any screen, so long as none is in progress. A name that isn't given is left as
 // the form has it.
 pub fn begin(tab: BrowserTab, rounds: Int, left: Str = "", right: Str = "") {
@@ -73,6 +78,25 @@ pub fn play(tab: BrowserTab, rounds: Str) {
   }
 }
 
+// Presses keys on the keyboard, as in "w p a k g".
+pub fn press_keys(tab: BrowserTab, keys: Str) {
+  for key in keys.words() { tab.press(key) }
+}
+
+pub fn clear_day(tab: BrowserTab) {
+  tab.click("Today")
+  tab.click("Clear the day")
+  tab.click("Clear them")
+}
+
+// The lines of a new download, from its headings on.
+pub fn download(tab: BrowserTab) -> List<Text> {
+  tab.click("Today")
+  tab.click("Download every round")
+  files = tab.downloads()
+  files[files.size - 1].text().lines().map(line => "{line}")
+}
+
 // Opens the correction of the latest round, which has this number, and presses keys such as
 // "Bob: Red". The offer says `whose` game it is, unless that game is on show.
 pub fn open_correction(tab: BrowserTab, number: Int, keys: [Text], whose: Str = "") {
@@ -91,6 +115,12 @@ pub fn correct(tab: BrowserTab, number: Int, keys: [Text], saved_as: SavedAs, wh
 pub fn paste(tab: BrowserTab, text: Str) {
   tab.click("Lab results")
   tab.type("Lab results to read", text)
+  tab.click("Use these results")
+}
+
+pub fn use_example(tab: BrowserTab) {
+  tab.click("Lab results")
+  tab.click("Fill in an example")
   tab.click("Use these results")
 }
 

@@ -1,7 +1,7 @@
 // Pasting the lab's results.
 import test_tabs { css, open_tab, role }
 import ./app
-import ./host { begin, open_game, paste, play }
+import ./host { begin, open_game, paste, play, telling_silences, use_example }
 import ./rules/lab
 
 with test_tabs
@@ -98,8 +98,7 @@ test "results that light could give, with no trial unanswered, aren't questioned
   tab = open_tab("/")
   tab.click("Lab results")
   expect tab.texts(css("main h2")) == ["Paste the lab's results", "What to paste"]
-  tab.click("Fill in an example")
-  tab.click("Use these results")
+  use_example(tab)
   expect tab.texts(css(".summary .flagged")) == []
   expect tab.texts(css("form h2")) == ["Paste other results"]
   expect tab.texts(css("summary")) == ["What to paste"]
@@ -137,7 +136,7 @@ test "the signaling card names both stations in full on a phone" {
   set_time_limit(120s)
   tab = open_tab("/")
   tab.resize(360, 740)
-  paste(tab, each(lab.example, host.telling_silences))
+  paste(tab, each(lab.example, telling_silences))
   expect not tab.overflows_horizontally(css(".comparison .who > span:last-child"))
   expect not tab.overflows_horizontally(css("html"))
 }

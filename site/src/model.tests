@@ -3,7 +3,7 @@
 import random { Rng }
 import test_tabs { BrowserTab, css, open_tab }
 import ./app
-import ./host { begin, correct, keys_for, play, stop_game, tap_in, totals }
+import ./host { begin, correct, download, keys_for, open_crowd, play, stop_game, tap_in, totals }
 
 with test_tabs
 
@@ -86,7 +86,7 @@ test "the scoreboard, the band and the day's board agree with a day that's kept 
   set_time_limit(120s)
   var rng = random.new(each(1, 2, 3)), day = List<Sheet>()
   tabs = [open_tab("/"), open_tab("/")]
-  crowd = open_tab("/?screen=crowd")
+  crowd = open_crowd()
   for _ in 0..6 {
     var sheet = Sheet { planned: 4 + rng.below(2) }
     begin(tabs[rng.below(2)], sheet.planned)
@@ -111,7 +111,6 @@ test "the scoreboard, the band and the day's board agree with a day that's kept 
   (rounds, wins) = (day.sum(sheet => sheet.rounds.size), day.sum(sheet => sheet.wins()))
   expect tab.texts(css(".overview dd")) == ["{rounds}", "{wins}", "{rounds - wins}"]
   expect tab.texts(css(".board td:last-child")) == day.reversed().map(sheet => sheet.remarks())
-  tab.click("Download every round")
-  results = tab.downloads()[0].text().lines()[1..].map(row => row.contains(",win,"))
+  results = download(tab)[1..].map(row => row.contains(",win,"))
   expect results == day.flat_map(sheet => sheet.rounds.map(round => is_win(round)))
 }

@@ -1,7 +1,7 @@
 // What outlasts a reload, and what happens when the browser's storage is full.
 import test_tabs { BrowserTab, css, open_tab, role, wait }
 import ./app
-import ./host { open_game, play, tap_in, totals }
+import ./host { clear_day, download, open_game, play, tap_in, totals, use_example }
 
 with test_tabs
 
@@ -66,9 +66,7 @@ test "rounds that couldn't be saved are still in the download" {
   tab = open_game(8)
   tab.set_storage_full(true)
   play(tab, "HTrb")
-  tab.click("Today")
-  tab.click("Download every round")
-  expect tab.downloads()[0].text().lines()[1..] == ["1,Alice,Bob,8,1,heads,tails,red,blue,loss,,"]
+  expect download(tab)[1..] == ["1,Alice,Bob,8,1,heads,tails,red,blue,loss,,"]
 }
 
 test "once there's room again, the next tap saves all that was missed" {
@@ -85,9 +83,7 @@ test "once there's room again, the next tap saves all that was missed" {
 test "lab results that can't be saved are warned of, and last until a reload" {
   tab = open_tab("/")
   tab.set_storage_full(true)
-  tab.click("Lab results")
-  tab.click("Fill in an example")
-  tab.click("Use these results")
+  use_example(tab)
   expect tab.has_text(role(:alert), "Your changes couldn't be saved on this device.")
   expect tab.count(role(:button, "Dismiss")) == 1 and tab.count(css(".summary")) == 1
   tab.reload()
@@ -99,15 +95,11 @@ test "the day and the lab's results are saved apart" {
   tab = open_game(4)
   play(tab, "TTrr ".repeat(4))
   day = tab.stored(:unsent, "day")
-  tab.click("Lab results")
-  tab.click("Fill in an example")
-  tab.click("Use these results")
+  use_example(tab)
   tab.click("Remove these results")
   tab.click("Undo")
   expect day is not none and tab.stored(:unsent, "day") == day
-  tab.click("Today")
-  tab.click("Clear the day")
-  tab.click("Clear them")
+  clear_day(tab)
   tab.reload()
   tab.click("Lab results")
   expect tab.texts(css(".summary h2")) == ["Made-up lab example: 83.1%"]

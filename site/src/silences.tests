@@ -1,7 +1,7 @@
 // What the strategy and signaling cards make of a player who gives no answer.
 import test_tabs { css, open_tab }
 import ./app
-import ./host { even_silences, open_game, paste, play, stop_game, tap_in, telling_silences }
+import ./host { even_silences, open_game, paste, play, stop_game, tap_in, telling_silences, totals }
 
 with test_tabs
 
@@ -107,7 +107,7 @@ test "a visitor's silences are named beside the verdict, which they don't change
   tab = open_game(20)
   play(tab, "TTrr THrr HTr- HHrr ".repeat(5))
   expect tab.texts(css(".outcome h2")) == ["Within the ordinary limit"]
-  expect host.totals(tab) == ["10", "10", "50%"]
+  expect totals(tab) == ["10", "10", "50%"]
   expect tab.texts(css(".caution"))
     == ["There's a hint of signaling: Bob's silences follow Alice's coin."]
   expect tab.texts(css(".hint")) == ["T Bob 5 of 5 silent 0 of 5 silent"]

@@ -2,7 +2,7 @@
 import json
 import test_tabs { css, open_tab }
 import ./app
-import ./host { paste, play, totals }
+import ./host { challenge, clear_day, paste, play, totals }
 import ./rules/day { Day }
 import ./rules/game { Names, Planned }
 import ./rules/round { Seat }
@@ -77,7 +77,7 @@ test "the longest challenge fills in the middle of a game, and fits a phone" {
   expect tab.is_visible("4,999 of 5,000 rounds") and not tab.overflows_horizontally(css("html"))
   play(tab, "TTrr TTrr")
   tab.click("Today")
-  expect host.challenge(tab, 1)[..4]
+  expect challenge(tab, 1)[..4]
     == ["5,000 of 5,000 rounds", "Above three in four, but it could be luck", "3,751", "1,249"]
   expect not tab.overflows_horizontally(css("html, .challenge"))
 }
@@ -96,7 +96,6 @@ test "a day of many challenges lists the earlier ones ten at a time" {
   expect tab.texts(css(".challenge h2")) == List.filled_by(11, i => "Challenge {12 - i}")
   tab.click(css("nav[aria-label='Earlier challenges'] button", text: "2"))
   expect tab.texts(css(".challenge h2")) == ["Challenge 12", "Challenge 1"]
-  tab.click("Clear the day")
-  tab.click("Clear them")
+  clear_day(tab)
   expect tab.count(css(".challenge")) == 0 and tab.is_visible("Nobody has played yet")
 }

@@ -2,7 +2,7 @@
 import random
 import test_tabs { BrowserTab, css, open_tab, role }
 import ./app
-import ./host { even_silences, paste, telling_silences }
+import ./host { even_silences, paste, telling_silences, use_example }
 
 with test_tabs
 
@@ -23,8 +23,7 @@ fn example_over_a_measurement() -> BrowserTab {
   tab = open_tab("/")
   paste(tab, telling_silences)
   reload(tab)
-  tab.click("Fill in an example")
-  tab.click("Use these results")
+  use_example(tab)
   expect tab.texts(css(".summary h2")) == ["Made-up lab example: 83.1%"]
   tab
 }
@@ -67,9 +66,7 @@ test "pressing the button twice is one paste, with one Undo" {
 
 test "results that are pasted after the example hold none of its trials" {
   tab = open_tab("/")
-  tab.click("Lab results")
-  tab.click("Fill in an example")
-  tab.click("Use these results")
+  use_example(tab)
   tab.click(box)
   tab.paste(box, "\nT,T,red,red,25\nT,H,red,red,25\nH,T,red,red,25\nH,H,red,red,25")
   for _ in 0..2 {
