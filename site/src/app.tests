@@ -1,7 +1,5 @@
 import test_tabs { css, open_tab, role }
-import ./host {
-  begin, label, open_correction, open_game, play, press_keys, stop_game, tap_in, totals,
-}
+import ./host { begin, label, open_correction, open_game, play, press_keys, stop_game, tap_in, totals }
 
 with test_tabs
 

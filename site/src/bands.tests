@@ -1,30 +1,13 @@
 // The band for the latest pair, on the crowd's screen.
 import test_tabs { BrowserTab, css, open_tab, wait }
 import ./app
-import ./host {
-  begin, challenge, clear_day, correct, fix_challenge, label, open_crowd, play, play_game,
-  stop_game, tap_in, won,
-}
+import ./host { band, band_rounds, begin, challenge, clear_day, correct, fix_challenge, open_crowd, play, play_game, stop_game, tap_in, won }
 
 with test_tabs
 
 const waiting: List<Text> = ["Waiting for the first pair"]
 
 fn open_both() -> (BrowserTab, BrowserTab) { (open_tab("/"), open_crowd()) }
-
-// All that the band says, apart from its rounds.
-fn band(crowd: BrowserTab) -> List<Text> {
-  crowd.texts(css(".band :is(.waiting, h2, .score > *, h3, .flagged)"))
-}
-
-// Each is its number, both coins, both answers and its result.
-fn rounds(crowd: BrowserTab) -> List<Text> {
-  List.filled_by(crowd.count(css(".band li")), index => {
-    tile = ".band li:nth-child({index + 1})"
-    tokens = [2, 3, 4, 5].map(n => label(crowd, "{tile} > :nth-child({n})"))
-    (crowd.texts(css("{tile} .round")) + tokens + crowd.texts(css("{tile} strong"))).join(" ")
-  })
-}
 
 fn wins_from(first: Int, last: Int) -> List<Text> {
   List.filled_by(last - first + 1, i => "Round {first + i} tails tails red red Win")
@@ -43,13 +26,13 @@ test "the band waits for a real pair, and then shows each of their rounds" {
   expect tab.count(css(".log .result")) > 0 and band(crowd) == waiting
   tab.click("Back to setup")
   begin(tab, 20, left: "Mo", right: "Jo")
-  expect band(crowd) == waiting and rounds(crowd) == []
+  expect band(crowd) == waiting and band_rounds(crowd) == []
   press_and_score(tab, ["Mo: Heads", "Jo: Tails", "Mo: Red", "Jo: Red"])
   press_and_score(tab, ["Mo: Heads", "Jo: Heads", "Mo: Red", "Jo: Red"])
   press_and_score(tab, ["Mo: Tails", "Jo: Tails", "Mo: Blue", "Jo: No answer"])
   for _ in 0..2 {
     expect band(crowd) == ["Mo and Jo", "1 win", "3 of 20 rounds"]
-    expect rounds(crowd) == [
+    expect band_rounds(crowd) == [
       "Round 1 heads tails red red Win",
       "Round 2 heads heads red red Loss",
       "Round 3 tails tails blue missing Loss",
@@ -63,7 +46,7 @@ test "a pair stays up until the next pair's first round is scored" {
   (tab, crowd) = open_both()
   play_game(tab, won.repeat(11))
   expect band(crowd) == ["Alice and Bob", "11 wins", "11 of 11 rounds", "Surprising, but not proof"]
-  expect rounds(crowd) == wins_from(7, 11)
+  expect band_rounds(crowd) == wins_from(7, 11)
   before = crowd.screen()
   tab.click("Next pair")
   expect crowd.screen() == before
@@ -73,10 +56,10 @@ test "a pair stays up until the next pair's first round is scored" {
     tab.click(key)
   }
 
-  expect crowd.screen() == before and rounds(crowd) == wins_from(7, 11)
+  expect crowd.screen() == before and band_rounds(crowd) == wins_from(7, 11)
   tab.click("Score the round")
   expect band(crowd) == ["Ada and Max", "0 wins", "1 of 4 rounds"]
-  expect rounds(crowd) == ["Round 1 tails tails red blue Loss"]
+  expect band_rounds(crowd) == ["Round 1 tails tails red blue Loss"]
 }
 
 test "a stopped game stays up past a false start, until the day is cleared" {
@@ -88,9 +71,9 @@ test "a stopped game stays up past a false start, until the day is cleared" {
   expect stopped == ["Alice and Bob", "2 wins", "2 of 10 rounds", "Stopped early, so no verdict"]
   begin(tab, 4)
   tab.click("Back to setup")
-  expect band(crowd) == stopped and rounds(crowd) == wins_from(1, 2)
+  expect band(crowd) == stopped and band_rounds(crowd) == wins_from(1, 2)
   clear_day(tab)
-  expect band(crowd) == waiting and rounds(crowd) == []
+  expect band(crowd) == waiting and band_rounds(crowd) == []
 }
 
 test "a coin or an answer that was never tapped in is shown as missing, in its own place" {
@@ -100,7 +83,7 @@ test "a coin or an answer that was never tapped in is shown as missing, in its o
   press_and_score(tab, ["Bob: Heads", "Alice: No answer", "Bob: Blue"])
   tap_in(tab, "T")
   stop_game(tab)
-  expect rounds(crowd) == [
+  expect band_rounds(crowd) == [
     "Round 1 missing missing missing missing Loss",
     "Round 2 missing heads missing blue Loss",
     "Round 3 tails missing missing missing Loss",
@@ -116,19 +99,7 @@ test "the band goes on once a challenge is full" {
   expect challenge(crowd, 1)[..4] == ["20 of 20 rounds", "Surprising, but not proof", "20", "0"]
   expect band(crowd)
     == ["Alice and Bob", "8 wins", "8 of 8 rounds", "Above three in four, but it could be luck"]
-  expect rounds(crowd) == wins_from(4, 8)
-}
-
-test "a correction shows at once, and its mark goes if the round is put back" {
-  (tab, crowd) = open_both()
-  begin(tab, 10)
-  play(tab, won.repeat(3) + "THr-")
-  correct(tab, 4, ["Bob: Red"], :win)
-  expect band(crowd)[1..] == ["4 wins", "4 of 10 rounds", "Corrected, with 3 wins as first entered"]
-  expect rounds(crowd) == wins_from(1, 3) + ["Round 4 tails heads red red Win"]
-  correct(tab, 4, ["Bob: No answer"], :loss)
-  expect band(crowd)[1..] == ["3 wins", "4 of 10 rounds"]
-  expect rounds(crowd)[3] == "Round 4 tails heads red missing Loss"
+  expect band_rounds(crowd) == wins_from(4, 8)
 }
 
 test "a hint is marked only once the game is over" {

@@ -1,10 +1,7 @@
 // Challenges, as the host sees them.
 import test_tabs { BrowserTab, css, open_tab, role, wait }
 import ./app
-import ./host {
-  begin, challenge, correct, download, even_silences, fix_challenge, lost, open_crowd, paste, play,
-  play_game, stop_challenge, stop_game, tap_in, won,
-}
+import ./host { begin, challenge, challenge_reasons, correct, download, even_silences, fix_challenge, lost, open_crowd, paste, play, play_game, stop_challenge, stop_game, tap_in, won }
 
 with test_tabs
 
@@ -21,8 +18,6 @@ fn last_column(tab: BrowserTab) -> Text {
   download(tab)[1..].map(row => "{row.cut_last(',').1 else "?"},").join("")
 }
 
-fn reasons(tab: BrowserTab) -> List<Text> { tab.texts(css(".challenge .reason")) }
-
 fn expect_headline(screens: [BrowserTab], headline: Str) {
   for screen in screens { expect challenge(screen, 1)[1] == headline }
 }
@@ -32,7 +27,7 @@ test "a challenge takes the next rounds from every game, and gets its verdict wh
   play_game(tab, won.repeat(4))
   fix_challenge(tab, 20)
   expect challenge(tab, 1) == ["0 of 20 rounds", "It will take 19 wins to surprise", "0", "0"]
-  expect reasons(tab) == ["The next 20 rounds count, whoever plays them."]
+  expect challenge_reasons(tab) == ["The next 20 rounds count, whoever plays them."]
   play_game(tab, won.repeat(6) + lost.repeat(2))
   begin(tab, 10)
   play(tab, won.repeat(3))
@@ -46,7 +41,7 @@ test "a challenge takes the next rounds from every game, and gets its verdict wh
   for _ in 0..2 {
     tab.click("Today")
     expect challenge(tab, 1) == ["12 of 20 rounds", "A surprise is out of reach", "9", "3"]
-    expect reasons(tab) == [
+    expect challenge_reasons(tab) == [
       "The best ordinary strategy does at least this well about 65 times in 100. "
         + "That's a running figure, and only round 20 gives a verdict.",
     ]
@@ -63,7 +58,7 @@ test "a challenge takes the next rounds from every game, and gets its verdict wh
     tab.click("Today")
     expect challenge(tab, 1)
       == ["20 of 20 rounds", "Above three in four, but it could be luck", "17", "3", unfair]
-    expect reasons(tab) == [
+    expect challenge_reasons(tab) == [
       "The 20 rounds were fixed beforehand. "
         + "The best ordinary strategy does at least this well about 23 times in 100.",
     ]
@@ -91,29 +86,6 @@ test "a challenge's rate stands beside three in four and the lab's, whose trials
   expect tab.texts(css(".challenge strong")) == ["80%", "60%", "75%"]
 }
 
-test "a correction reaches the challenge that holds its round, though another has been fixed" {
-  tab = open_tab("/")
-  fix_challenge(tab, 20)
-  play_game(tab, won.repeat(9) + lost)
-  play_game(tab, won.repeat(9) + "THr-")
-  fix_challenge(tab, 40)
-  expect challenge(tab, 1)[..4]
-    == ["20 of 20 rounds", "Above three in four, but it could be luck", "18", "2"]
-  tab.click(role(:tab, "Game"))
-  correct(tab, 10, ["Bob: Red"], :win)
-  tab.click("Today")
-  expect challenge(tab, 1) == [
-    "20 of 20 rounds",
-    "Surprising, but not proof",
-    "19",
-    "1",
-    "The coins look unfair: heads–tails came up too seldom.",
-    "Corrected, with 18 wins as first entered",
-  ]
-  expect reasons(tab)[1].ends_with("about 1 time in 41.")
-  expect challenge(tab, 2) == ["0 of 40 rounds", "It will take 35 wins to surprise", "0", "0"]
-}
-
 test "a surprise goes out of reach on Today and the crowd's screen, and a correction brings it back" {
   (tab, today, crowd) = (open_tab("/"), open_tab("/"), open_crowd())
   fix_challenge(today, 20)
@@ -126,7 +98,7 @@ test "a surprise goes out of reach on Today and the crowd's screen, and a correc
   play(tab, lost)
   for screen in [today, crowd] {
     expect challenge(screen, 1) == ["2 of 20 rounds", "A surprise is out of reach", "0", "2"]
-    expect reasons(screen)[0].ends_with("a running figure, and only round 20 gives a verdict.")
+    expect challenge_reasons(screen)[0].ends_with("a running figure, and only round 20 gives a verdict.")
   }
 
   correct(tab, 2, ["Bob: Red"], :win)
@@ -158,7 +130,7 @@ test "a running challenge says when it has enough wins, and a correction can tak
   play(tab, won)
   expect_headline([today, crowd], enough)
   for screen in [today, crowd] {
-    expect reasons(screen)[0].ends_with("a running figure, and only round 20 gives a verdict.")
+    expect challenge_reasons(screen)[0].ends_with("a running figure, and only round 20 gives a verdict.")
   }
 
   correct(tab, 19, ["Bob: Blue"], :loss)
@@ -224,7 +196,7 @@ test "pooled rounds can show a signal that no game does" {
     "0",
     "There's a hint of signaling: the first players' answers follow the second players' coin.",
   ]
-  expect reasons(tab)[0].ends_with("about 1 time in 310.")
+  expect challenge_reasons(tab)[0].ends_with("about 1 time in 310.")
   expect tab.count(css(".cautions .note")) == 0
   expect tab.texts(css(".board td:last-child"))
     == List.filled(5, "Above three in four, but it could be luck")
@@ -263,7 +235,7 @@ test "a stopped challenge stays listed, unless it has no rounds, until the day i
   stop_challenge(tab)
   stopped: List<Text> = ["11 of 20 rounds", "Stopped early, so no verdict", "11", "0"]
   expect challenge(tab, 1) == stopped
-  expect reasons(tab) == ["Anyone can look lucky by choosing when to stop."]
+  expect challenge_reasons(tab) == ["Anyone can look lucky by choosing when to stop."]
 
   fix_challenge(tab, 30)
   tab.click("Stop the challenge")

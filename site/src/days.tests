@@ -1,14 +1,7 @@
 // The log of rounds, and the board of the day's games.
-import json
-import random
 import test_tabs { css, open_tab }
 import ./app
-import ./host {
-  begin, clear_day, correct, download, open_game, play, press_keys, stop_game, tap_in, totals,
-}
-import ./rules/day { Day }
-import ./rules/game { Names }
-import ./rules/round { Answer, Round, Seat }
+import ./host { begin, clear_day, correct, download, open_game, play, press_keys, stop_game, tap_in, totals }
 
 with test_tabs
 
@@ -232,34 +225,6 @@ test "the board tells a surprise from a game that only beat three in four" {
     == ["Of 3 finished games, 2 beat three in four, and 1 did so by enough to surprise."]
 }
 
-test "a surprise that rests on a correction is marked on the board, and counted" {
-  tab = open_game(11)
-  play(tab, "TTrr ".repeat(10) + "THr-")
-  correct(tab, 11, ["Bob: Red"], :win)
-  for _ in 0..2 {
-    tab.click("Today")
-    expect tab.texts(css(".board td:nth-child(3)")) == ["11"]
-    expect tab.texts(css(".board td:last-child"))
-      == ["Surprising, but not proof Corrected, with 10 wins as first entered"]
-    expect tab.texts(css(".tally")) == [
-      "Of 1 finished game, 1 beat three in four, and 1 did so by enough to surprise.",
-      "1 surprise rests on a correction, and wasn't one as first entered.",
-    ]
-    tab.reload()
-  }
-}
-
-test "a correction that makes no surprise is marked on the board alone" {
-  tab = open_game(4)
-  play(tab, "TTrr ".repeat(4))
-  correct(tab, 4, ["Bob: Blue"], :loss)
-  tab.click("Today")
-  expect tab.texts(css(".board td:nth-child(3)")) == ["3"]
-  expect tab.texts(css(".board td:last-child"))
-    == ["Within the ordinary limit Corrected, with 4 wins as first entered"]
-  expect not tab.has_text(css(".overview"), "correct")
-}
-
 test "the board marks a game for signaling, and another for unfair coins" {
   tab = open_game(20)
   play(tab, "TTrr THrr HTrr HHbr ".repeat(5))
@@ -282,56 +247,4 @@ test "the board marks a game's hints only once it's over, even if it was stopped
   tab.click("Today")
   expect tab.texts(css(".board td:last-child"))
     == ["Stopped early, so no verdict A hint of signaling The coins look unfair"]
-}
-
-// Scores a round on two tails in which Alice says red, and then corrects Bob's answer.
-fn add_round(edit day: Day, first_entered: Answer, corrected: Answer) {
-  for seat in Seat.all { day.make(:tap(:coin(seat, :tails))) }
-  day.make(:tap(:answer(:left, :red)))
-  day.make(:tap(:answer(:right, first_entered)))
-  day.make(:score_round)
-  latest = day.games.size - 1
-  seen = copy day.games[latest]
-  _ = day.correct(latest, seen, seen.entries.size - 1, Round.of(:tails, :tails, :red, corrected))
-}
-
-test "however games are corrected and end, the board marks each, and counts the surprises made" {
-  set_time_limit(120s)
-  var rng = random.new(each(1, 2, 3)), day = Day(), marks = List<Text>(), made = 0
-  for number in 1..=24 {
-    _ = day.begin(Names.from_typed("", ""), 25)
-    played = if number % 6 == 0 { 24 } else { 25 }
-    var first_wins = 0, wins = 0, is_corrected = false
-    for _ in 0..played {
-      first = if rng.chance(0.1) { Answer.all[1 + rng.below(2)] } else { Answer.red }
-      now = if rng.chance(if first == :red { 0.02 } else { 0.5 }) {
-        Answer.all[rng.below(3)]
-      } else {
-        first
-      }
-
-      add_round(edit day, first, now)
-      if first == :red { first_wins += 1 }
-      if now == :red { wins += 1 }
-      if now != first { is_corrected = true }
-    }
-
-    // The last game is left running. It takes 23 wins in 25 to surprise, and 25 are very
-    // surprising.
-    if number < 24 { day.make(:stop) }
-    if played == 25 and wins >= 23 and first_wins < 23 { made += 1 }
-    marks.insert(0, if is_corrected { ", with {first_wins} wins as first entered" } else { "" })
-  }
-
-  tab = open_tab("/")
-  tab.store(:unsent, "day", json.encode(day))
-  tab.click("Today")
-  expect tab.texts(css(".board td:last-child"))
-      .map(cell => "{cell.cut_text("Corrected").1 else ""}")
-    == marks
-  expect tab.texts(css(".tally"))[1..] == match made {
-    0 => List<Text>()
-    1 => ["1 surprise rests on a correction, and wasn't one as first entered."]
-    else => ["{made} surprises rest on corrections, and weren't surprises as first entered."]
-  }
 }

@@ -1,5 +1,5 @@
-// What a host does, for the page tests. A round is written as the two coins and then the two
-// answers, so "HTrb" is heads and tails, with red and blue. A dash is a missing answer.
+// What a host does and reads, for the page tests. A round is written as the two coins and then the
+// two answers, so "HTrb" is heads and tails, with red and blue. A dash is a missing answer.
 import test_tabs { BrowserTab, css, open_tab, role }
 
 pub const won = "TTrr "
@@ -45,13 +45,6 @@ pub fn stop_challenge(tab: BrowserTab) {
   tab.click("Today")
   tab.click("Stop the challenge")
   tab.click("Stop it")
-}
-
-// A challenge's progress, its headline, its wins and losses, and then any cautions.
-pub fn challenge(tab: BrowserTab, number: Int) -> List<Text> {
-  [".progress p", "h3", ".wins dd", ".losses dd", ".caution"].flat_map(
-    part => tab.texts(css("[aria-label='Challenge {number}'] {part}"))
-  )
 }
 
 table key_label(letter: u8) -> Str {
@@ -138,4 +131,35 @@ pub fn totals(tab: BrowserTab) -> List<Text> { tab.texts(css(".totals dd")) }
 // What a screen reader calls an element. A lamp has no other text.
 pub fn label(tab: BrowserTab, selector: Str) -> Text {
   tab.attribute(css(selector), "aria-label") else panic("{selector} has no label")
+}
+
+// The keys that are down on the left pad, and then on the right.
+pub fn pressed(tab: BrowserTab, within: Str) -> List<Text> {
+  ["left", "right"].map(seat => {
+    tab.texts(css("{within} .pad-{seat} [aria-pressed='true'] > span:not([role])")).join(" ")
+  })
+}
+
+// A challenge's progress, its headline, its wins and losses, and then any cautions.
+pub fn challenge(tab: BrowserTab, number: Int) -> List<Text> {
+  [".progress p", "h3", ".wins dd", ".losses dd", ".caution"].flat_map(
+    part => tab.texts(css("[aria-label='Challenge {number}'] {part}"))
+  )
+}
+
+// The sentences under each challenge's headline.
+pub fn challenge_reasons(tab: BrowserTab) -> List<Text> { tab.texts(css(".challenge .reason")) }
+
+// All that the band says, apart from its rounds.
+pub fn band(crowd: BrowserTab) -> List<Text> {
+  crowd.texts(css(".band :is(.waiting, h2, .score > *, h3, .flagged)"))
+}
+
+// The band's rounds. Each is its number, both coins, both answers and its result.
+pub fn band_rounds(crowd: BrowserTab) -> List<Text> {
+  List.filled_by(crowd.count(css(".band li")), index => {
+    tile = ".band li:nth-child({index + 1})"
+    tokens = [2, 3, 4, 5].map(n => label(crowd, "{tile} > :nth-child({n})"))
+    (crowd.texts(css("{tile} .round")) + tokens + crowd.texts(css("{tile} strong"))).join(" ")
+  })
 }

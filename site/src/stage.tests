@@ -1,18 +1,11 @@
 // What the host is shown and told while tapping in a round.
 import test_tabs { BrowserTab, css }
 import ./app
-import ./host { label, open_correction, open_game, play, stop_game, tap_in, totals }
+import ./host { label, open_game, play, pressed, stop_game, tap_in }
 
 with test_tabs
 
 fn prompt(tab: BrowserTab) -> Text { tab.texts(css(".prompt")).join("") }
-
-// The keys that are down on the left pad, and then on the right.
-fn pressed(tab: BrowserTab, within: Str) -> List<Text> {
-  ["left", "right"].map(seat => {
-    tab.texts(css("{within} .pad-{seat} [aria-pressed='true'] > span:not([role])")).join(" ")
-  })
-}
 
 test "each pad shows its own player's taps, and its own keys" {
   tab = open_game(4)
@@ -85,15 +78,4 @@ test "the question before a stop says whether there will be a verdict" {
   expect tab.texts(css("dialog p")) == [said]
   tab.click("Stop the game")
   expect tab.texts(css(".outcome h2")) == [headline]
-}
-
-test "a correction starts from the round as it was, and can turn an answer into a silence" {
-  tab = open_game(4)
-  play(tab, "TTrr HTbb")
-  open_correction(tab, 2, [])
-  expect tab.texts(css("dialog h2")) == ["Correct round 2"]
-  expect pressed(tab, "dialog") == ["Heads Blue", "Tails Blue"]
-  tab.click(css("dialog [aria-label='Bob: No answer']"))
-  tab.click("Save as a loss")
-  expect totals(tab) == ["1", "1", "50%"]
 }

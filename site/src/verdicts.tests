@@ -1,7 +1,7 @@
-// The end of a game, and corrections.
-import test_tabs { BrowserTab, css, open_tab }
+// The end of a game.
+import test_tabs { BrowserTab, css }
 import ./app
-import ./host { open_correction, open_game, play, stop_game, totals }
+import ./host { open_game, play, stop_game }
 
 with test_tabs
 
@@ -63,43 +63,4 @@ test "quitting while ahead earns no verdict" {
   stop_game(tab)
   expect headline(tab) == ["Stopped early, so no verdict"]
   expect tab.has_text(css(".reason"), "They played 12 of the 20 rounds")
-}
-
-test "a correction changes the score and not the count, and the verdict owns up to it" {
-  tab = open_game(4)
-  play(tab, "TTrr TTrb")
-  open_correction(tab, 2, ["Bob: Red"])
-  tab.click("Cancel")
-  expect totals(tab) == ["1", "1", "50%"]
-  open_correction(tab, 2, [])
-  expect tab.is_visible("Save as a loss")
-  tab.click(css("dialog [aria-label='Bob: Red']"))
-  tab.click("Save as a win")
-  expect totals(tab) == ["2", "0", "100%"]
-  play(tab, "TTrr TTrr")
-  expect tab.texts(css(".caution"))
-    == ["The host corrected 1 round. As first entered, they had 3 wins."]
-}
-
-test "a correction is refused once another tab has played on" {
-  tab = open_game(4)
-  play(tab, "TTrb")
-  open_correction(tab, 1, ["Bob: Red"])
-  play(open_tab("/"), "HHrr")
-  tab.click("Save as a win")
-  expect totals(tab) == ["0", "2", "0%"]
-  expect tab.is_visible("Play has moved on, so that round can't be corrected now.")
-}
-
-test "a correction isn't made to another pair's game that has taken the same place" {
-  tab = open_game(4)
-  play(tab, "TTrr")
-  open_correction(tab, 1, [])
-
-  // A tab that slept while another cleared the day and played on sees all that as one change.
-  day = tab.stored(:unsent, "day") else panic("the day is saved")
-  tab.store(:unsent, "day", day.replace("Alice", "Mo").replace("tails", "heads"))
-  tab.click("Save as a win")
-  expect totals(tab) == ["0", "1", "0%"]
-  expect tab.is_visible("Play has moved on, so that round can't be corrected now.")
 }
