@@ -1,7 +1,10 @@
 // The band for the latest pair, on the crowd's screen.
 import test_tabs { BrowserTab, css, open_tab, wait }
 import ./app
-import ./host { band, band_rounds, begin, challenge, clear_day, correct, fix_challenge, open_crowd, play, play_game, stop_game, tap_in, won }
+import ./host {
+  band, band_rounds, begin, challenge, clear_day, correct, fix_challenge, open_crowd, play,
+  play_game, stop_game, tap_in, won,
+}
 
 with test_tabs
 

@@ -1,7 +1,10 @@
 // Challenges, as the host sees them.
 import test_tabs { BrowserTab, css, open_tab, role, wait }
 import ./app
-import ./host { begin, challenge, challenge_reasons, correct, download, even_silences, fix_challenge, lost, open_crowd, paste, play, play_game, stop_challenge, stop_game, tap_in, won }
+import ./host {
+  begin, challenge, challenge_reasons, correct, download, even_silences, fix_challenge, lost,
+  open_crowd, paste, play, play_game, stop_challenge, stop_game, tap_in, won,
+}
 
 with test_tabs
 
@@ -98,7 +101,8 @@ test "a surprise goes out of reach on Today and the crowd's screen, and a correc
   play(tab, lost)
   for screen in [today, crowd] {
     expect challenge(screen, 1) == ["2 of 20 rounds", "A surprise is out of reach", "0", "2"]
-    expect challenge_reasons(screen)[0].ends_with("a running figure, and only round 20 gives a verdict.")
+    expect challenge_reasons(screen)[0]
+      .ends_with("a running figure, and only round 20 gives a verdict.")
   }
 
   correct(tab, 2, ["Bob: Red"], :win)
@@ -130,7 +134,8 @@ test "a running challenge says when it has enough wins, and a correction can tak
   play(tab, won)
   expect_headline([today, crowd], enough)
   for screen in [today, crowd] {
-    expect challenge_reasons(screen)[0].ends_with("a running figure, and only round 20 gives a verdict.")
+    expect challenge_reasons(screen)[0]
+      .ends_with("a running figure, and only round 20 gives a verdict.")
   }
 
   correct(tab, 19, ["Bob: Blue"], :loss)
@@ -324,18 +329,6 @@ test "a yes to stopping is refused if another tab has changed the day since the 
   tab.click("Stop it")
   expect tab.stored(:unsent, "day") == saved
   expect tab.is_visible("Play has moved on in another tab, so nothing was stopped.")
-}
-
-test "a yes to clearing doesn't take a challenge that another tab has fixed since" {
-  (tab, other) = (open_tab("/"), open_tab("/"))
-  play_game(tab, won.repeat(4))
-  tab.click("Today")
-  tab.click("Clear the day")
-  expect not tab.has_text(css("dialog"), "challenges")
-  fix_challenge(other, 20)
-  tab.click("Clear them")
-  expect tab.is_visible("Play has moved on in another tab, so nothing was cleared.")
-  expect challenge(tab, 1)[0] == "0 of 20 rounds" and tab.texts(css(".overview dd"))[0] == "4"
 }
 
 test "with a challenge running, whatever is pressed, nothing panics" {

@@ -2,7 +2,10 @@
 import json
 import test_tabs { BrowserTab, css, open_tab, role }
 import ./app
-import ./host { begin, challenge, correct, fix_challenge, open_crowd, paste, play, play_game, press_keys, stop_challenge, tap_in, totals, use_example }
+import ./host {
+  begin, challenge, correct, fix_challenge, open_crowd, paste, play, play_game, press_keys,
+  stop_challenge, tap_in, totals, use_example,
+}
 import ./rules/day { Day }
 import ./rules/game { Names }
 import ./rules/round { Answer, Coin, Round, coin_pairs, must_differ }

@@ -144,3 +144,15 @@ test "the strategy's summary takes both players into account" {
   play(tab, rounds)
   expect tab.texts(css(".strategy .lead")) == [summary]
 }
+
+test "the log lists the latest rounds first" {
+  tab = open_game(8)
+  expect tab.is_visible("No rounds have been scored yet.")
+  play(tab, "TTrr HHrr TTr- HTbr")
+  expect tab.texts(css(".log td:last-child")) == ["Loss", "Loss, incomplete", "Loss", "Win"]
+  expect tab.texts(css(".log th")) == ["Round", "Alice", "Bob", "Result"]
+  expect tab.texts(css(".log .won")) == ["Win"] and tab.is_visible("1–4 of 4")
+  latest = ".log tbody tr:first-child"
+  expect tab.texts(css("{latest} .coin")) == ["H", "T"]
+  expect tab.attribute(css("{latest} td:nth-child(2) .lamp"), "aria-label") == "blue"
+}

@@ -1,4 +1,4 @@
-// What outlasts a reload, and what happens when the browser's storage is full.
+// What outlasts a reload, and what happens when the browser's storage is full or a save is damaged.
 import test_tabs { BrowserTab, css, open_tab, role, wait }
 import ./app
 import ./host { clear_day, download, open_game, play, tap_in, totals, use_example }
@@ -103,4 +103,37 @@ test "the day and the lab's results are saved apart" {
   tab.reload()
   tab.click("Lab results")
   expect tab.texts(css(".summary h2")) == ["Made-up lab example: 83.1%"]
+}
+
+test "a damaged save is reported, and the page still works" {
+  tab = open_tab("/")
+  tab.store(:unsent, "day", `{"games":7}`)
+  tab.reload()
+  expect tab.is_visible("The saved games couldn't be read, so the day starts afresh.")
+  tab.click("Fix the rounds and start")
+  expect tab.is_visible("Round 1 of 40")
+}
+
+test "a save that breaks the rules is treated as damaged" {
+  game = `{"names":{"left":"A","right":"B"},"planned":4,"entries":[],"is_stopped":false}`
+  stopped_midway = game.replace("false", `true,"open":{"left":{},"right":{}}`)
+  (games, is_read) = each(("{game}", true), ("{game},{game}", false), ("{stopped_midway}", false))
+  tab = open_tab("/")
+  tab.store(:unsent, "day", "\{\"games\":[{games}]}")
+  tab.reload()
+  expect tab.is_visible("Round 1 of 4") == is_read
+  expect tab.is_visible("The saved games couldn't be read, so the day starts afresh.") != is_read
+}
+
+test "a save whose challenge doesn't fit its rounds is treated as damaged" {
+  (start, is_read) = each((0, true), (1, false))
+  tab = open_tab("/")
+  tab.store(
+    :unsent,
+    "day",
+    `{"games":[],"challenges":[{"planned":20,"start":N}]}`.replace("N", "{start}"),
+  )
+  tab.reload()
+  expect tab.is_visible("0 of 20 rounds") == is_read
+  expect tab.is_visible("The saved games couldn't be read, so the day starts afresh.") != is_read
 }
