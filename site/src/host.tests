@@ -105,9 +105,11 @@ pub fn correct(tab: BrowserTab, number: Int, keys: [Text], saved_as: SavedAs, wh
   tab.click("Save as a {saved_as.name}")
 }
 
+pub const paste_box = "Lab results to read"
+
 pub fn paste(tab: BrowserTab, text: Str) {
   tab.click("Lab results")
-  tab.type("Lab results to read", text)
+  tab.type(paste_box, text)
   tab.click("Use these results")
 }
 
@@ -124,6 +126,27 @@ pub const telling_silences =
 // This wins 240 of 400. Station A is silent one time in five, whatever the coins.
 pub const even_silences =
   ["T,T", "T,H", "H,T", "H,H"].map(coins => "{coins},red,red,80\n{coins},?,red,20").join("\n")
+
+pub fn reload_lab(tab: BrowserTab) {
+  tab.reload()
+  tab.click("Lab results")
+}
+
+// A new tab, in which the example has just replaced `telling_silences`.
+pub fn example_over_a_measurement() -> BrowserTab {
+  tab = open_tab("/")
+  paste(tab, telling_silences)
+  reload_lab(tab)
+  use_example(tab)
+  expect tab.texts(css(".summary h2")) == ["Made-up lab example: 83.1%"]
+  tab
+}
+
+// Whether the lab's summary is of a measurement that won so many of 400 trials.
+pub fn shows_lab_wins(tab: BrowserTab, wins: Int) -> Bool {
+  tab.has_text(css(".summary h2"), "The lab's light")
+    and tab.has_text(css(".summary"), "It won {wins} of 400 trials.")
+}
 
 // The wins, the losses and the win rate.
 pub fn totals(tab: BrowserTab) -> List<Text> { tab.texts(css(".totals dd")) }

@@ -1,7 +1,7 @@
 // Pasting the lab's results.
 import test_tabs { css, open_tab, role }
 import ./app
-import ./host { begin, open_game, paste, play, telling_silences, use_example }
+import ./host { begin, open_game, paste, paste_box, play, telling_silences, use_example }
 import ./rules/lab
 
 with test_tabs
@@ -36,16 +36,6 @@ test "pasted results are scored, saved and set beside the players" {
   expect tab.texts(css(".ladder strong")) == ["50%", "50%", "75%", "85.4%"]
   tab.click("Undo")
   expect tab.texts(css(".ladder .measured strong")) == ["50%", "80%"]
-}
-
-test "undoing a removal doesn't replace results that were pasted since" {
-  tab = open_tab("/")
-  paste(tab, "T T r r\nT H r r\nH T r r\nH H r r")
-  tab.click("Remove these results")
-  paste(tab, run)
-  tab.click("Undo")
-  expect tab.texts(css(".summary h2")) == ["The lab's light: 80%"]
-  expect tab.is_visible("Other results have been pasted since, so those stay.")
 }
 
 test "a bad paste says where, and leaves the earlier results alone" {
@@ -126,7 +116,7 @@ test "each way that a paste is refused has its own explanation" {
     ("T T r r", "There's no trial with tails–heads. The game needs all four pairs of coins."),
   ]
   for (text, explanation) in refusals {
-    tab.type("Lab results to read", text)
+    tab.type(paste_box, text)
     tab.click("Use these results")
     expect tab.texts(role(:alert)) == [explanation]
   }
@@ -159,7 +149,7 @@ test "a fifth column that isn't a count is refused, and the text and the earlier
   paste(tab, under_fifth_name(name))
   expect tab.texts(role(:alert))
     == ["Line 1: the fifth column has to be headed “count”, and not “{name}”."]
-  expect tab.value("Lab results to read") == under_fifth_name(name)
+  expect tab.value(paste_box) == under_fifth_name(name)
   expect tab.has_text(css(".summary"), "It won 160 of 200 trials.")
 }
 

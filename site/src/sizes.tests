@@ -2,7 +2,7 @@
 import json
 import test_tabs { css, open_tab }
 import ./app
-import ./host { challenge, clear_day, paste, play, totals }
+import ./host { challenge, clear_day, paste, paste_box, play, totals }
 import ./rules/day { Day }
 import ./rules/game { Names, Planned }
 import ./rules/round { Seat }
@@ -41,11 +41,11 @@ test "a paste of twenty thousand lines, and one of a billion trials" {
   set_time_limit(120s)
   tab = open_tab("/")
   tab.click("Lab results")
-  tab.paste("Lab results to read", "0,0,1,1\n0,1,0,0\n1,0,1,1\n1,1,0,0\n".repeat(5000))
+  tab.paste(paste_box, "0,0,1,1\n0,1,0,0\n1,0,1,1\n1,1,0,0\n".repeat(5000))
   tab.click("Use these results")
   expect tab.has_text(css(".summary"), "It won 15,000 of 20,000 trials.")
   even = ["T T", "T H", "H T", "H H"].map(coins => "{coins} r r 125000000\n{coins} b b 125000000\n")
-  tab.type("Lab results to read", even.join(""))
+  tab.type(paste_box, even.join(""))
   tab.click("Use these results")
   expect tab.has_text(css(".summary"), "It won 750,000,000 of 1,000,000,000 trials.")
   expect tab.has_text(css(".summary"), "about 50 times in 100")

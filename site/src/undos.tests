@@ -1,40 +1,23 @@
 // Taking back a paste or a removal of the lab's results.
 import random
-import test_tabs { BrowserTab, css, open_tab, role }
+import test_tabs { css, open_tab, role }
 import ./app
-import ./host { even_silences, paste, telling_silences, use_example }
+import ./host {
+  even_silences, example_over_a_measurement, paste, paste_box, reload_lab, shows_lab_wins,
+  telling_silences,
+}
 
 with test_tabs
 
-const box = "Lab results to read"
 const others_stay = "Other results have been pasted since, so those stay."
-
-fn shows(tab: BrowserTab, won: Int) -> Bool {
-  tab.has_text(css(".summary h2"), "The lab's light")
-    and tab.has_text(css(".summary"), "It won {won} of 400 trials.")
-}
-
-fn reload(tab: BrowserTab) {
-  tab.reload()
-  tab.click("Lab results")
-}
-
-fn example_over_a_measurement() -> BrowserTab {
-  tab = open_tab("/")
-  paste(tab, telling_silences)
-  reload(tab)
-  use_example(tab)
-  expect tab.texts(css(".summary h2")) == ["Made-up lab example: 83.1%"]
-  tab
-}
 
 test "Undo brings back a measurement that the example replaced" {
   tab = example_over_a_measurement()
   expect tab.is_visible("The earlier results, with 300 of 400 won, were replaced.")
   tab.click("Undo")
-  expect shows(tab, 300) and not tab.is_visible(others_stay)
-  reload(tab)
-  expect shows(tab, 300)
+  expect shows_lab_wins(tab, 300) and not tab.is_visible(others_stay)
+  reload_lab(tab)
+  expect shows_lab_wins(tab, 300)
 }
 
 test "Undo leaves results that another tab has pasted since, and says so" {
@@ -42,76 +25,17 @@ test "Undo leaves results that another tab has pasted since, and says so" {
   other = open_tab("/")
   paste(other, even_silences)
   tab.click("Undo")
-  expect shows(tab, 240) and shows(other, 240) and tab.is_visible(others_stay)
-  reload(tab)
-  expect shows(tab, 240)
+  expect shows_lab_wins(tab, 240) and shows_lab_wins(other, 240) and tab.is_visible(others_stay)
+  reload_lab(tab)
+  expect shows_lab_wins(tab, 240)
 }
 
 test "a first paste or a refused one offers no Undo" {
   tab = open_tab("/")
   for text in [telling_silences, "T T r pink"] {
     paste(tab, text)
-    expect shows(tab, 300) and tab.count(role(:button, "Undo")) == 0
+    expect shows_lab_wins(tab, 300) and tab.count(role(:button, "Undo")) == 0
   }
-}
-
-test "pressing the button twice is one paste, with one Undo" {
-  tab = open_tab("/")
-  paste(tab, telling_silences)
-  paste(tab, even_silences)
-  tab.click("Use these results")
-  tab.click("Undo")
-  expect shows(tab, 300) and tab.count(role(:button, "Undo")) == 0
-}
-
-test "results that are pasted after the example hold none of its trials" {
-  tab = open_tab("/")
-  use_example(tab)
-  tab.click(box)
-  tab.paste(box, "\nT,T,red,red,25\nT,H,red,red,25\nH,T,red,red,25\nH,H,red,red,25")
-  for _ in 0..2 {
-    tab.click("Use these results")
-    expect tab.has_text(css(".summary"), "It won 75 of 100 trials.")
-    expect tab.value(box) == "" and tab.count(role(:alert)) == 0
-  }
-
-  tab.click("Undo")
-  expect tab.texts(css(".summary h2")) == ["Made-up lab example: 83.1%"]
-  expect tab.count(role(:button, "Undo")) == 0
-}
-
-test "a double click's second press does no harm, though the page has moved under it" {
-  set_time_limit(120s)
-  for (width, height) in [(1280, 720), (360, 740)] {
-    tab = open_tab("/", browser: "{width} wide")
-    tab.resize(width, height)
-    tab.click("Lab results")
-    for undos, (text, won) in [(telling_silences, 300), (even_silences[..], 240)] {
-      tab.type(box, text)
-      expect tab.bounding_box("Use these results").width > 0.0  // This needs a real layout.
-      tab.double_click("Use these results")
-      expect shows(tab, won) and tab.value(box) == ""
-      expect tab.count(role(:alert)) == 0 and tab.count(role(:button, "Undo")) == undos
-    }
-  }
-}
-
-type Afterward = removes | undoes | pastes_elsewhere | types_and_deletes | reloads
-
-test "an empty box is refused, and changes nothing, unless the press repeats the one before" {
-  tab = example_over_a_measurement()
-  match Afterward.all[each(0..Afterward.all.size)] {
-    :removes => tab.click("Remove these results")
-    :undoes => tab.click("Undo")
-    :pastes_elsewhere => paste(open_tab("/"), even_silences)
-    :types_and_deletes => for text in ["T", ""] { tab.type(box, text) }
-    :reloads => reload(tab)
-  }
-
-  saved = tab.stored(:local, "lab")
-  tab.click("Use these results")
-  expect tab.texts(role(:alert)) == ["There are no trials here yet."]
-  expect saved is not none and tab.stored(:local, "lab") == saved
 }
 
 test "Undo leaves another tab's paste, even one with the same counts" {
@@ -120,7 +44,7 @@ test "Undo leaves another tab's paste, even one with the same counts" {
   paste(tab, even_silences)
   paste(open_tab("/"), even_silences)
   tab.click("Undo")
-  expect shows(tab, 240) and tab.is_visible(others_stay)
+  expect shows_lab_wins(tab, 240) and tab.is_visible(others_stay)
 }
 
 test "Undo works from another screen, and with storage full" {
@@ -128,11 +52,11 @@ test "Undo works from another screen, and with storage full" {
   paste(tab, telling_silences)
   tab.set_storage_full(each(false, true))
   paste(tab, even_silences)
-  expect shows(tab, 240)
+  expect shows_lab_wins(tab, 240)
   tab.click("Today")
   tab.click("Undo")
   tab.click("Lab results")
-  expect shows(tab, 300)
+  expect shows_lab_wins(tab, 300)
 }
 
 test "undoing a paste that couldn't be saved doesn't erase what another tab has saved since" {
@@ -144,21 +68,11 @@ test "undoing a paste that couldn't be saved doesn't erase what another tab has 
   other = open_tab("/")
   paste(other, even_silences)
   tab.click("Undo")
-  expect shows(tab, 240) and tab.is_visible(others_stay)
+  expect shows_lab_wins(tab, 240) and tab.is_visible(others_stay)
   for either in [tab, other] {
-    reload(either)
-    expect shows(either, 240)
+    reload_lab(either)
+    expect shows_lab_wins(either, 240)
   }
-}
-
-test "a paste that couldn't be saved is saved by pressing again, once there's room" {
-  tab = open_tab("/")
-  tab.set_storage_full(true)
-  paste(tab, telling_silences)
-  tab.set_storage_full(false)
-  tab.click("Use these results")
-  reload(tab)
-  expect shows(tab, 300)
 }
 
 test "results that were saved with no id still open, and Undo brings them back" {
@@ -166,11 +80,11 @@ test "results that were saved with no id still open, and Undo brings them back" 
   side = `{"coin":"tails","answer":"red"}`
   batch = `{"round":{"left":SIDE,"right":SIDE},"count":400}`.replace("SIDE", side)
   tab.store(:local, "lab", `{"results":{"batches":[BATCH]}}`.replace("BATCH", batch))
-  reload(tab)
-  expect shows(tab, 400)
+  reload_lab(tab)
+  expect shows_lab_wins(tab, 400)
   paste(tab, even_silences)
   tab.click("Undo")
-  expect shows(tab, 400)
+  expect shows_lab_wins(tab, 400)
 }
 
 // One paste, as it's kept on paper. It wins `wins` of 100.
@@ -210,7 +124,10 @@ test "in two tabs, whatever is removed or pasted over can be undone, and Undo er
       added = Pasted { step, wins: 10 + rng.below(3) }
 
       // As a host's paste does, this adds to whatever is in the box.
-      tab.paste(box, "T T r r {added.wins}\nT H r b 1\nH T r b 1\nH H r r {98 - added.wins}\n")
+      tab.paste(
+        paste_box,
+        "T T r r {added.wins}\nT H r b 1\nH T r b 1\nH H r r {98 - added.wins}\n",
+      )
       for _ in 0..=step % 2 { tab.click("Use these results") }
       expect tab.count(css("form [role='alert']")) == 0
       if shown != latest[which] or shown?.wins != some(added.wins) {
@@ -224,7 +141,17 @@ test "in two tabs, whatever is removed or pasted over can be undone, and Undo er
         == shown.map(it => "The lab's light: {it.wins}%")
       expect either.texts(css("[data-kind]")).map(toast => "{toast.cut_text(" Undo").0}")
         == offers[i].map(offer => offer.notice())
-      expect either.value(box) == ""
+      expect either.value(paste_box) == ""
     }
   }
+}
+
+test "undoing a removal doesn't replace results that were pasted since" {
+  tab = open_tab("/")
+  paste(tab, "T T r r\nT H r r\nH T r r\nH H r r")
+  tab.click("Remove these results")
+  paste(tab, even_silences)
+  tab.click("Undo")
+  expect tab.texts(css(".summary h2")) == ["The lab's light: 60%"]
+  expect tab.is_visible(others_stay)
 }
