@@ -47,6 +47,14 @@ test "the board counts finished, stopped and running games, and only judges the 
   expect tab.is_visible("Round 2 of 6")
 }
 
+test "a game is on the board before its first tap, with no rate" {
+  tab = open_game(4)
+  tab.click("Today")
+  expect tab.texts(css(".stats > div")) == ["Rounds 0", "Wins 0", "Losses 0"]
+  expect tab.texts(css(".ladder .measured .label")) == ["Everyone today 0 of 0 won"]
+  expect tab.texts(css(".board td")) == ["Alice and Bob", "1", "0", "0", "4", "–", "Still playing"]
+}
+
 test "the board sorts by win rate, and a sorted row opens its own game" {
   tab = open_game(4)
   play(tab, "TTrr TTrr TTrr HHrr")

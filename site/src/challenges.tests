@@ -3,7 +3,7 @@ import test_tabs { BrowserTab, css, open_tab, role, wait }
 import ./app
 import ./host {
   begin, challenge, challenge_reasons, correct, download, even_silences, fix_challenge, lost,
-  open_crowd, paste, play, play_game, stop_challenge, stop_game, tap_in, won,
+  open_crowd, paste, play, play_game, press_keys, stop_challenge, stop_game, tap_in, won,
 }
 
 with test_tabs
@@ -205,6 +205,18 @@ test "pooled rounds can show a signal that no game does" {
   expect tab.count(css(".cautions .note")) == 0
   expect tab.texts(css(".board td:last-child"))
     == List.filled(5, "Above three in four, but it could be luck")
+}
+
+test "a hint names a game's players by their names, and a challenge's by their seats" {
+  tab = open_tab("/")
+  fix_challenge(tab, 20)
+  begin(tab, 20, left: "Iris", right: "James")
+  press_keys(tab, "w p a k g  w o a k g  q p a k g  q o a l g ".repeat(5))
+  expect tab.texts(css(".outcome .caution"))
+    == ["There's a hint of signaling: James's answers follow Iris's coin."]
+  tab.click("Today")
+  expect challenge(tab, 1)[4..]
+    == ["There's a hint of signaling: the second players' answers follow the first players' coin."]
 }
 
 test "a hint before the end is called a running check, and a marked game's rounds still count" {

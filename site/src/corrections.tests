@@ -1,7 +1,7 @@
 // Correcting a round: the dialog, the marks that it leaves, and when it's offered.
 import json
 import random
-import test_tabs { BrowserTab, css, open_tab, role }
+import test_tabs { BrowserTab, css, open_tab, role, wait }
 import ./app
 import ./host {
   band, band_rounds, begin, challenge, challenge_reasons, clear_day, correct, fix_challenge, lost,
@@ -128,6 +128,24 @@ test "a correction that makes no surprise is marked on the board alone" {
   expect not tab.has_text(css(".overview"), "correct")
 }
 
+test "corrections that cancel out are still marked everywhere" {
+  (tab, crowd) = (open_tab("/"), open_crowd())
+  fix_challenge(tab, 20)
+  begin(tab, 4)
+  play(tab, "TTrb")
+  correct(tab, 1, ["Bob: Red"], :win)
+  play(tab, "THrr")
+  correct(tab, 2, ["Bob: Blue"], :loss)
+  play(tab, "HTrr HHrb")
+  expect totals(tab) == ["3", "1", "75%"]
+  expect tab.texts(css(".outcome .caution"))
+    == ["The host corrected 2 rounds. As first entered, they had 3 wins."]
+  mark = "Corrected, with 3 wins as first entered"
+  tab.click("Today")
+  expect tab.texts(css(".board .flagged")) == [mark] and band(crowd)[4..] == [mark]
+  for screen in [tab, crowd] { expect challenge(screen, 1)[2..] == ["3", "1", mark] }
+}
+
 // Scores a round on two tails in which Alice says red, and then corrects Bob's answer.
 fn add_round(edit day: Day, first_entered: Answer, corrected: Answer) {
   for seat in Seat.all { day.make(:tap(:coin(seat, :tails))) }
@@ -214,6 +232,22 @@ test "the last round can be corrected while the next game is being set up" {
   correct(tab, 4, ["Ben: Red"], :loss, whose: "Ann and Ben")
   expect crowd.texts(css(".band :is(.score > *, .flagged)")) == ["3 wins", "4 of 4 rounds"]
   expect tab.value("First player") == "Cy"
+}
+
+test "a correction during a simulation leaves it running" {
+  tab = open_game(4)
+  play(tab, "TTrr THrr HTrr HHrr")
+  tab.click("Next pair")
+  tab.click("Watch the planners")
+  wait(2s)
+  correct(tab, 4, ["Bob: Blue"], :win, whose: "Alice and Bob")
+  expect tab.is_visible("Simulation") and tab.count(css(".outcome")) == 0
+  wait(15s)
+  expect tab.texts(css(".outcome .pair")) == ["Planner A and Planner B"]
+  expect tab.has_text(css(".outcome .reason"), "of the 100 rounds that were fixed beforehand.")
+  tab.click("Today")
+  expect tab.texts(css(".board :is(td:nth-child(3), .flagged)"))
+    == ["4", "Corrected, with 3 wins as first entered"]
 }
 
 test "a game that was stopped early isn't offered for correction" {

@@ -1,7 +1,9 @@
 // Pasting the lab's results.
-import test_tabs { css, open_tab, role }
+import test_tabs { BrowserTab, css, open_tab, role }
 import ./app
-import ./host { begin, open_game, paste, paste_box, play, telling_silences, use_example }
+import ./host {
+  begin, open_crowd, open_game, paste, paste_box, play, telling_silences, use_example,
+}
 import ./rules/lab
 
 with test_tabs
@@ -36,6 +38,52 @@ test "pasted results are scored, saved and set beside the players" {
   expect tab.texts(css(".ladder strong")) == ["50%", "50%", "75%", "85.4%"]
   tab.click("Undo")
   expect tab.texts(css(".ladder .measured strong")) == ["50%", "80%"]
+}
+
+// The light in both charts' legends, and then in the rates on Game, on Today and for the crowd.
+fn lights(tab: BrowserTab, crowd: BrowserTab) -> List<List<Text>> {
+  rates = css(".tone-light .label")
+  tab.click("Game")
+  on_game = [tab.texts(css(".legend .entangled")), tab.texts(rates)]
+  tab.click("Today")
+  [on_game[0], on_game[1], tab.texts(rates), crowd.texts(rates)]
+}
+
+const perfect: Text = "Perfect entangled light in theory"
+const perfect_legends: List<Text> = List.filled(2, "Perfect entangled light (85.4%)")
+
+test "the lab replaces perfect light on the charts and for the crowd, and joins it in the rates" {
+  (tab, crowd) = (open_game(4), open_crowd())
+  play(tab, "TTrr")
+  before = lights(tab, crowd)
+  expect before == [perfect_legends, [perfect], [perfect], [perfect]]
+  wins = "T,T,r,r,20\nT,H,r,r,20\nH,T,r,r,20\nH,H,r,b,20"
+  paste(tab, "{wins}\nT,T,r,b,5\nT,H,r,b,5\nH,T,r,b,5\nH,H,r,r,5")
+  measured: Text = "The lab's light 80 of 100 won"
+  expect lights(tab, crowd) == [
+    List.filled(2, "The lab's light (80%)"),
+    [measured, perfect],
+    [measured, perfect],
+    [measured],
+  ]
+  tab.click("Lab results")
+  tab.click("Remove these results")
+  expect lights(tab, crowd) == before
+}
+
+test "saved results with no trials leave perfect light on the charts" {
+  (tab, crowd) = (open_game(4), open_crowd())
+  tab.store(:local, "lab", `{"results":{"batches":[]}}`)
+  empty: Text = "The lab's light 0 of 0 won"
+  expect lights(tab, crowd) == [perfect_legends, [empty, perfect], [empty, perfect], [empty]]
+}
+
+test "a rate is rounded to one decimal, even if that makes it 100%" {
+  tab = open_tab("/")
+  paste(tab, "T,T,r,r,1125\nT,H,r,r,1125\nH,T,r,r,1125\nH,H,r,b,1124\nH,H,r,r,1")
+  expect tab.texts(css(".summary h2")) == ["The lab's light: 100%"]
+  expect tab.has_text(css(".summary"), "It won 4,499 of 4,500 trials.")
+  expect tab.has_text(css(".summary"), "S = 4.00")
 }
 
 test "a bad paste says where, and leaves the earlier results alone" {
@@ -190,6 +238,18 @@ test "a heading is accepted if it shows where the coins or the answers are" {
   tab = open_tab("/")
   paste(tab, "{heading}\n{lab.example.lines()[2..].join("\n")}")
   expect tab.has_text(css(".summary"), "It won 8,306 of 10,000 trials.")
+}
+
+test "an unknown heading is refused with the advice to make it a note, which leaves it unchecked" {
+  text = "alpha,beta,answer A,answer B,time\nT,T,r,r,25\nT,H,r,r,25\nH,T,r,r,25\nH,H,r,r,25"
+  tab = open_tab("/")
+  paste(tab, text)
+  expect tab.texts(role(:alert)) == [
+    "Line 1: “alpha” isn't a coin. Write H or T, or 1 or 0. "
+      + "If the line is a heading or a note, start it with # and a space.",
+  ]
+  paste(tab, "# {text}")
+  expect tab.has_text(css(".summary"), "It won 75 of 100 trials.") and tab.count(role(:alert)) == 0
 }
 
 test "the station with the stronger leak is named, however many trials there are" {

@@ -76,3 +76,23 @@ test "a paste that couldn't be saved is saved by pressing again, once there's ro
   reload_lab(tab)
   expect shows_lab_wins(tab, 300)
 }
+
+test "a look at another screen drops a refusal, but keeps the text and the second press" {
+  tab = open_tab("/")
+  paste(tab, "T,T,r,pink")
+  expect tab.has_text(role(:alert), "“pink” isn't an answer.")
+  for screen in ["Today", "Lab results"] { tab.click(screen) }
+  expect tab.value(paste_box) == "T,T,r,pink" and tab.count(role(:alert)) == 0
+  paste(tab, "T,T,r,r,25\nT,H,r,r,25\nH,T,r,r,25\nH,H,r,r,25")
+  for button in ["Today", "Lab results", "Use these results"] { tab.click(button) }
+  expect tab.texts(css(".summary h2")) == ["The lab's light: 75%"]
+  expect tab.count(role(:alert)) == 0 and tab.count(role(:button, "Undo")) == 0
+}
+
+test "a refusal goes once the box is changed, by typing or by the example" {
+  tab = open_tab("/")
+  paste(tab, "")
+  expect tab.count(role(:alert)) == 1
+  if each(true, false) { tab.type(paste_box, "T") } else { tab.click("Fill in an example") }
+  expect tab.value(paste_box) != "" and tab.count(role(:alert)) == 0
+}
