@@ -1,27 +1,47 @@
-// The laboratory's results, which stay in the browser until they're replaced or removed.
+// The laboratory's results, which stay in the browser until they're replaced or removed, and the
+// box that they're pasted into.
 import page
 import storage
-import ./rules/lab
+import ./rules/lab { Problem }
 import ./rules/pastes { Bench, Undo }
 import ./rules/tally { Tally }
 
 live saved = storage.slot("lab", Bench())
 
-// The id of this tab's latest paste.
-var paste_id = page.uuid()
-
 pub live results: Tally? = @saved.value.results
 pub live is_example = @results is some(tally) and lab.is_example(tally)
 pub live label: Text = if @is_example { "Made-up lab example" } else { "The lab's light" }
 
-// The results, so long as they're still those of this tab's latest paste.
-pub live own_results: Tally? = if @saved.value.paste_id == @paste_id { @results } else { none }
+type Contents = typed(Text) | emptied_by_use
 
-pub fn paste(tally: Tally) -> Undo? {
+// This is outside the views, so that it outlasts a look at another screen.
+var box = Contents.typed("")
+pub live box_text: Text = if @box is :typed(text) { text } else { "" }
+
+pub fn fill_box(text: Str) { @box = :typed(text) }
+
+// The id of this tab's latest paste, and its results, so long as they're still the saved ones.
+var paste_id = page.uuid()
+live own_results: Tally? = if @saved.value.paste_id == @paste_id { @results } else { none }
+
+// Pastes the box's results, and empties it. If they're refused, nothing changes.
+//
+// A second press is the same paste, whether it finds the box emptied or the same results in it. It
+// keeps the first's id, so as not to spoil its Undo, and saves the results if the first couldn't.
+pub fn use_box() -> Undo? fails Problem {
+  tally = match @own_results {
+    some(own) if @box == :emptied_by_use => own
+    else => lab.read(@box_text)
+  }
+
+  if @own_results != tally { @paste_id = page.uuid() }
+  @box = :emptied_by_use
+  paste(tally)
+}
+
+fn paste(tally: Tally) -> Undo? {
   claim Bench.paste(_, tally, _) called
 
-  // A second press of the button is the same paste, or it would spoil the first one's Undo.
-  if not @saved.value.holds(tally, @paste_id) { @paste_id = page.uuid() }
   id = @paste_id
   @saved.change(bench => bench.paste(tally, id))
 }

@@ -13,10 +13,6 @@ pub type Undo { pub readonly lost: Bench, pub readonly added: Bench }
 
 pub fn Bench.new() -> Bench { Bench {} }
 
-pub fn Bench.holds(self, results: Tally, paste_id: Str) -> Bool {
-  @results == results and @paste_id == paste_id
-}
-
 // Gives none if no results were replaced.
 pub fn Bench.paste(edit self, results: Tally, paste_id: Str) -> Undo? {
   claim @results == results and @paste_id == paste_id

@@ -15,10 +15,6 @@ import ./strategy { StrategyCard }
 
 const stations = Names { left: "Station A", right: "Station B" }
 
-// These are outside the view, so that a paste outlasts a look at another screen.
-var pasted = ""
-var is_emptied_by_use = false
-
 pub view Laboratory() {
   if bench.results is some(tally) { <Summary tally={tally}/> }
   <div class="panels">
@@ -93,28 +89,23 @@ fn cautions(tally: Tally) -> List<Text> {
   found
 }
 
-// A second press finds the box empty. It repeats the paste, which saves it if the first couldn't.
-fn results_to_use() -> Tally fails Problem {
-  if @is_emptied_by_use and bench.own_results is some(tally) { return tally }
-  lab.read(@pasted)
-}
-
 view PasteForm() {
   var problem: Problem? = none
 
+  fn fill(text: Str) {
+    bench.fill_box(text)
+    @problem = none
+  }
+
   fn use_results() {
-    tally = results_to_use() catch found {
+    way_back = bench.use_box() catch found {
       @problem = found
       return
     }
 
-    if bench.paste(tally) is some(undo) { offer_undo(replaced(undo), undo) }
-    (@pasted, @is_emptied_by_use, @problem) = ("", true, none)
+    @problem = none
+    if way_back is some(undo) { offer_undo(replaced(undo), undo) }
     nav.scroll_to_top()
-  }
-
-  fn fill_in_example() {
-    (@pasted, @is_emptied_by_use, @problem) = (lab.example, false, none)
   }
 
   <form class="panel" on.submit={use_results()}>
@@ -125,16 +116,16 @@ view PasteForm() {
       aria-label="Lab results to read"
       placeholder="H, T, red, red, 1047\nH, H, red, blue, 1035\n…"
       spellcheck="false"
-      value={edit @pasted}
-      on.input={(@is_emptied_by_use, @problem) = (false, none)}
+      value={bench.box_text}
+      on.input={fill(value)}
     ></textarea>
     if @problem is some(problem) {
       <p class="alert danger" role="alert">{explain(problem)}</p>
     }
     <div class="row">
       <button class="primary">"Use these results"</button>
-      if @pasted.is_blank() {
-        <button type="button" on.click={fill_in_example()}>"Fill in an example"</button>
+      if bench.box_text.is_blank() {
+        <button type="button" on.click={fill(lab.example)}>"Fill in an example"</button>
       }
     </div>
     if bench.results is not none {
