@@ -3,6 +3,3 @@
 .summary em { color: var(--light); font-style: normal; }
 .summary p { max-width: 48rem; }
 .summary h2 + p { font-size: 1.1rem; }
-
-textarea { width: 100%; height: 15rem; font-family: ui-monospace, monospace; font-size: 0.85rem; field-sizing: fixed; }
-.format { display: grid; gap: 0.75rem; }

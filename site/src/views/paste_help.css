@@ -1,0 +1,1 @@
+.format { display: grid; gap: 0.75rem; }
