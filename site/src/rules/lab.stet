@@ -1,8 +1,9 @@
 // Reads a laboratory's pasted results. Each line has two coins, two answers and perhaps a count.
 // A line that can't be read refuses the whole paste, since dropping trials would bias the score.
 import csv
-import ./heading { count_names, heading_words }
+import ./heading { count_names, is_column_name, is_heading }
 import ./round { Answer, Coin, Round, coin_pairs }
+import ./spelling { as_answer, as_coin, go_together }
 import ./tally { Tally, all_rounds, all_wins, counted }
 
 // Beyond this, working out the chances would keep the page busy for too long.
@@ -12,8 +13,7 @@ pub type Mistake =
   | bad_quotes
   | columns(found: Int)
   | uneven(found: Int, expected: Int)
-  | heading_order
-  | heading_count(Text)
+  | heading(heading.Fault)
   | coin(Text)
   | answer(Text)
   | count(Text)
@@ -130,7 +130,10 @@ fn Reader.take_line(edit self, line: Str) fails Mistake {
 
   is_first = @columns is none
   @columns = cells.size
-  if is_first and is_heading(cells) { return check_heading(cells) }
+  if is_first and is_heading(cells) {
+    if heading.fault_in(cells) is some(fault) { fail Mistake.heading(fault) }
+    return
+  }
 
   round = Round.of(coin(cells[0]), coin(cells[1]), @answer(cells[2]), @answer(cells[3]))
   trials = if cells.get(4) is some(cell) { count(cell) } else { 1 }
@@ -154,56 +157,7 @@ fn split_cells(line: Str) -> List<Text> fails Mistake {
   rows.flat_map(row => row.map(cell => "{cell.trim()}"))
 }
 
-// A heading has to name all four columns. Being unreadable isn't enough, since a spoiled trial is
-// too.
-fn is_heading(cells: [Text]) -> Bool {
-  // These could be trials: "x x x x" is one that was crossed out, and b is also blue.
-  if (cells[0].size == 1 and cells[0] == cells[1]) or cells[2] == "b" { return false }
-  cells[..4].all(cell => is_column_name(cell))
-}
-
-fn is_column_name(cell: Str) -> Bool {
-  claim if result {
-    as_coin(cell) is none and (as_answer(cell) is none or cell == "b")
-  }
-
-  cell is "x" | "y" | "a" | "b" or heading_words.any(word => cell.contains(word))
-}
-
-// Columns are read by position, so a heading that doesn't show that layout is refused.
-fn check_heading(names: [Text]) fails Mistake {
-  if not heading.is_in_order(names) { fail Mistake.heading_order }
-  last = names.get(4) else return
-  if not count_names.has(last) { fail Mistake.heading_count(last) }
-}
-
-table as_coin(cell: Str) -> Coin? {
-  "h" or "heads" or "1" => :heads
-  "t" or "tails" or "0" => :tails
-  else                  => none
-}
-
-table as_answer(cell: Str) -> Answer? {
-  "r" or "red" or "+" or "+1" or "1"  => :red
-  "b" or "blue" or "-" or "-1" or "0" => :blue
-  "" or "?" or "none" or "missing"    => :missing
-  else                                => none
-}
-
 fn coin(cell: Str) -> Coin fails Mistake { as_coin(cell) else fail Mistake.coin(cell) }
-
-// A paste has to keep to one of these. A dash or a zero among another's answers usually means that
-// no photon was seen, and so can't be taken as blue.
-const notations: List<List<Text>> = [
-  ["red", "blue", "r", "b"],
-  ["+", "-"],
-  ["+1", "-1", "1"],
-  ["1", "0"],
-]
-
-fn go_together(one: Str, other: Str) -> Bool {
-  notations.any(notation => notation.has(one) and notation.has(other))
-}
 
 fn Reader.answer(edit self, cell: Str) -> Answer fails Mistake {
   found = as_answer(cell) else fail Mistake.answer(cell)

@@ -17,9 +17,9 @@ fn explain_mistake(mistake: Mistake) -> Text {
     :columns(found) =>
       "it has {found.with_noun("column", "columns")}, and needs 4, or 5 with a count."
     :uneven(found, expected) => "it has {found} columns, but the lines above have {expected}."
-    :heading_order => "the columns have to be coin A, coin B, answer A, answer B. "
+    :heading(:order) => "the columns have to be coin A, coin B, answer A, answer B. "
       + "If they already are, use those names."
-    :heading_count(name) => "the fifth column has to be headed “count”, and not {quoted(name)}."
+    :heading(:count(name)) => "the fifth column has to be headed “count”, and not {quoted(name)}."
     :coin(cell) => "{quoted(cell)} isn't a coin. Write H or T, or 1 or 0. "
       + "If the line is a heading or a note, start it with # and a space."
     :answer(cell) => "{quoted(cell)} isn't an answer. Write red or blue, or ? if there was none."
