@@ -16,7 +16,7 @@ pub fn showing(day: Day) -> Showing {
 
   match standing.all(day).last() {
     some(latest) => :latest(latest)
-    none => :totals(Score.of(day.entries()))
+    none => :totals(day.score())
   }
 }
 

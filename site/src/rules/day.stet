@@ -1,7 +1,7 @@
 // All the games and challenges of an open day. Only the latest of each can be in progress.
 import json { Json }
 import ./challenge { Challenge, Length, are_in_order }
-import ./game { Entry, Game, Names, Planned, carries_on }
+import ./game { Entry, Game, Names, Planned, Score, carries_on }
 import ./round { Round, Tap }
 
 pub type Day { pub readonly games: List<Game> = [], pub readonly challenges: List<Challenge> = [] }
@@ -82,6 +82,14 @@ pub fn Day.entries(self) -> List<Entry> {
 }
 
 pub fn Day.scored(self) -> Int { @games.sum(game => game.entries.size) }
+
+// The totals of all the day's games. They're added up by game, so as not to copy every round.
+pub fn Day.score(self) -> Score {
+  claim result == Score.of(@entries())
+
+  wins = @games.sum(game => game.score().wins)
+  Score { wins, losses: @scored() - wins }
+}
 
 // A challenge runs until its last round has been scored, or it's stopped.
 pub fn Day.has_running_challenge(self) -> Bool {

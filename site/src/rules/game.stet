@@ -1,5 +1,6 @@
 // One pair's game: a number of rounds that's fixed beforehand, and a record that only grows.
 import json { Json }
+import ./chance { Share }
 import ./round { Round, Seat, Tap }
 
 pub const fewest_rounds = 4
@@ -40,6 +41,8 @@ pub fn Score.of(entries: [Entry]) -> Score {
 }
 
 pub fn Score.played(self) -> Int { @wins + @losses }
+
+pub fn Score.share_won(self) -> Share { Share { hits: @wins, tries: @played() } }
 
 pub type Game {
   pub readonly names: Names,

@@ -69,7 +69,6 @@ pub view Progress(standing: Standing) {
 
 // Wins and losses, and their rate beside three in four and the lab's.
 view Scores(label: Str, score: Score) {
-  live won = Share { hits: score.wins, tries: score.played() }
   live light = match bench.results {
     some(lab) => ladder.measured(bench.label, lab.share_won(), :light)
     none => ladder.perfect_light
@@ -79,7 +78,7 @@ view Scores(label: Str, score: Score) {
     <Totals score={score}/>
     <div class="rates">
       <Ladder
-        rungs={[ladder.measured(label, @won, :players)]}
+        rungs={[ladder.measured(label, score.share_won(), :players)]}
         benchmarks={[@light, ladder.ordinary]}
       />
     </div>

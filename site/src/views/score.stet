@@ -1,5 +1,4 @@
 // The running score, as figures and as a strip of rounds.
-import ../rules/chance { Share }
 import ../rules/game { Game, Score }
 import ../words
 
@@ -9,7 +8,7 @@ pub view Totals(score: Score) {
     <div class="losses"><dt>"Losses"</dt><dd>{score.losses.with_commas()}</dd></div>
     <div class="rate">
       <dt>"Win rate"</dt>
-      <dd>{words.percent_of(Share { hits: score.wins, tries: score.played() })}</dd>
+      <dd>{words.percent_of(score.share_won())}</dd>
     </div>
   </dl>
 }

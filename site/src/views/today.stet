@@ -7,7 +7,6 @@ import widgets/dialog
 import widgets/toasts
 import ../desk
 import ../nav
-import ../rules/chance { Share }
 import ../rules/export
 import ../rules/game { Game }
 import ../rules/verdict { rests_on_correction, verdict }
@@ -30,10 +29,7 @@ data Line {
 
 Line is fields.Fields
 
-live everyone = Share {
-  hits: desk.games.sum(game => game.score().wins),
-  tries: desk.games.sum(game => game.score().played()),
-}
+live everyone = desk.today.score()
 
 pub view Today() {
   var opened: Int? = none
@@ -60,7 +56,7 @@ view Games(on.open: Int) {
   } else {
     <div class="panels">
       <Overview/>
-      <LadderWithLab players={ladder.measured("Everyone today", @everyone, :players)}/>
+      <LadderWithLab players={ladder.measured("Everyone today", @everyone.share_won(), :players)}/>
     </div>
     <Board on.open={on.open(value)}/>
   }
@@ -74,11 +70,9 @@ view Overview() {
   <section class="panel overview">
     <h2>"The day so far"</h2>
     <dl class="stats">
-      <div><dt>"Rounds"</dt><dd>{@everyone.tries.with_commas()}</dd></div>
-      <div><dt>"Wins"</dt><dd>{@everyone.hits.with_commas()}</dd></div>
-      <div>
-        <dt>"Losses"</dt><dd>{desk.games.sum(game => game.score().losses).with_commas()}</dd>
-      </div>
+      <div><dt>"Rounds"</dt><dd>{@everyone.played().with_commas()}</dd></div>
+      <div><dt>"Wins"</dt><dd>{@everyone.wins.with_commas()}</dd></div>
+      <div><dt>"Losses"</dt><dd>{@everyone.losses.with_commas()}</dd></div>
     </dl>
     if not @findings.is_empty() {
       <p class="tally">
@@ -153,15 +147,14 @@ view Board(on.open: Int) {
     <h2>"Today's games"</h2>
     <data_table.Table table={@table} label="Today's games">
       view cell(line, field) {
+        game = desk.games.get(line.number - 1) else return
         match field {
           "pair" => <button class="link" on.click={on.open(line.number - 1)}>{line.pair}</button>
-          "rate" => "{words.percent_of(Share { hits: line.wins, tries: line.wins + line.losses })}"
+          "rate" => "{words.percent_of(game.score().share_won())}"
           "verdict" => <div>
             {line.verdict}
             // The checks are slow, so they're made only for the lines on show.
-            if desk.games.get(line.number - 1) is some(game) {
-              for mark in outcome.marks(game) { <p class="flagged">{mark}</p> }
-            }
+            for mark in outcome.marks(game) { <p class="flagged">{mark}</p> }
           </div>
           else => "{@table.cell_text(line, field)}"
         }
@@ -179,7 +172,7 @@ fn line_for(number: Int, game: Game) -> Line {
     wins: score.wins,
     losses: score.losses,
     planned: game.planned,
-    rate: Share { hits: score.wins, tries: score.played() }.rate() else 0.0,
+    rate: score.share_won().rate() else 0.0,
     verdict: outcome.ending(game) else "Still playing",
   }
 }
