@@ -33,6 +33,14 @@ pub fn Entry.first_entered(self) -> Round {
   @original else @round
 }
 
+pub fn count_corrections(entries: [Entry]) -> Int {
+  entries.count(entry => entry.original is not none)
+}
+
+pub fn count_wins_as_first_entered(entries: [Entry]) -> Int {
+  entries.count(entry => entry.first_entered().is_won())
+}
+
 pub data Score { wins: Int, losses: Int }
 
 pub fn Score.of(entries: [Entry]) -> Score {
@@ -200,13 +208,13 @@ pub fn Game.corrections(self) -> Int {
   // A score can't differ from what was first entered unless a correction is owned up to.
   claim if result == 0 { @wins_as_first_entered() == @score().wins }
 
-  @entries.count(entry => entry.original is not none)
+  count_corrections(@entries)
 }
 
 pub fn Game.wins_as_first_entered(self) -> Int {
   claim result == @entries.count(entry => entry.first_entered().is_won())
 
-  @entries.count(entry => entry.first_entered().is_won())
+  count_wins_as_first_entered(@entries)
 }
 
 // Taps in a whole round and scores it.

@@ -1,7 +1,7 @@
 // How a challenge stands: the scored rounds that it holds, and what they show.
 import ./challenge { Challenge, Length }
 import ./day { Day }
-import ./game { Entry, Score }
+import ./game { Entry, Score, count_corrections, count_wins_as_first_entered }
 import ./verdict { Finding, finding, wins_to_surprise }
 
 pub data Standing { number: Int, planned: Length, is_stopped: Bool, entries: List<Entry> }
@@ -101,13 +101,17 @@ pub fn Standing.has_enough_wins(self) -> Bool {
   wins_to_surprise(@planned) is some(needed) and @score().wins >= needed
 }
 
-// This is none unless one of its rounds was corrected.
-pub fn Standing.wins_as_first_entered(self) -> Int? {
-  claim (result is not none) == any entry in @entries { entry.original is not none }
+pub fn Standing.corrections(self) -> Int {
+  claim (result > 0) == any entry in @entries { entry.original is not none }
 
   // A score can't differ from what was first entered unless a correction is owned up to.
-  claim (result else @score().wins) == @entries.count(entry => entry.first_entered().is_won())
+  claim if result == 0 { @wins_as_first_entered() == @score().wins }
 
-  if @entries.all(entry => entry.original is none) { return none }
-  @entries.count(entry => entry.first_entered().is_won())
+  count_corrections(@entries)
+}
+
+pub fn Standing.wins_as_first_entered(self) -> Int {
+  claim result == @entries.count(entry => entry.first_entered().is_won())
+
+  count_wins_as_first_entered(@entries)
 }

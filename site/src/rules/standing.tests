@@ -92,12 +92,8 @@ test "the challenges agree with a day that's kept on paper" {
       expect standing.is_running() == (paper.running() == index + 1)
       expect standing.verdict()
         == if rows.size == sheet.planned { some(finding(wins, rows.size)) } else { none }
-      expect standing.wins_as_first_entered()
-        == if rows.any(row => row.answer != row.first_entered) {
-          some(rows.count(row => row.first_entered == some(:red)))
-        } else {
-          none
-        }
+      expect standing.corrections() == rows.count(row => row.answer != row.first_entered)
+      expect standing.wins_as_first_entered() == rows.count(row => row.first_entered == some(:red))
     }
   }
 

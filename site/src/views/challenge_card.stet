@@ -34,8 +34,8 @@ pub view ChallengeCard(standing: Standing) {
           "That's a running check. Made after every round, it suspects honest players more often."
         </p>
       }
-      if standing.wins_as_first_entered() is some(wins) {
-        <p class="caution">{words.corrected(wins)}</p>
+      if standing.corrections() > 0 {
+        <p class="caution">{words.corrected(standing.wins_as_first_entered())}</p>
       }
     </div>
   </section>
