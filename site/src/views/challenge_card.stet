@@ -1,5 +1,4 @@
 // How one challenge stands. This has no controls of its own, so the crowd's screen can draw it too.
-import ../bench
 import ../rules/chance { Share }
 import ../rules/game { Names, Score }
 import ../rules/standing { Standing }
@@ -7,6 +6,7 @@ import ../rules/tally { Tally }
 import ../rules/verdict
 import ../words
 import ./ladder { Ladder }
+import ./lights
 import ./outcome
 import ./score { Totals }
 import ./signals
@@ -69,17 +69,12 @@ pub view Progress(standing: Standing) {
 
 // Wins and losses, and their rate beside three in four and the lab's.
 view Scores(label: Str, score: Score) {
-  live light = match bench.results {
-    some(lab) => ladder.measured(bench.label, lab.share_won(), :light)
-    none => ladder.perfect_light
-  }
-
   <div class="scores">
     <Totals score={score}/>
     <div class="rates">
       <Ladder
         rungs={[ladder.measured(label, score.share_won(), :players)]}
-        benchmarks={[@light, ladder.ordinary]}
+        benchmarks={[lights.lab_or_perfect, ladder.ordinary]}
       />
     </div>
   </div>

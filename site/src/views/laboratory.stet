@@ -3,6 +3,7 @@ import ../bench
 import ../rules/game { Names }
 import ./lab_summary { LabSummary }
 import ./ladder { LadderCard }
+import ./lights
 import ./paste_form { PasteForm }
 import ./paste_help { PasteHelp }
 import ./signals { SignalsCard }
@@ -13,8 +14,8 @@ const stations = Names { left: "Station A", right: "Station B" }
 pub view Laboratory() {
   if bench.results is some(tally) { <LabSummary tally={tally} stations={stations}/> }
   <div class="panels">
+    if lights.lab is some(lab) { <LadderCard rungs={[lab]}/> }
     if bench.results is some(tally) {
-      <LadderCard rungs={[ladder.measured(bench.label, tally.share_won(), :light)]}/>
       <SignalsCard tally={tally} names={stations} is_whole={true}/>
       <StrategyCard tally={tally} names={stations}/>
     }
