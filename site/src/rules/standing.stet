@@ -101,6 +101,26 @@ pub fn Standing.has_enough_wins(self) -> Bool {
   wins_to_surprise(@planned) is some(needed) and @score().wins >= needed
 }
 
+// It's in one of the last three only while it runs.
+pub type State = full(Finding) | stopped | enough_wins | in_reach(needed: Int) | out_of_reach
+
+pub fn Standing.state(self) -> State {
+  claim match result {
+    :full(found) => @verdict() == some(found)
+    :stopped => @is_stopped and not @is_full()
+    :enough_wins => @is_running() and @has_enough_wins()
+    :in_reach(needed) => @is_running() and @target() == some(needed) and @score().wins < needed
+    :out_of_reach => @is_running() and @target() is none and not @has_enough_wins()
+  }
+
+  // The order matters. One that has ended can still have enough wins, and one that has enough wins
+  // still has a target.
+  if @verdict() is some(found) { return :full(found) }
+  if @is_stopped { return :stopped }
+  if @has_enough_wins() { return :enough_wins }
+  :in_reach(@target() else return :out_of_reach)
+}
+
 pub fn Standing.corrections(self) -> Int {
   claim (result > 0) == any entry in @entries { entry.original is not none }
 

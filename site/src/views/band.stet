@@ -4,6 +4,7 @@ import ../rules/game { Game }
 import ../rules/round { Round }
 import ../rules/verdict { verdict }
 import ../words
+import ./headlines
 import ./outcome
 import ./tokens { CoinFace, Lamp, MissingCoin }
 
@@ -36,7 +37,7 @@ view Summary(game: Game) {
       <strong>{game.score().wins.with_noun("win")}</strong>
       <span>"{words.out_of(@played)} rounds"</span>
     </p>
-    if outcome.ending(game) is some(headline) {
+    if headlines.of_game(game) is some(headline) {
       <h3 data-finding={verdict(game)?.name}>{headline}</h3>
     }
   </div>

@@ -5,9 +5,9 @@ import ../rules/standing { Standing }
 import ../rules/tally { Tally }
 import ../rules/verdict
 import ../words
+import ./headlines
 import ./ladder { Ladder }
 import ./lights
-import ./outcome
 import ./score { Totals }
 import ./signals
 
@@ -23,7 +23,7 @@ pub view ChallengeCard(standing: Standing) {
   >
     <Progress standing={standing}/>
     <div class="words" role="status">
-      <h3>{headline(standing)}</h3>
+      <h3>{headlines.of_challenge(standing)}</h3>
       <p class="reason">{reason(standing)}</p>
     </div>
     <Scores label="Everyone together" score={standing.score()}/>
@@ -78,14 +78,6 @@ view Scores(label: Str, score: Score) {
       />
     </div>
   </div>
-}
-
-fn headline(standing: Standing) -> Text {
-  if standing.verdict() is some(found) { return outcome.headline(found) }
-  if standing.is_stopped { return outcome.stopped_early }
-  if standing.has_enough_wins() { return "Enough wins, if it runs to the end" }
-  needed = standing.target() else return "A surprise is out of reach"
-  "It will take {needed.with_commas()} wins to surprise"
 }
 
 fn reason(standing: Standing) -> Text {

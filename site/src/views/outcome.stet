@@ -4,6 +4,7 @@ import ../rules/game { Game }
 import ../rules/tally { Tally }
 import ../rules/verdict { Finding, verdict }
 import ../words
+import ./headlines
 import ./score { Totals }
 import ./signals
 
@@ -14,10 +15,10 @@ pub view Outcome(game: Game) {
     <div class="words" role="status">
       <p class="pair">{game.names.both()}</p>
       if @found is some(found) {
-        <h2>{headline(found)}</h2>
+        <h2>{headlines.of_finding(found)}</h2>
         <p class="reason">{reason(found, game.score().wins, game.planned)}</p>
       } else {
-        <h2>{stopped_early}</h2>
+        <h2>{headlines.stopped_early}</h2>
         <p class="reason">
           "They played {game.entries.size} of the {game.planned} rounds that were fixed beforehand. "
           "Anyone can look lucky by choosing when to stop."
@@ -27,34 +28,6 @@ pub view Outcome(game: Game) {
     </div>
     <Totals score={game.score()}/>
   </div>
-}
-
-pub const stopped_early = "Stopped early, so no verdict"
-
-pub table headline(found: Finding) -> Str {
-  :within_limit    => "Within the ordinary limit"
-  :luck            => "Above three in four, but it could be luck"
-  :surprising      => "Surprising, but not proof"
-  :very_surprising => "Very surprising, but not proof"
-}
-
-// No headline mentions proof, except to say that a surprise isn't one.
-claim every found: Finding {
-  if found.is_surprise() {
-    headline(found).ends_with(", but not proof")
-  } else {
-    not headline(found).contains("proof")
-  }
-}
-
-// A game's headline on the board and in the band. It's none until the game is over.
-pub fn ending(game: Game) -> Text? {
-  claim (result is none) == not game.is_over()
-  claim if verdict(game) is some(found) { result == headline(found) }
-  claim if game.is_stopped { result == stopped_early }
-
-  if verdict(game) is some(found) { return headline(found) }
-  if game.is_stopped { stopped_early } else { none }
 }
 
 // A game's marks on the board and in the band. A challenge pools its games, which can hide one pair

@@ -12,6 +12,7 @@ import ../rules/game { Game }
 import ../rules/verdict { rests_on_correction, verdict }
 import ../words
 import ./challenges { EarlierChallenges, LatestChallenge }
+import ./headlines
 import ./ladder
 import ./outcome { Outcome }
 import ./report { LadderWithLab, Report }
@@ -173,6 +174,6 @@ fn line_for(number: Int, game: Game) -> Line {
     losses: score.losses,
     planned: game.planned,
     rate: score.share_won().rate() else 0.0,
-    verdict: outcome.ending(game) else "Still playing",
+    verdict: headlines.of_game(game) else "Still playing",
   }
 }
