@@ -5,7 +5,7 @@ import ../rules/round { Round }
 import ../rules/verdict { verdict }
 import ../words
 import ./headlines
-import ./outcome
+import ./hints
 import ./tokens { CoinFace, Lamp, MissingCoin }
 
 const rounds_on_show = 5
@@ -15,7 +15,7 @@ pub view Band(pair: Game?) {
     if pair is some(game) {
       <Summary game={game}/>
       <div class="marks">
-        for mark in outcome.marks(game) { <p class="flagged">{mark}</p> }
+        for mark in hints.marks(game) { <p class="flagged">{mark}</p> }
       </div>
       <ol aria-label="Their latest rounds">
         for index in max(0, game.entries.size - rounds_on_show)..game.entries.size {

@@ -1,20 +1,18 @@
 // How one challenge stands. This has no controls of its own, so the crowd's screen can draw it too.
 import ../rules/chance { Share }
-import ../rules/game { Names, Score }
+import ../rules/game { Score }
 import ../rules/standing { Standing }
 import ../rules/tally { Tally }
 import ../rules/verdict
 import ../words
 import ./headlines
+import ./hints
 import ./ladder { Ladder }
 import ./lights
 import ./score { Totals }
-import ./signals
-
-const everyone = Names { left: "the first players", right: "the second players" }
 
 pub view ChallengeCard(standing: Standing) {
-  live doubts = signals.doubts(Tally.of(standing.entries), everyone, possessive: "'")
+  live doubts = hints.doubts(Tally.of(standing.entries), :every_pair)
 
   <section
     class="stage dark challenge"

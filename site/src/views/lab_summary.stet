@@ -5,7 +5,7 @@ import ../rules/game { Names }
 import ../rules/tally { Tally }
 import ../rules/verdict
 import ../words
-import ./signals
+import ./hints
 import ./undo_notices
 
 pub view LabSummary(tally: Tally, stations: Names) {
@@ -33,7 +33,7 @@ fn remove() {
 }
 
 fn cautions(tally: Tally, stations: Names) -> List<Text> {
-  var found = signals.doubts(tally, stations)
+  var found = hints.doubts(tally, :pair(stations))
   unanswered = tally.count(round => not round.is_complete())
   if unanswered > 0 {
     found.push(

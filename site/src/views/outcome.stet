@@ -1,12 +1,11 @@
 // What the page says when a game is over.
-import ../rules/checks
 import ../rules/game { Game }
 import ../rules/tally { Tally }
 import ../rules/verdict { Finding, verdict }
 import ../words
 import ./headlines
+import ./hints
 import ./score { Totals }
-import ./signals
 
 pub view Outcome(game: Game) {
   live found = verdict(game)
@@ -30,20 +29,6 @@ pub view Outcome(game: Game) {
   </div>
 }
 
-// A game's marks on the board and in the band. A challenge pools its games, which can hide one pair
-// that cheats, so each game is checked alone.
-pub fn marks(game: Game) -> List<Text> {
-  var found = List<Text>()
-  if game.is_over() {
-    tally = Tally.of(game.entries)
-    if checks.signaling(tally) is :hint(_) { found.push("A hint of signaling") }
-    if checks.rare_pair(tally) is not none { found.push("The coins look unfair") }
-  }
-
-  if game.corrections() > 0 { found.push(words.corrected(game.wins_as_first_entered())) }
-  found
-}
-
 table moral(found: Finding) -> Str {
   :within_limit    => "No entanglement is needed to explain it."
   :luck            => "The limit is an average, and a short game often lands above it."
@@ -59,7 +44,7 @@ fn reason(found: Finding, wins: Int, rounds: Int) -> Text {
 
 // What anyone who reads the score should know before they trust it.
 fn cautions(game: Game) -> List<Text> {
-  var found = signals.doubts(Tally.of(game.entries), game.names)
+  var found = hints.doubts(Tally.of(game.entries), :pair(game.names))
   if game.corrections() > 0 {
     found.push(
       "The host corrected {game.corrections().with_noun("round", "rounds")}. As first entered, "

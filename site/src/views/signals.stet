@@ -4,6 +4,7 @@ import ../rules/game { Names }
 import ../rules/round { Coin }
 import ../rules/tally { Tally }
 import ../words
+import ./hints
 import ./tokens { CoinFace, SilenceBar, SplitBar }
 
 // A tally is whole if it has all the rounds that were fixed beforehand.
@@ -58,23 +59,6 @@ pub view SignalsCard(tally: Tally, names: Names, is_whole: Bool) {
 }
 
 fn describe(hint: Comparison, names: Names) -> Text {
-  "A hint: on {hint.own.name}, {names.at(hint.seat)}'s {hint.subject.noun} follow "
-    + "{names.at(hint.seat.other())}'s coin. Luck makes a gap like it {words.odds_or_less(hint.by_luck)}."
-}
-
-// What the two checks found, in short, to go beside a headline score. Names that are plural take
-// another possessive.
-pub fn doubts(tally: Tally, names: Names, possessive: Str = "'s") -> List<Text> {
-  var found = List<Text>()
-  if checks.signaling(tally) is :hint(hint) {
-    (listener, sender) =
-      (names.at(hint.seat) + possessive, names.at(hint.seat.other()) + possessive)
-    found.push("There's a hint of signaling: {listener} {hint.subject.noun} follow {sender} coin.")
-  }
-
-  if checks.rare_pair(tally) is some(rare) {
-    found.push("The coins look unfair: {words.coins(rare.left, rare.right)} came up too seldom.")
-  }
-
-  found
+  "A hint: on {hint.own.name}, {hints.what_follows(hint, :pair(names))}. "
+    + "Luck makes a gap like it {words.odds_or_less(hint.by_luck)}."
 }

@@ -13,6 +13,7 @@ import ../rules/verdict { rests_on_correction, verdict }
 import ../words
 import ./challenges { EarlierChallenges, LatestChallenge }
 import ./headlines
+import ./hints
 import ./ladder
 import ./outcome { Outcome }
 import ./report { LadderWithLab, Report }
@@ -155,7 +156,7 @@ view Board(on.open: Int) {
           "verdict" => <div>
             {line.verdict}
             // The checks are slow, so they're made only for the lines on show.
-            for mark in outcome.marks(game) { <p class="flagged">{mark}</p> }
+            for mark in hints.marks(game) { <p class="flagged">{mark}</p> }
           </div>
           else => "{@table.cell_text(line, field)}"
         }
