@@ -61,7 +61,7 @@ pub fn Share.rate(self) -> F64? {
 // Fisher's exact test, with the nearer tail doubled.
 pub fn of_gap(a: Share, b: Share) -> F64 {
   if a.tries == 0 or b.tries == 0 { return 1.0 }
-  min(1.0, 2.0 * gap_tail(a, b, 0.0))
+  min(1.0, 2.0 * gap_tail(a, b))
 }
 
 // The logarithm of a small `of_gap`, which tells apart chances that would both round to zero.
@@ -69,11 +69,14 @@ pub fn ln_of_gap(a: Share, b: Share) -> F64 {
   ln_unit = ln_choose(a.tries, a.hits)
     + ln_choose(b.tries, b.hits)
     - ln_choose(a.tries + b.tries, a.hits + b.hits)
-  ln_unit + (2.0 * gap_tail(a, b, ln_unit)).ln()
+  ln_unit + (2.0 * gap_tail(a, b, ln_unit: ln_unit)).ln()
 }
 
-// The nearer tail, as a multiple of the chance whose logarithm is `ln_unit`.
-fn gap_tail(a: Share, b: Share, ln_unit: F64) -> F64 {
+const ln_of_one = 0.0
+
+// The chance of the nearer tail. One that would round to zero can be had as a multiple of a smaller
+// unit than one, whose logarithm is `ln_unit`.
+fn gap_tail(a: Share, b: Share, ln_unit: F64 = ln_of_one) -> F64 {
   (hits, tries) = (a.hits + b.hits, a.tries + b.tries)
   is_high = F64(a.hits) * F64(b.tries) > F64(b.hits) * F64(a.tries)
   last = if is_high { min(hits, a.tries) } else { max(0, hits - b.tries) }

@@ -27,6 +27,9 @@ pub data Comparison {
 
 pub fn Comparison.is_hint(self) -> Bool { @by_luck <= one_in_twenty }
 
+// This ranks hints, which `by_luck` can't. With thousands of trials, the chances of two strong ones
+// both round to zero, and only their logarithms tell them apart. It doesn't allow for the number of
+// looks, since that's the same for all of them.
 fn Comparison.strength(self) -> F64 { -chance.ln_of_gap(@partner_heads, @partner_tails) }
 
 const faces: List<(Seat, Coin)> = [
