@@ -63,6 +63,14 @@ proof fn ends_with_latest(games: [Game]) {
   if games.size > 0 { ends_with_latest(games[..games.size - 1]) }
 }
 
+proof fn wins_add_up(games: [Game]) {
+  claim entries_in(games).count(entry => entry.round.is_won())
+    == games.sum(game => game.score().wins)
+
+  ends_with_latest(games)
+  if games.size > 0 { wins_add_up(games[..games.size - 1]) }
+}
+
 pub type Move = tap(Tap) | score_round | stop
 
 pub fn Day.new() -> Day { Day {} }
@@ -87,6 +95,7 @@ pub fn Day.scored(self) -> Int { @games.sum(game => game.entries.size) }
 pub fn Day.score(self) -> Score {
   claim result == Score.of(@entries())
 
+  proof wins_add_up(@games)
   wins = @games.sum(game => game.score().wins)
   Score { wins, losses: @scored() - wins }
 }
